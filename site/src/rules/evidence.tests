@@ -1,0 +1,28 @@
+import ./rides { ridden, wander }
+
+test "a track that's laid in the same half hour as the van's lies on top of it" {
+  // On Monday the van takes Bun Alley at noon.
+  before = left_by(:monday, ridden("green wait wait bakery").legs)
+  after = left_by(:monday, ridden("green wait wait wait bakery").legs)
+  expect stack(before.tracks, :bun_alley).map(track => track.vehicle) == [:bicycle, :post_van]
+  expect stack(after.tracks, :bun_alley).map(track => track.vehicle) == [:post_van, :bicycle]
+}
+
+test "Wednesday's shower takes the morning's tracks, except under the trees" {
+  evidence = left_by(:wednesday, ridden("green church barn mill green home").legs)
+  expect evidence.sightings().map(it => (it.track.lane, it.track.from))
+    == [(:cottage_lane, :green), (:yew_walk, :green), (:hollow_way, :church)]
+}
+
+test "the tracks that survive are the ones she expects to, and their crossings date them truly" (
+  day: Day,
+  choices: [u8; 14],
+) {
+  legs = wander(choices).legs
+  sightings = left_by(day, legs).sightings()
+  kept = legs.filter(leg => leg.time >= kept_from(day, leg.lane)).sorted_by(leg => Int(leg.lane))
+  expect sightings.map(sighting => sighting.track) == kept.map(leg => leg.track())
+  for i, leg in kept {
+    expect sightings[i].earliest() <= leg.time <= sightings[i].latest()
+  }
+}
