@@ -1,0 +1,148 @@
+// How the aunt reconstructs a day. She searches for the simplest ride that would leave exactly the
+// tracks that she found, where each thing that she has to suppose adds to her doubt.
+import ./clock { day_length }
+import ./errands { Errand, Theory, room }
+import ./evidence { Evidence, Sighting, kept_from, left_by }
+import ./ride { Leg, Move, Ride, Rider }
+import ./village { Lane, Place }
+
+const unseen_lane_doubt = 20
+const brought_home_doubt = 60
+const fetched_twice_doubt = 120
+
+// What she brings from earlier evenings. It only chooses among rides that fit the tracks.
+pub data Leaning { favorite: Theory? = none, noted: List<Errand> = [] }
+
+// Other things being equal, she prefers her own theory, and after that she suspects a party.
+fn Leaning.doubt_of(self, errand: Errand) -> Int {
+  doubt = match errand.theory {
+    some(theory) if theory == @favorite => 85
+    some(:party) => 95
+    else => 100
+  }
+
+  if @noted.has(errand) { doubt + fetched_twice_doubt } else { doubt }
+}
+
+pub fn explains(ride: Ride, evidence: Evidence) -> Bool {
+  ride.rider.place == :home and left_by(evidence.day, ride.legs) == evidence
+}
+
+// Returns none if no ride that includes the errand she was `told` of could have left these tracks.
+pub fn reconstruct(evidence: Evidence, leaning: Leaning, told: Errand?) -> Ride? {
+  claim if result is some(ride) { explains(ride, evidence) }
+
+  inquiry = Inquiry {
+    sightings: evidence.sightings(),
+    kept_from: Lane.all.map(lane => kept_from(evidence.day, lane)),
+    leaning,
+    told,
+  }
+
+  account = Ride.of(try inquiry.search()) catch _ { panic("the search keeps the rules of riding") }
+  if not explains(account, evidence) { panic("the search matches every track") }
+  account
+}
+
+type Inquiry { sightings: List<Sighting>, kept_from: List<Int>, leaning: Leaning, told: Errand? }
+
+// The start of a ride that fits so far. `explained` has a bit for each sighting.
+type Guess { rider: Rider, moves: List<Move> = [], explained: u32 = 0, doubt: Int = 0 }
+
+fn is_likelier(a: Guess, b: Guess) -> Bool { a.doubt < b.doubt }
+
+// Follows the least doubtful guess each time, so the first to finish is the simplest.
+fn Inquiry.search(self) -> List<Move>? {
+  var guesses = Heap<Guess>(), tried = Tried {}
+  guesses.push(Guess { rider: Rider() }, is_likelier)
+  while guesses.pop(is_likelier) is some(guess) {
+    is_as_told = if @told is some(errand) { guess.rider.taken.has(errand) } else { true }
+    if not tried.add(guess, is_as_told) { continue }
+    if guess.rider.time == day_length and is_as_told { return guess.moves }
+    for move in options(guess.rider) {
+      if @extend(guess, move) is some(next) { guesses.push(next, is_likelier) }
+    }
+  }
+
+  none
+}
+
+fn Inquiry.extend(self, guess: Guess, move: Move) -> Guess? {
+  var rider = guess.rider, explained = guess.explained, doubt = guess.doubt
+  ridden = rider.make(move) catch _ { return none }
+  if ridden is some(leg) {
+    doubt += leg.taken.sum(errand => @leaning.doubt_of(errand))
+    if leg.time < @kept_from[Int(leg.lane)] {
+      doubt += unseen_lane_doubt
+    } else {
+      explained |= bit(try @sighting_of(leg, explained))
+    }
+  }
+
+  // A guess is hopeless once it's too late to lay a track that it hasn't explained.
+  for i, sighting in @sightings {
+    if explained & bit(i) == 0 and sighting.latest() < rider.time { return none }
+  }
+
+  if rider.time == day_length { doubt += rider.aboard.size * brought_home_doubt }
+  Guess { rider, moves: guess.moves + [move], explained, doubt }
+}
+
+// A leg can only be the lowest track in its lane that isn't yet explained.
+fn Inquiry.sighting_of(self, leg: Leg, explained: u32) -> Int? {
+  for i, sighting in @sightings {
+    if sighting.track.lane != leg.lane or explained & bit(i) != 0 { continue }
+    fits = sighting.track == leg.track() and sighting.earliest() <= leg.time <= sighting.latest()
+    return if fits { i } else { none }
+  }
+
+  none
+}
+
+const neighbors = Place.all.map(place => place.neighbors())
+
+fn options(rider: Rider) -> List<Move> {
+  var loads: List<List<Errand>> = [[]]
+  for errand in Errand.all {
+    if not rider.can_take(errand) { continue }
+    loads += loads.filter(load => rider.aboard.size + load.size < room).map(load => load + [errand])
+  }
+
+  var moves: List<Move> = [:wait]
+  for to in neighbors[Int(rider.place)] {
+    for load in loads { moves.push(:ride(to, load)) }
+  }
+
+  moves
+}
+
+// Two guesses in the same position can go on in the same ways, except that neither can take an
+// errand again. So each position keeps the sets of errands that it has been reached with.
+type Position { time: Int, place: Place, aboard: u32, explained: u32, is_as_told: Bool }
+type Tried { taken_by_position: Map<Position, List<u32>> = Map() }
+
+// Returns false if a guess that was tried earlier can do all that this one could.
+fn Tried.add(edit self, guess: Guess, is_as_told: Bool) -> Bool {
+  rider = guess.rider
+  position = Position {
+    time: rider.time,
+    place: rider.place,
+    aboard: bits(rider.aboard),
+    explained: guess.explained,
+    is_as_told,
+  }
+
+  taken = bits(rider.taken)
+  edit earlier = @taken_by_position.get_or_insert(position, [])
+  if earlier.any(other => other & ~taken == 0) { return false }
+  earlier.push(taken)
+  true
+}
+
+fn bit(index: Int) -> u32 { u32(1) << index }
+
+fn bits(errands: [Errand]) -> u32 {
+  var found: u32 = 0
+  for errand in errands { found |= bit(Int(errand)) }
+  found
+}

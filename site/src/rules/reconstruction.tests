@@ -1,0 +1,69 @@
+import ./almanac { Day }
+import ./rides { ridden, wander }
+
+fn read_as(
+  day: Day,
+  plan: Str,
+  leaning: Leaning = Leaning {},
+  told: Errand? = none,
+) -> List<Errand>? {
+  reconstruct(left_by(day, ridden(plan).legs), leaning, told)?.rider.taken
+}
+
+const cake_in_the_open = "wait wait wait wait wait bakery cake green mill barn mill green home"
+
+const cake_by_the_cobbles =
+  "bakery wait wait wait wait wait cake stores green mill barn mill green home"
+
+const fiddler_at_two = "school mill wait wait wait wait wait wait fiddler barn mill school home"
+
+test "a day at home needs no explaining" {
+  account = reconstruct(left_by(:friday, []), Leaning {}, none) else panic("it has an account")
+  expect account.legs.is_empty()
+}
+
+test "depth tells the planks from the oats" {
+  expect read_as(:monday, "green mill planks barn mill green home") == [:planks]
+  expect read_as(:monday, "green mill oats barn mill green home", told: :planks) is none
+}
+
+test "a track on top of the noon van's is too late for stale buns, whatever she'd like to think" {
+  expect read_as(:monday, cake_in_the_open, leaning: Leaning { favorite: :goat }) == [:cake]
+  expect read_as(:monday, cake_in_the_open, told: :buns) is none
+  expect read_as(:monday, cake_by_the_cobbles, told: :buns) == [:buns]
+}
+
+test "where the tracks allow either, she suspects a party unless she has another theory" {
+  goat = Leaning { favorite: :goat }
+  expect read_as(:monday, fiddler_at_two) == [:fiddler]
+  expect read_as(:monday, fiddler_at_two, leaning: goat) == [:oats]
+  expect read_as(:tuesday, fiddler_at_two, leaning: goat) == [:fiddler]
+}
+
+test "Pip and the lanterns weigh as much as the rope, but she won't believe in two ropes" {
+  plan = "green stores lanterns pip green church barn church green home"
+  expect read_as(:monday, plan) == [:rope]
+  expect read_as(:monday, plan, leaning: Leaning { noted: [:rope] }) == [:lanterns, :pip]
+}
+
+test "she knows nothing of an errand that the rain washed away" {
+  plan = "green mill planks barn mill green home"
+  expect read_as(:friday, plan) == []
+}
+
+test "she can explain any day, and never calls a true story a fib" (day: Day, choices: [u8; 14]) {
+  set_time_limit(120s)
+  ride = wander(choices)
+  evidence = left_by(day, ride.legs)
+  told = ride.rider.taken.last()
+  account = reconstruct(evidence, Leaning {}, told) else panic("the truth is one explanation")
+  expect left_by(day, account.legs).tracks == evidence.tracks
+  if told is some(errand) { expect account.rider.taken.has(errand) }
+  expect total_doubt(day, account) <= total_doubt(day, ride)
+}
+
+fn total_doubt(day: Day, ride: Ride) -> Int {
+  ride.rider.taken.sum(errand => Leaning {}.doubt_of(errand))
+    + ride.legs.count(leg => leg.time < kept_from(day, leg.lane)) * unseen_lane_doubt
+    + ride.rider.aboard.size * brought_home_doubt
+}
