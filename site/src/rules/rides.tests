@@ -47,3 +47,12 @@ pub fn wander(choices: [u8]) -> Ride {
 
   ride
 }
+
+// Each day's plan and story, for a week in which she never gets a clue to the party.
+pub const perfect_week: List<(Text, Errand?)> = [
+  ("green stores lanterns pip green mill barn mill planks barn mill green home", none),
+  ("green church trestle barn church station wait gramophone church barn church green home", none),
+  ("school mill wait wait wait wait wait wait fiddler barn mill school home", some(:drum)),
+  ("bakery wait wait wait wait wait cake stores green church barn church green home", some(:pip)),
+  ("", none),
+]
