@@ -12,7 +12,7 @@ const stone = "#cfc8b4"
 pub table site(place: Place) -> Point {
   :home    => Point(56, 566)
   :bakery  => Point(80, 282)
-  :green   => Point(545, 415)
+  :green   => Point(600, 432)
   :school  => Point(462, 566)
   :stores  => Point(296, 88)
   :church  => Point(530, 252)

@@ -34,7 +34,8 @@ pub table yard(place: Place) -> Point {
 // How far the middle of a lane is pulled to one side.
 table bend(lane: Lane) -> F64 {
   :pudding_lane or :school_lane or :withy_lane => 30.0
-  :mill_lane or :station_road or :cottage_lane => 22.0
+  :mill_lane                                   => -10.0
+  :weir_street or :station_road or :cottage_lane => 22.0
   :high_street or :muck_lane or :hollow_way or :long_drove => -24.0
   else                                         => 12.0
 }

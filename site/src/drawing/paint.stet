@@ -71,3 +71,15 @@ pub fn line(pen: Pen, points: [Point], color: Str, width: F64) {
   for point in points { pen.line_to(point.x, point.y) }
   pen.stroke()
 }
+
+// Writes centered words, with a halo that lets them be read on anything.
+pub fn caption(pen: Pen, words: Str, at: Point, size: F64, halo: Str = paper) {
+  pen.font = "italic {size}px Georgia, 'Liberation Serif', serif"
+  pen.text_align = :center
+  pen.text_baseline = :middle
+  pen.stroke_style = halo
+  pen.line_width = size / 3.5
+  pen.stroke_text(words, at.x, at.y)
+  pen.fill_style = ink
+  pen.fill_text(words, at.x, at.y)
+}

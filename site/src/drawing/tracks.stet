@@ -1,0 +1,108 @@
+// How tracks look. A rut is opaque, with a lip of pale clay, so it cuts through those under it.
+import browser
+import random
+import ../rules/clay { Track, Vehicle }
+import ./courses { Course, wheels }
+import ./layout { Point, angle }
+import ./paint { Pen, line }
+
+// Draws as much of a track as has been laid, when its maker has gone this share of the way.
+pub fn draw_track(pen: Pen, course: Course, share: F64 = 1.0) {
+  draw_ruts(pen, course.track.vehicle, course.track.depth, wheel => course.pressed(wheel, share))
+}
+
+// `path_of` gives the points that a wheel presses, from its distance to the vehicle's middle.
+pub fn draw_ruts(pen: Pen, vehicle: Vehicle, depth: Int, path_of: fn(F64) -> List<Point>) {
+  pen.save()
+  pen.line_cap = :butt
+  if vehicle == :sheep {
+    trampling(pen, path_of(0.0))
+  } else {
+    for wheel in wheels(vehicle) { rut(pen, path_of(wheel), vehicle, depth) }
+  }
+
+  if vehicle == :milk_cart {
+    stamp(pen, path_of(0.0), horseshoe, "#6e5a48", 0.9, spacing: 3)
+  }
+
+  pen.restore()
+}
+
+// A deeper rut is wider and darker.
+pub fn rut_width(vehicle: Vehicle, depth: Int) -> F64 {
+  if vehicle == :milk_cart { 2.0 } else { 2.0 + 1.05 * F64(depth) }
+}
+
+pub fn rut_color(vehicle: Vehicle, depth: Int) -> Text {
+  if vehicle == :bicycle {
+    "hsl(14 58% {43 - 5 * depth}%)"
+  } else {
+    "hsl(30 20% {44 - 2 * depth}%)"
+  }
+}
+
+const herringbone = [Point(-0.5, -0.7), Point(0.4, 0), Point(-0.5, 0.7)]
+const block_edge = [Point(0, -0.9), Point(0, 0.9), Point(0, 0), Point(1.4, 0)]
+const slanted_bar = [Point(-0.6, -0.8), Point(0.6, 0.8)]
+const horseshoe = [Point(-2, -1.5), Point(0.6, -2), Point(2, 0), Point(0.6, 2), Point(-2, 1.5)]
+
+fn rut(pen: Pen, points: [Point], vehicle: Vehicle, depth: Int) {
+  width = rut_width(vehicle, depth)
+  line(pen, points, "#ecc79b", width + 2.0)
+  line(pen, points, rut_color(vehicle, depth), width)
+  match vehicle {
+    :bicycle => stamp(pen, points, herringbone, "#e3a877", 0.6, size: width / 2.0)
+    :post_van => stamp(pen, points, block_edge, "#c2a17c", 0.8, size: width / 2.0)
+    :tractor => stamp(pen, points, slanted_bar, "#c2a17c", 2.0, size: width / 2.0, spacing: 2)
+    else => {}
+  }
+}
+
+fn trampling(pen: Pen, points: [Point]) {
+  line(pen, points, "#b98c60", 38.0)
+  var rng = random.new(3)
+  pen.begin_path()
+  for i in 1..points.size {
+    for _ in 0..4 {
+      (x, y) = (rng.float() * 3.0, rng.float() * 33.0 - 17.0)
+      turn = angle(points[i - 1], points[i])
+      for toe in [0.0, 1.5] {
+        add_print(pen, [Point(x - 3.0, y + toe), Point(x - 0.6, y + toe)], points[i], turn, 1.0)
+      }
+    }
+  }
+
+  pen.stroke_style = "#6e5238"
+  pen.line_width = 1.0
+  pen.stroke()
+}
+
+// Repeats a print along a path, turned to face the way it goes.
+fn stamp(
+  pen: Pen,
+  points: [Point],
+  print: [Point],
+  color: Str,
+  width: F64,
+  size: F64 = 1.0,
+  spacing: Int = 1,
+) {
+  pen.begin_path()
+  for i in 1..points.size - 1 {
+    if i % spacing == 0 {
+      add_print(pen, print, points[i], angle(points[i - 1], points[i + 1]), size)
+    }
+  }
+
+  pen.stroke_style = color
+  pen.line_width = width
+  pen.stroke()
+}
+
+fn add_print(pen: Pen, print: [Point], at: Point, turn: F64, size: F64) {
+  (cos, sin) = (turn.cos() * size, turn.sin() * size)
+  for i, point in print {
+    (x, y) = (at.x + point.x * cos - point.y * sin, at.y + point.x * sin + point.y * cos)
+    if i == 0 { pen.move_to(x, y) } else { pen.line_to(x, y) }
+  }
+}
