@@ -1,5 +1,25 @@
+import ./game
+import ./rules/almanac { Day }
+import ./views/handlebars { Handlebars }
 import ./views/map { VillageMap }
 
 view Page() {
-  <main><VillageMap/></main>
+  <div class="light page">
+    <header class="masthead">
+      <h1>"Aunt Reads the Lane"</h1>
+      <ol class="days" aria-label="The week">
+        for day in Day.all {
+          <li aria-current={if day == game.day { "date" } else { "false" }}>
+            {day.title}
+          </li>
+        }
+      </ol>
+    </header>
+    <main class="table-top">
+      <div class="outdoors">
+        <VillageMap/>
+        <Handlebars/>
+      </div>
+    </main>
+  </div>
 }

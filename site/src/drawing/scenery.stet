@@ -29,7 +29,7 @@ pub fn draw_scenery(pen: Pen) {
 
 fn name_lane(pen: Pen, lane: Lane) {
   turn = heading(lane, 0.5)
-  aside = if lane.surface == :sheltered { 38.0 } else { 33.0 }
+  aside = if lane == :coal_hill { -33.0 } else { 34.0 }  // The church is on its usual side.
   placed(pen, lane_point(lane, 0.5, aside: aside), 1.0, () => {
     pen.rotate(if turn.cos() < -0.2 { turn + tau / 2.0 } else { turn })
     caption(pen, lane.title, Point(0, 0), 14.0, halo: "#c4d29b")

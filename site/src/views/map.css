@@ -1,2 +1,35 @@
-.map { position: relative; aspect-ratio: 1000 / 680; }
+.map {
+  position: relative;
+  aspect-ratio: 1000 / 680;
+  container-type: inline-size;
+  overflow: hidden;
+  border-radius: 10px;
+}
+
 canvas { position: absolute; inset: 0; width: 100%; height: 100%; }
+
+.pin { position: absolute; display: flex; translate: -50% -50%; white-space: nowrap; }
+
+.yard { width: 7cqw; height: 7cqw; min-height: 0; padding: 0; border-radius: 50%; background: none; }
+.yard::before { content: ""; position: absolute; inset: -2.5cqw; border-radius: 50%; }
+.yard.next { border: max(2px, 0.35cqw) dashed var(--plum); box-shadow: 0 0 1.4cqw 0.4cqw #fff8d6; }
+.yard.next:hover { border-style: solid; background: #fff8d699; }
+
+.sign {
+  display: flex;
+  align-items: center;
+  gap: 0.2em;
+  padding: 0.15em 0.45em;
+  border: 1px solid #8a7350;
+  border-radius: 0.35em;
+  background: var(--paper);
+  box-shadow: 0 1px 3px #0004;
+  font: bold max(9px, 1.55cqw) / 1.5 var(--font-heading);
+}
+
+.sign span { display: flex; }
+.sign .shut { opacity: 0.35; }
+
+@container (width < 560px) {
+  .sign span { font-size: 6px; }
+}

@@ -1,0 +1,71 @@
+// The game's state, and all the ways in which the player can change it.
+import ./rules/almanac { Day }
+import ./rules/errands { Errand, room }
+import ./rules/ride { Move, Refusal, Ride }
+import ./rules/village { Place }
+import ./rules/week { Week }
+
+pub var week = Week {}
+pub var ride = Ride()
+
+// What has been chosen for the next lane, and isn't yet on the bicycle.
+pub var taking: List<Errand> = []
+
+// Says what the last move did, or why it couldn't be made.
+pub var notice = ""
+
+pub live day = @week.today() else Day.friday
+pub live stored = @week.stored() + @ride.delivered()
+pub live load = @ride.rider.aboard + @taking
+
+// Whether it's still at the place where it starts, in or out of its hours.
+pub fn is_waiting(errand: Errand) -> Bool {
+  not @stored.has(errand) and not @ride.rider.taken.has(errand)
+}
+
+pub fn can_choose(errand: Errand) -> Bool {
+  @taking.has(errand) or (is_waiting(errand) and @ride.rider.can_take(errand) and @load.size < room)
+}
+
+pub fn choose(errand: Errand) {
+  if @taking.has(errand) {
+    @taking.retain(other => other != errand)
+  } else if can_choose(errand) {
+    @taking.push(errand)
+  }
+}
+
+pub fn ride_to(place: Place) {
+  if place != @ride.rider.place { make(:ride(place, @taking)) }
+}
+
+pub fn wait() { make(:wait) }
+
+fn make(move: Move) {
+  @ride.make(move) catch refusal {
+    @notice = explain(refusal)
+    return
+  }
+
+  rider = @ride.rider
+  @taking.retain(errand => rider.can_take(errand))
+  @notice = if move != :wait and @ride.legs.last() is some(leg) and not leg.delivered().is_empty() {
+    "You set down {leg.delivered().map(errand => errand.phrase).join(" and ")}."
+  } else {
+    ""
+  }
+}
+
+table explain(refusal: Refusal) -> Str {
+  :no_lane   => "That's more than one lane away. Choose a ringed place."
+  :too_late  => "You wouldn't be home by five."
+  :no_room   => "The bicycle is full."
+  :not_there => "That can't be taken now."
+}
+
+pub fn undo() {
+  last = copy @ride.moves.last() else return
+  @ride = Ride.of(@ride.moves[..@ride.moves.size - 1]) catch _ { panic("these moves were allowed") }
+  @taking = if last is :ride(_, taken) { taken } else { [] }
+  @notice = ""
+}

@@ -1,0 +1,41 @@
+// The map runs a little behind the game, so that each move can be watched. No rule depends on it.
+import browser
+import ./game
+import ./rules/evidence { events_at, moments_per_time }
+
+var played = 0.0
+
+live target = F64(game.ride.rider.time * moments_per_time)
+
+pub live playhead = min(@played, @target)
+
+task catch_up {
+  run while @played != @target
+
+  if window.match_media("(prefers-reduced-motion: reduce)").matches { @played = @target }
+  @played = @playhead
+  var last_frame = await Window.next_frame()
+  loop {
+    now = await Window.next_frame()
+    advance(min(now - last_frame, 250.0) / 1000.0)
+    last_frame = now
+  }
+}
+
+fn advance(seconds: F64) {
+  while @played < @target and duration() == 0.0 { @played = @played.floor() + 1.0 }
+
+  // It hurries when it's more than one move behind.
+  haste = ((@target - @played) / F64(moments_per_time)).clamp(1.0, 3.0)
+  next = if @played < @target { @played + haste * seconds / duration() } else { @target }
+  @played = min(next, @played.floor() + 1.0)
+}
+
+// How many seconds the current moment takes to show.
+fn duration() -> F64 {
+  match events_at(game.day, game.ride.legs, @played.floor().to_int_clamped()).first() {
+    none => 0.0
+    some(:shower) => 2.2
+    some(:passage(_)) => 0.65
+  }
+}

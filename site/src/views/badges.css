@@ -1,0 +1,11 @@
+.token {
+  display: inline-grid;
+  flex: none;
+  place-items: center;
+  width: 1.5em;
+  height: 1.5em;
+  border-radius: 50%;
+  color: #fff;
+}
+
+.token :global(svg) { width: 1em; height: 1em; }

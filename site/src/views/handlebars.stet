@@ -1,0 +1,65 @@
+// The controls under the map: the time, the load, and what can be done here.
+import icons { Icon }
+import ../game
+import ../rules/clock { day_length }
+import ../rules/errands { Errand, room }
+import ../rules/ride { depth_with }
+import ./badges { Token, hours }
+
+pub view Handlebars() {
+  live rider = game.ride.rider
+  live offers =
+    Errand.all.filter(errand => errand.source == @rider.place and game.is_waiting(errand))
+
+  <section class="sheet handlebars" aria-label="Your bicycle" tabindex="-1">
+    <div class="line">
+      <h2 id="whereabouts">"{clock.show(@rider.time)} at {@rider.place.phrase}"</h2>
+      <progress
+        aria-label="The day, from ten to five"
+        max={day_length}
+        value={@rider.time}
+      ></progress>
+      <button class="small" disabled={not @rider.has_time_for(@rider.place)} on.click={game.wait()}>
+        <Icon name={icons.hourglass}/>"Wait"
+      </button>
+      <button class="small" disabled={game.ride.moves.is_empty()} on.click={game.undo()}>
+        <Icon name={icons.undo_2}/>"Undo"
+      </button>
+    </div>
+    <div class="line offers">
+      for errand in @offers { <Offer errand={errand}/> }
+      if @offers.is_empty() { <p class="muted">{prompt()}</p> }
+    </div>
+    <div class="line">
+      <p id="load">{describe_load(game.load)}</p>
+      <p role="status">{game.notice}</p>
+    </div>
+  </section>
+}
+
+fn prompt() -> Str {
+  if game.ride.rider.time == day_length {
+    return "It's five o'clock, and she's putting on her boots."
+  }
+
+  "Choose a ringed place to ride to. Each lane takes half an hour."
+}
+
+view Offer(errand: Errand) {
+  <button
+    aria-label="Take {errand.phrase}"
+    aria-pressed={game.taking.has(errand)}
+    disabled={not game.can_choose(errand)}
+    on.click={game.choose(errand)}
+  >
+    <Token errand={errand}/>
+    "Take {errand.phrase}"
+    <small>"+{errand.weight}, {hours(errand)}"</small>
+  </button>
+}
+
+fn describe_load(load: [Errand]) -> Text {
+  what = if load.is_empty() { "nothing" } else { load.map(errand => errand.phrase).join(" and ") }
+  full = if load.size == room { ", which is all that fits" } else { "" }
+  "Carrying {what}{full}. Your track is {depth_with(load).with_noun("notch", "notches")} deep."
+}
