@@ -1,6 +1,7 @@
 import ./game
 import ./rules/almanac { Day }
 import ./views/handlebars { Handlebars }
+import ./views/lists { Lists }
 import ./views/map { VillageMap }
 
 view Page() {
@@ -20,6 +21,7 @@ view Page() {
         <VillageMap/>
         <Handlebars/>
       </div>
+      <Lists/>
     </main>
   </div>
 }

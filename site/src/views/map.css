@@ -8,8 +8,6 @@
 
 canvas { position: absolute; inset: 0; width: 100%; height: 100%; }
 
-.pin { position: absolute; display: flex; translate: -50% -50%; white-space: nowrap; }
-
 .yard { width: 7cqw; height: 7cqw; min-height: 0; padding: 0; border-radius: 50%; background: none; }
 .yard::before { content: ""; position: absolute; inset: -2.5cqw; border-radius: 50%; }
 .yard.next { border: max(2px, 0.35cqw) dashed var(--plum); box-shadow: 0 0 1.4cqw 0.4cqw #fff8d6; }

@@ -9,6 +9,7 @@ import ../playback
 import ../rules/errands { Errand }
 import ../rules/village { Place }
 import ./badges { Token, hours }
+import ./pins { Pin, Warnings }
 
 pub view VillageMap() {
   task paint {
@@ -33,20 +34,11 @@ pub view VillageMap() {
       height={map_height * sharpness}
       aria-hidden="true"
     ></canvas>
+    <Warnings/>
     for place in Place.all {
       <Sign place={place}/>
       <Yard place={place}/>
     }
-  </div>
-}
-
-view Pin(at: Point, children: view()) {
-  <div
-    class="pin"
-    style.left="{100.0 * at.x / map_width}%"
-    style.top="{100.0 * at.y / map_height}%"
-  >
-    children()
   </div>
 }
 

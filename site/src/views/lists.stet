@@ -1,0 +1,118 @@
+// What the player plans a day from: the errands, the aunt's notebook and the traffic.
+import icons { Icon }
+import widgets/tabs
+import ../game
+import ../rules/clay { Vehicle }
+import ../rules/clock
+import ../rules/errands { Errand, Theory, errands_for }
+import ../rules/notebook { Notebook }
+import ./badges { Token, hours, tint, vehicle_icon }
+
+table Leaf | title: Str {
+  errands  | "Errands and clues"
+  traffic  | "Today's traffic"
+}
+
+pub view Lists() {
+  var leaf = Leaf.errands
+
+  <aside class="sheet lists">
+    <tabs.Tabs
+      id="lists"
+      aria-label="Lists"
+      items={Leaf.all}
+      selected={@leaf}
+      on.select={@leaf = value}
+    >
+      view label(item) { {item.title} }
+    </tabs.Tabs>
+    <tabs.Panel id="lists">
+      match @leaf {
+        :errands => {
+          for theory in Theory.all { <Group theory={theory} notebook={game.week.notebook()}/> }
+          <Group theory={none} notebook={game.week.notebook()}/>
+        }
+        :traffic => <Traffic/>
+      }
+    </tabs.Panel>
+  </aside>
+}
+
+view Group(theory: Theory?, notebook: Notebook) {
+  <section class="group" style.border-color={tint(theory)}>
+    if theory is some(it) {
+      <header>
+        <h3 style.color={tint(theory)} class.struck={notebook.struck_out.has(it)}>
+          if it == :party { "Your surprise party" } else { {it.title} }
+        </h3>
+        <span class="standing">{standing(notebook, it)}</span>
+      </header>
+      if it.shunned is some(lane) {
+        <p>"Once she has a clue, leave no track in {lane.title}."</p>
+      } else {
+        <p>"Get all five to the barn by Friday."</p>
+      }
+    } else {
+      <h3>"Innocent lifts"</h3>
+    }
+    <ul>
+      for errand in errands_for(theory) {
+        <Row errand={errand} is_noted={notebook.clues.has(:errand(errand))}/>
+      }
+    </ul>
+  </section>
+}
+
+pub fn standing(notebook: Notebook, theory: Theory) -> Text {
+  if notebook.struck_out.has(theory) { return "struck out" }
+  clues = notebook.support(theory).with_noun("clue", "clues")
+  if notebook.favorite() == theory { "her theory, {clues}" } else { clues }
+}
+
+view Row(errand: Errand, is_noted: Bool) {
+  <li>
+    <Token errand={errand}/>
+    "{errand.title} "
+    <small>"+{errand.weight}"</small>
+    if is_noted { <mark>"noted"</mark> }
+    <small class="where">
+      if game.load.has(errand) {
+        <b>"on the bicycle"</b>
+      } else if game.stored.has(errand) {
+        <b>"✓ at {errand.destination.phrase}"</b>
+      } else if errand.theory is none {
+        "{errand.source.title} to {errand.destination.title}, {hours(errand)}"
+      } else {
+        "{errand.source.title}, {hours(errand)}"
+      }
+    </small>
+  </li>
+}
+
+view Traffic() {
+  for vehicle in Vehicle.all {
+    passings = game.day.traffic().filter(passing => passing.track.vehicle == vehicle)
+    if passings.is_empty() { continue }
+    <section class="group">
+      <h3><Icon name={vehicle_icon(vehicle)}/>" The {vehicle.title}"</h3>
+      <p>
+        if vehicle == :sheep {
+          "They trample out every earlier track."
+        } else {
+          "Leaves {vehicle.tread}."
+        }
+      </p>
+      <ul>
+        for passing in passings key passing.time {
+          <li class.struck={passing.time < game.ride.rider.time}>
+            {passing.track.lane.title}
+            <small class="where">{clock.show(passing.time)}</small>
+          </li>
+        }
+      </ul>
+    </section>
+  }
+  <p class="footnote">
+    "She knows all these times. If you set off at the same time as the traffic, it goes first, and your track lies on top."
+  </p>
+}
