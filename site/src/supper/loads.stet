@@ -1,0 +1,151 @@
+// What the aunt says about each load: how heavy it was, when it was fetched, and so what it was.
+import ../rules/clock
+import ../rules/errands { Errand, Theory }
+import ../rules/notebook { Reading }
+import ../rules/reconstruction { Leaning, reconstruct }
+import ../rules/ride { Leg }
+import ./dating { SeenLeg, bounds, seen_legs }
+import ./remark { Remark, listed, named, notches }
+
+pub fn about_loads(reading: Reading) -> List<Remark> {
+  seen = seen_legs(reading)
+  var remarks = List<Remark>()
+  for i, witness in seen {
+    fresh =
+      witness.leg.carried.filter(errand => not seen[..i].any(it => it.leg.carried.has(errand)))
+    if fresh.is_empty() { continue }
+    remarks.push(about_depth(seen.get(i - 1)?.leg, witness.leg))
+    for errand in fresh {
+      if about_time(reading, seen, errand) is some(remark) { remarks.push(remark) }
+      remarks.push(conclusion(reading, witness, errand))
+    }
+  }
+
+  remarks
+}
+
+fn about_depth(previous: Leg?, leg: Leg) -> Remark {
+  var words = "", route = List<Leg>()
+  if previous is some(earlier) {
+    words += "In {earlier.lane.title}, going to {earlier.to.phrase}, my knitting needle sinks {notches(earlier.track().depth)}. "
+    route.push(earlier)
+  }
+
+  shares = leg.carried.map(errand => "{errand.weight} from {errand.source.phrase}")
+  words += "In {leg.lane.title}, leaving {leg.from.phrase}, your track is {notches(leg.track().depth)} deep. "
+  words += "You and the bicycle account for 1. I make the rest {listed(shares)}."
+  route.push(leg)
+  Remark { heading: "The depth", words, exhibit: :depths(route.map(it => it.track())), route }
+}
+
+// The errands that differ from this one only in their hours, as far as a track can show.
+fn twins(errand: Errand) -> List<Errand> {
+  lookalikes(errand).filter(other => other.source == errand.source)
+}
+
+fn lookalikes(errand: Errand) -> List<Errand> {
+  Errand.all.filter(
+    other => other != errand
+      and other.weight == errand.weight
+      and other.destination == errand.destination
+  )
+}
+
+fn about_time(reading: Reading, seen: [SeenLeg], errand: Errand) -> Remark? {
+  found = bounds(seen, try reading.account.legs.find_where(leg => leg.taken.has(errand)))
+  telling = found.find_where(it => twins(errand).any(twin => it.rules_out(twin)))
+  bound = try found.get(telling else 0)
+  vehicle = bound.passing.track.vehicle
+  (lies, limit, miss) = if bound.is_on_top {
+    ("on top of", "earlier", "late")
+  } else {
+    ("under", "later", "early")
+  }
+
+  var words = "In {bound.sighting.track.lane.title} your track lies {lies} the {vehicle.title}'s, and the {vehicle.title} went by at {clock.show(bound.passing.time)}. "
+  words += "At half an hour a lane, I have you leaving {errand.source.phrase} no {limit} than {clock.show(bound.time)}."
+  missed = twins(errand).filter(twin => bound.rules_out(twin))
+  if not missed.is_empty() {
+    words += " That is too {miss} for {named(missed, last: "or")}."
+  }
+
+  Remark { heading: "The crossing", words, exhibit: :crossing(bound.sighting, vehicle) }
+}
+
+fn conclusion(reading: Reading, witness: SeenLeg, errand: Errand) -> Remark {
+  route = reading.account.legs.filter(leg => leg.carried.has(errand))
+  end = if reading.account.delivered().has(errand) {
+    "to {errand.destination.phrase}"
+  } else {
+    "all the way home"
+  }
+
+  lanes = listed(route.map(leg => "{leg.lane.title}"))
+  aside = if reading.before.clues.has(:errand(errand)) {
+    "Again! I shan't count it twice."
+  } else {
+    musing(errand)
+  }
+
+  Remark {
+    heading: "So: {errand.phrase}",
+    words: "{grounds(reading, errand)} I say you took {errand.phrase} {end}, by {lanes}. {aside}",
+    exhibit: :track(witness.sighting),
+    route,
+  }
+}
+
+// Why she settles on this errand, among any others that would have left the very same tracks.
+fn grounds(reading: Reading, errand: Errand) -> Text {
+  rivals = lookalikes(errand).filter(rival => could_replace(reading, rival, errand))
+  is_told = reading.story == :believed(errand)
+  if rivals.is_empty() {
+    return if is_told {
+      "The clay bears out your story."
+    } else {
+      "Of all that weighs so much, one answer fits best."
+    }
+  }
+
+  reason = if is_told {
+    "I have your word, and no track is against it"
+  } else if rivals.all(rival => reading.before.clues.has(:errand(rival))) {
+    "I have that in my notebook already"
+  } else if errand.theory is some(theory)
+      and theory == reading.before.favorite()
+      and reading.after.keeps(theory) {
+    "I have my theory to go on"
+  } else if errand.theory == Theory.party {
+    "I have a suspicious mind"
+  } else {
+    "one has to choose"
+  }
+
+  "The same tracks would do for {named(rivals, last: "or")}, but {reason}."
+}
+
+fn could_replace(reading: Reading, rival: Errand, errand: Errand) -> Bool {
+  if reading.account.rider.taken.has(rival) { return false }
+  other = reconstruct(reading.evidence, Leaning { noted: [errand] }, rival) else return false
+  not other.rider.taken.has(errand)
+}
+
+table musing(errand: Errand) -> Str {
+  :cake        => "One wonders how many candles it would hold."
+  :lanterns    => "Somebody expects company after dark."
+  :trestle     => "It seats twelve, and you are not twelve people."
+  :gramophone  => "You have never shown the least interest in the foxtrot."
+  :fiddler     => "He only knows one tune, and it ends in 'to you'."
+  :buns        => "No child wants yesterday's buns. Something else does."
+  :oats        => "You won't touch porridge, so whose breakfast is that?"
+  :hay         => "Bedding, or dinner. With some guests it is both."
+  :rope        => "Forty feet of it. That is for lashing, not skipping."
+  :barrels     => "Empty, and tightly bunged. Such things float."
+  :planks      => "Tarred on one side, I believe. The wet side."
+  :greasepaint => "White and red. I have arrested men in less."
+  :tent        => "Striped, too. One doesn't camp in stripes."
+  :drum        => "Nobody needs a drum roll unless they mean to do something rash."
+  :pip         => "That boy would go anywhere for a ride."
+  :dot         => "She does love to see the lambs."
+  :mrs_bunce   => "That was kind, with her knees."
+}
