@@ -42,5 +42,7 @@ ol, ul { padding: 0; list-style: none; }
 @media (width < 980px) {
   .page { padding-inline: 6px; }
   .table-top { grid-template-columns: minmax(0, 1fr); }
+  .outdoors { display: contents; }
+  .tally { order: 1; }
   .days li { padding-inline: 7px; }
 }

@@ -3,6 +3,7 @@ import ./rules/almanac { Day }
 import ./views/handlebars { Handlebars }
 import ./views/lists { Lists }
 import ./views/map { VillageMap }
+import ./views/supper { Deductions, Tally }
 
 view Page() {
   <div class="light page">
@@ -19,9 +20,13 @@ view Page() {
     <main class="table-top">
       <div class="outdoors">
         <VillageMap/>
-        <Handlebars/>
+        if game.reading is some(reading) { <Tally reading={reading}/> } else { <Handlebars/> }
       </div>
-      <Lists/>
+      if game.reading is some(reading) and game.remark is some(remark) {
+        <Deductions reading={reading} remark={remark}/>
+      } else {
+        <Lists/>
+      }
     </main>
   </div>
 }

@@ -4,6 +4,8 @@ import ./rules/errands { Errand, room }
 import ./rules/ride { Move, Refusal, Ride }
 import ./rules/village { Place }
 import ./rules/week { Week }
+import ./supper/remark { Remark }
+import ./supper/talk { remarks }
 
 pub var week = Week {}
 pub var ride = Ride()
@@ -14,7 +16,16 @@ pub var taking: List<Errand> = []
 // Says what the last move did, or why it couldn't be made.
 pub var notice = ""
 
-pub live day = @week.today() else Day.friday
+// At supper, the week already has tonight's evening, and `step` is the remark that she has reached.
+pub var is_supper = false
+pub var step = 0
+
+pub live reading = if @is_supper { @week.evenings.last()?.reading } else { none }
+pub live talk = if @reading is some(reading) { remarks(reading) } else { List<Remark>() }
+pub live remark = @talk.get(@step)
+pub live is_verdict = @step == @talk.size - 1
+
+pub live day = @reading?.evidence.day else (@week.today() else Day.friday)
 pub live stored = @week.stored() + @ride.delivered()
 pub live load = @ride.rider.aboard + @taking
 
@@ -68,4 +79,25 @@ pub fn undo() {
   @ride = Ride.of(@ride.moves[..@ride.moves.size - 1]) catch _ { panic("these moves were allowed") }
   @taking = if last is :ride(_, taken) { taken } else { [] }
   @notice = ""
+}
+
+pub fn have_supper(told: Errand?) {
+  if @is_supper or not @week.have_supper(@ride, told) { return }
+  @is_supper = true
+  @step = 0
+  @notice = ""
+}
+
+pub fn turn_to(remark_number: Int) {
+  if 0 <= remark_number < @talk.size { @step = remark_number }
+}
+
+pub fn go_to_bed() {
+  @is_supper = false
+  @ride = Ride()
+}
+
+pub fn try_again() {
+  if @is_supper { _ = @week.evenings.pop() }
+  go_to_bed()
 }

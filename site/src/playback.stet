@@ -1,13 +1,17 @@
 // The map runs a little behind the game, so that each move can be watched. No rule depends on it.
 import browser
 import ./game
+import ./rules/clock { day_length }
 import ./rules/evidence { events_at, moments_per_time }
 
 var played = 0.0
 
-live target = F64(game.ride.rider.time * moments_per_time)
+// An early supper doesn't stop the rest of the day's traffic and weather.
+live time = if game.is_supper { day_length } else { game.ride.rider.time }
+live target = F64(@time * moments_per_time)
 
 pub live playhead = min(@played, @target)
+pub live is_playing = @played < @target
 
 task catch_up {
   run while @played != @target
@@ -26,7 +30,7 @@ fn advance(seconds: F64) {
   while @played < @target and duration() == 0.0 { @played = @played.floor() + 1.0 }
 
   // It hurries when it's more than one move behind.
-  haste = ((@target - @played) / F64(moments_per_time)).clamp(1.0, 3.0)
+  haste = ((@target - @played) / F64(moments_per_time)).clamp(1.0, 4.0)
   next = if @played < @target { @played + haste * seconds / duration() } else { @target }
   @played = min(next, @played.floor() + 1.0)
 }

@@ -1,5 +1,6 @@
 // Steps that the page tests share.
 import test_tabs { BrowserTab, open_tab }
+import ./rules/errands { Errand }
 import ./rules/rides { moves }
 
 pub fn start() -> BrowserTab {
@@ -18,4 +19,17 @@ pub fn follow(tab: BrowserTab, plan: Str) {
       }
     }
   }
+}
+
+pub fn sit_down(tab: BrowserTab, told: Errand? = none) {
+  tab.click("Stay in for supper")
+  if told is some(errand) { tab.click("I took {errand.phrase}") }
+  tab.click("Sit down")
+}
+
+pub fn play_day(tab: BrowserTab, plan: Str, told: Errand? = none) {
+  follow(tab, plan)
+  sit_down(tab, told: told)
+  tab.click("Skip to her theory")
+  tab.click("Go to bed")
 }

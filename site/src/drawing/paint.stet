@@ -7,6 +7,7 @@ pub type Pen = CanvasRenderingContext2D
 
 pub const ink = "#33261c"
 pub const paper = "#fbf4e2"
+pub const plum = "#5b3f86"
 pub const red_pencil = "#b3261e"
 
 // A canvas has this many pixels to each unit of its picture, so that it's sharp on any screen.

@@ -115,7 +115,7 @@ fn cobbles(pen: Pen, lane: Lane, edit rng: Rng) {
   }
 }
 
-fn gravel(pen: Pen, middle: Point, edit rng: Rng) {
+pub fn gravel(pen: Pen, middle: Point, edit rng: Rng) {
   disc(pen, middle, yard_radius + 1.5, "#a3946f")
   disc(pen, middle, yard_radius, "#e4d9bb")
   for _ in 0..110 {

@@ -33,7 +33,7 @@ fn about_depth(previous: Leg?, leg: Leg) -> Remark {
 
   shares = leg.carried.map(errand => "{errand.weight} from {errand.source.phrase}")
   words += "In {leg.lane.title}, leaving {leg.from.phrase}, your track is {notches(leg.track().depth)} deep. "
-  words += "You and the bicycle account for 1. I make the rest {listed(shares)}."
+  words += "You and the bicycle account for 1. The rest is load, and I make it {listed(shares)}."
   route.push(leg)
   Remark { heading: "The depth", words, exhibit: :depths(route.map(it => it.track())), route }
 }

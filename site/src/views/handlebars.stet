@@ -5,8 +5,11 @@ import ../rules/clock { day_length }
 import ../rules/errands { Errand, room }
 import ../rules/ride { depth_with }
 import ./badges { Token, hours }
+import ./supper { StoryDialog }
 
 pub view Handlebars() {
+  var is_going_in = false
+
   live rider = game.ride.rider
   live offers =
     Errand.all.filter(errand => errand.source == @rider.place and game.is_waiting(errand))
@@ -29,12 +32,18 @@ pub view Handlebars() {
     <div class="line offers">
       for errand in @offers { <Offer errand={errand}/> }
       if @offers.is_empty() { <p class="muted">{prompt()}</p> }
+      if @rider.place == :home {
+        <button class.primary={not game.ride.moves.is_empty()} on.click={@is_going_in = true}>
+          <Icon name={icons.soup}/>"Stay in for supper"
+        </button>
+      }
     </div>
     <div class="line">
       <p id="load">{describe_load(game.load)}</p>
       <p role="status">{game.notice}</p>
     </div>
   </section>
+  if @is_going_in { <StoryDialog on.close={@is_going_in = false}/> }
 }
 
 fn prompt() -> Str {

@@ -6,7 +6,9 @@
   border-radius: 10px;
 }
 
-canvas { position: absolute; inset: 0; width: 100%; height: 100%; }
+.layer { position: absolute; inset: 0; width: 100%; height: 100%; }
+.scenery { transition: filter 1.2s; }
+.dusk { filter: sepia(0.45) saturate(0.8) brightness(0.88); }
 
 .yard { width: 7cqw; height: 7cqw; min-height: 0; padding: 0; border-radius: 50%; background: none; }
 .yard::before { content: ""; position: absolute; inset: -2.5cqw; border-radius: 50%; }

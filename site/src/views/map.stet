@@ -1,43 +1,40 @@
-// The map is two canvases, with the places' buttons and signs laid over them.
-import browser
+// The map is a pile of canvases, with the places' buttons and signs laid over them.
 import ../drawing/layout { Point, map_height, map_width, yard }
-import ../drawing/paint { fresh_pen, sharpness }
-import ../drawing/scene { draw_day }
-import ../drawing/scenery { draw_scenery }
 import ../game
 import ../playback
 import ../rules/errands { Errand }
 import ../rules/village { Place }
 import ./badges { Token, hours }
+import ./picture { Picture }
 import ./pins { Pin, Warnings }
 
 pub view VillageMap() {
-  task paint {
-    restart on game.day, game.ride, playback.playhead
-
-    await next_draw()
-    pen = fresh_pen(document.element("canvas#tracks")) else return
-    draw_day(pen, game.day, game.ride.legs, playback.playhead)
-  }
-
   <div class="map">
-    <canvas
-      width={map_width * sharpness}
-      height={map_height * sharpness}
+    <Picture
+      class="layer scenery"
+      class.dusk={game.is_supper}
+      subject={:scenery}
       role="img"
       aria-label="A map of the village"
-      on.mount={if fresh_pen(element) is some(pen) { draw_scenery(pen) }}
-    ></canvas>
-    <canvas
+    />
+    <Picture
       id="tracks"
-      width={map_width * sharpness}
-      height={map_height * sharpness}
+      class="layer"
+      subject={:day(game.day, game.ride.legs, playback.playhead)}
       aria-hidden="true"
-    ></canvas>
-    <Warnings/>
-    for place in Place.all {
-      <Sign place={place}/>
-      <Yard place={place}/>
+    />
+    if game.reading is some(reading) and game.remark is some(remark) and not playback.is_playing {
+      <Picture
+        id="tracing"
+        class="layer"
+        subject={:tracing(remark, reading.evidence)}
+        aria-hidden="true"
+      />
+    }
+    for place in Place.all { <Sign place={place}/> }
+    if not game.is_supper {
+      <Warnings/>
+      for place in Place.all { <Yard place={place}/> }
     }
   </div>
 }
@@ -75,7 +72,7 @@ view Sign(place: Place) {
     <div class="sign">
       {place.title}
       for errand in Errand.all {
-        if errand.source == place and game.is_waiting(errand) {
+        if errand.source == place and game.is_waiting(errand) and not game.is_supper {
           <span
             class.shut={not errand.is_open(game.ride.rider.time)}
             title="{errand.title}, {hours(errand)}"

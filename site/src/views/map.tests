@@ -1,6 +1,6 @@
 import test_tabs { BrowserTab, TestColor, css, wait }
 import ../drawing/courses { Course }
-import ../playing { follow, start }
+import ../playing { follow, play_day, sit_down, start }
 import ../rules/clay { Track, Vehicle }
 import ../rules/village { Lane }
 
@@ -38,4 +38,31 @@ test "Undo takes a track off the map" {
   expect is_bicycle(color_at(tab, course(:cottage_lane, :bicycle, 0).point(0.5)))
   tab.click("Undo")
   expect color_at(tab, course(:cottage_lane, :bicycle, 0).point(0.5)).a == 0
+}
+
+test "rain takes the same tracks from the map as from the aunt" {
+  tab = start()
+  for _ in 0..2 { play_day(tab, "") }
+  in_the_open = course(:pudding_lane, :bicycle, 0).point(0.5)
+  under_trees = course(:hollow_way, :bicycle, 0).point(0.5)
+  follow(tab, "bakery green church barn")
+  expect tab.is_visible("Rain at 12:30") and is_bicycle(color_at(tab, in_the_open))
+  follow(tab, "mill")
+  expect color_at(tab, in_the_open).a == 0 and is_bicycle(color_at(tab, under_trees))
+  expect color_at(tab, course(:withy_lane, :bicycle, 0).point(0.5)).a == 0
+
+  // She finds the two lanes under the trees, and the two that are ridden after the shower.
+  follow(tab, "green home")
+  sit_down(tab)
+  expect tab.has_text(css("#words"), "I found 4 lengths")
+}
+
+test "an early supper doesn't save a track from the afternoon's rain" {
+  tab = start()
+  for _ in 0..2 { play_day(tab, "") }
+  follow(tab, "green school home")
+  spot = course(:conker_lane, :bicycle, 0).point(0.5)
+  expect is_bicycle(color_at(tab, spot))
+  sit_down(tab)
+  expect color_at(tab, spot).a == 0 and tab.has_text(css("#words"), "no trace at all")
 }

@@ -1,0 +1,43 @@
+// The aunt's pencil marks on the map. Her line is broken where she has no track to go on.
+import browser
+import ../rules/evidence { Evidence, kept_from }
+import ../rules/ride { Leg }
+import ../supper/remark { Remark }
+import ./exhibits { spot }
+import ./layout { Point, along_from, angle, lane_point }
+import ./paint { Pen, circle, disc, ink, line, paper, placed, plum, stroke }
+
+pub fn draw_tracing(pen: Pen, remark: Remark, evidence: Evidence) {
+  for leg in remark.route {
+    arrow(pen, leg, leg.time >= kept_from(evidence.day, leg.lane))
+  }
+
+  if spot(remark.exhibit, evidence.tracks) is some(at) {
+    placed(pen, at, 1.0, () => magnifier(pen))
+  }
+}
+
+// An arrow keeps to the left verge, so that it hides no track, nor an arrow going the other way.
+fn arrow(pen: Pen, leg: Leg, is_seen: Bool) {
+  aside = if leg.from == leg.lane.start { -22.0 } else { 22.0 }
+  points = List.filled_by(13, i => {
+    lane_point(leg.lane, along_from(leg.lane, leg.from, 0.23 + 0.045 * F64(i)), aside: aside)
+  })
+
+  for (color, width) in [(paper, 8.0), (plum, 4.0)] {
+    if not is_seen { pen.set_line_dash([3, 12]) }
+    line(pen, points, color, width)
+    pen.set_line_dash([])
+    placed(pen, points[12], 1.0, () => {
+      pen.rotate(angle(points[11], points[12]))
+      stroke(pen, "M-10 -7 L1 0 L-10 7", color, width)
+    })
+  }
+}
+
+fn magnifier(pen: Pen) {
+  disc(pen, Point(0, 0), 34.0, "#ffffff38")
+  stroke(pen, "M26 26 l30 30", ink, 11.0)
+  stroke(pen, circle(0, 0, 34), ink, 7.0)
+  stroke(pen, circle(0, 0, 34), "#f0cf72", 4.0)
+}

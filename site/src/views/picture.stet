@@ -1,0 +1,56 @@
+// A canvas for any of the game's pictures, which is painted again whenever its subject changes.
+import browser
+import ../drawing/exhibits { draw_exhibit, exhibit_height, exhibit_width }
+import ../drawing/layout { Point, map_height, map_width }
+import ../drawing/paint { Pen, fresh_pen, placed, sharpness }
+import ../drawing/scene { draw_day }
+import ../drawing/scenery { draw_scenery }
+import ../drawing/sketches { draw_aunt }
+import ../drawing/tracing { draw_tracing }
+import ../rules/almanac { Day }
+import ../rules/evidence { Evidence }
+import ../rules/ride { Leg }
+import ../supper/remark { Exhibit, Remark }
+
+pub type Subject =
+  | scenery
+  | day(Day, List<Leg>, F64)
+  | tracing(Remark, Evidence)
+  | exhibit(Exhibit, Evidence)
+  | aunt
+
+fn Subject.size(self) -> (F64, F64) {
+  match self {
+    :exhibit(_, _) => (exhibit_width, exhibit_height)
+    :aunt => (80.0, 80.0)
+    else => (map_width, map_height)
+  }
+}
+
+fn Subject.draw(self, pen: Pen) {
+  match self {
+    :scenery => draw_scenery(pen)
+    :day(day, legs, playhead) => draw_day(pen, day, legs, playhead)
+    :tracing(remark, evidence) => draw_tracing(pen, remark, evidence)
+    :exhibit(exhibit, evidence) => draw_exhibit(pen, exhibit, evidence.tracks)
+    :aunt => placed(pen, Point(40, 80), 1.0, () => draw_aunt(pen))
+  }
+}
+
+pub view Picture(subject: Subject, ...canvas) {
+  var mounted: HTMLCanvasElement? = none
+
+  task paint {
+    restart on subject, @mounted is none
+
+    pen = fresh_pen(@mounted else return) else return
+    subject.draw(pen)
+  }
+
+  <canvas
+    width={subject.size().0 * sharpness}
+    height={subject.size().1 * sharpness}
+    on.mount={@mounted = element}
+    ...
+  ></canvas>
+}

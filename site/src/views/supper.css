@@ -1,0 +1,24 @@
+.speaker { display: flex; align-items: center; justify-content: start; gap: 14px; }
+.speaker h2 { font-size: 1.45rem; }
+.portrait { flex: none; width: 72px; border-radius: 50%; background: #ead9ac; }
+small { color: #6b5d4b; }
+
+.buttons { display: flex; flex-wrap: wrap; justify-content: space-between; gap: 6px; }
+footer.buttons { margin-top: auto; }
+
+.story { width: 42rem; max-width: 96vw; background: var(--paper); }
+.stories { display: grid; grid-template-columns: repeat(auto-fill, minmax(11.5rem, 1fr)); gap: 4px; margin: 14px 0; padding: 0; border: 0; }
+.stories label { display: flex; align-items: center; gap: 7px; padding: 5px 7px; border-radius: 8px; cursor: pointer; }
+.stories label:first-child { grid-column: 1 / -1; }
+.stories label:hover, .stories label:has(:checked) { background: #ead9ac; }
+.stories small { display: block; font-size: 0.78rem; }
+
+.deductions { display: flex; flex-direction: column; gap: 14px; }
+.exhibit { width: 100%; max-width: 30rem; border-radius: 6px; box-shadow: 0 0 0 1px #8a7350, 0 2px 6px #0003; }
+#words { font-size: 1.2rem; line-height: 1.45; }
+
+.tally { display: flex; flex-direction: column; gap: 10px; min-height: 122px; }
+.tally ul { display: grid; grid-template-columns: repeat(auto-fit, minmax(8.5rem, 1fr)); gap: 8px; }
+.tally li { margin: 0; padding: 3px 10px; border-left: 3px solid; line-height: 1.3; }
+.tally b { display: block; }
+.favorite { background: #f3e2ae; }

@@ -1,0 +1,116 @@
+// Supper: the child's chance to tell a story, and then the aunt's deductions, one at a time.
+import icons { Icon }
+import widgets/dialog
+import ../game
+import ../rules/errands { Errand, Theory }
+import ../rules/notebook { Notebook, Reading }
+import ../supper/remark { Remark, named }
+import ./badges { Token, hours, tint }
+import ./lists { standing }
+import ./picture { Picture }
+
+pub view StoryDialog(on.close) {
+  var told: Errand? = none
+
+  <dialog.Dialog class="story" aria-label="Supper" on.close={on.close()}>
+    <header class="speaker">
+      <Picture class="portrait" subject={:aunt} aria-hidden="true"/>
+      <h2>"“And what did you carry today?”"</h2>
+    </header>
+    <p>
+      "You may name one thing, true or not. She believes it if the tracks allow. If they don't, the fib is a clue to the party."
+    </p>
+    if not game.ride.rider.taken.is_empty() {
+      <p id="truth"><i>"Between ourselves, it was {named(game.ride.rider.taken)}."</i></p>
+    }
+    <fieldset class="stories" aria-label="Your story">
+      <label>
+        <input type="radio" name="story" checked={@told is none} on.change={@told = none}/>
+        "Say nothing"
+      </label>
+      for errand in Errand.all {
+        if errand.theory == Theory.party { continue }
+        <label>
+          <input
+            type="radio"
+            name="story"
+            aria-label="I took {errand.phrase}"
+            checked={@told == errand}
+            on.change={@told = errand}
+          />
+          <Token errand={errand}/>
+          <span>
+            {errand.title}<small>"+{errand.weight}, {errand.source.title}, {hours(errand)}"</small>
+          </span>
+        </label>
+      }
+    </fieldset>
+    <footer class="buttons">
+      <button on.click={on.close()}>"Not yet"</button>
+      <button class="primary" on.click={game.have_supper(@told)}>"Sit down"</button>
+    </footer>
+  </dialog.Dialog>
+}
+
+pub view Deductions(reading: Reading, remark: Remark) {
+  <aside class="sheet deductions" aria-label="Supper">
+    <header class="speaker">
+      <Picture class="portrait" subject={:aunt} aria-hidden="true"/>
+      <div>
+        <small>"{game.day.title}'s supper, {game.step + 1} of {game.talk.size}"</small>
+        <h2 id="heading">{remark.heading}</h2>
+      </div>
+    </header>
+    <Picture
+      id="exhibit"
+      class="exhibit"
+      subject={:exhibit(remark.exhibit, reading.evidence)}
+      role="img"
+      aria-label="Her sketch: {remark.heading}"
+    />
+    <p id="words" aria-live="polite">"“{remark.words}”"</p>
+    if game.is_verdict {
+      <div class="buttons">
+        <button on.click={game.try_again()}>
+          <Icon name={icons.undo_2}/>"Try {game.day.title} again"
+        </button>
+        <button class="primary" autofocus on.click={game.go_to_bed()}>
+          <Icon name={icons.moon}/>"Go to bed"
+        </button>
+      </div>
+    }
+    <footer class="buttons">
+      <button disabled={game.step == 0} on.click={game.turn_to(game.step - 1)}>"Back"</button>
+      <button class="ghost" disabled={game.is_verdict} on.click={game.turn_to(game.talk.size - 1)}>
+        "Skip to her theory"
+      </button>
+      <button
+        class="primary"
+        autofocus
+        disabled={game.is_verdict}
+        on.click={game.turn_to(game.step + 1)}
+      >
+        "Go on, Aunt"
+      </button>
+    </footer>
+  </aside>
+}
+
+// Her notebook shows tonight's clues only once she has given her verdict.
+pub view Tally(reading: Reading) {
+  live notebook = if game.is_verdict { reading.after } else { reading.before }
+
+  <section class="sheet tally" aria-label="Her notebook">
+    <ul>
+      for theory in Theory.all {
+        <li style.border-color={tint(theory)} class.favorite={@notebook.favorite() == theory}>
+          <b style.color={tint(theory)}>"{theory.title} "</b>
+          {standing(@notebook, theory)}
+        </li>
+      }
+    </ul>
+    <p class="muted">
+      "Her arrows are solid where she has a track to follow, and dotted where she's guessing."
+    </p>
+  </section>
+}

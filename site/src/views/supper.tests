@@ -1,0 +1,82 @@
+import test_tabs { BrowserTab, css }
+import ../playing { follow, play_day, sit_down, start }
+
+with test_tabs
+
+const early_buns = "bakery buns green mill barn mill green home"
+const late_cake = "wait wait wait wait wait bakery cake green mill barn mill green home"
+
+fn listen_until(tab: BrowserTab, heading: Str) {
+  while tab.texts(css("#heading")) != [heading] { tab.click("Go on, Aunt") }
+}
+
+test "she goes from tread to depth to crossing to theory, and notes the clue" {
+  tab = start()
+  follow(tab, early_buns)
+  sit_down(tab)
+  expect tab.has_text(css("#words"), "I found 7 lengths")
+  listen_until(tab, "The depth")
+  expect tab.has_text(
+    css("#words"),
+    "In Bun Alley, leaving the bakery, your track is 2 notches deep.",
+  )
+  listen_until(tab, "So: the stale buns")
+  expect tab.texts(css(".tally li"))[1] == "A hidden goat 0 clues"
+  tab.click("Back")
+  expect tab.texts(css("#heading")) == ["The crossing"]
+  listen_until(tab, "My theory")
+  expect tab.texts(css(".tally li"))[..2]
+    == ["A birthday party 0 clues", "A hidden goat her theory, 1 clue"]
+  tab.click("Go to bed")
+  expect tab.texts(css("[aria-current=date]")) == ["Tuesday"]
+  expect tab.texts(css(".lists li", showing: "noted")) == ["Stale buns +1 noted ✓ at the barn"]
+  follow(tab, "bakery")
+  expect tab.count(css(".offers button")) == 1
+}
+
+test "her close-up shows the same track on top as her words do" {
+  is_late = each(false, true)
+  tab = start()
+  follow(tab, if is_late { late_cake } else { early_buns })
+  sit_down(tab)
+  listen_until(tab, "The crossing")
+  expect tab.has_text(css("#words"), if is_late { "lies on top of the" } else { "lies under the" })
+
+  // The crossing is in the middle. The bicycle's ruts are red-brown, and the van's are gray-brown.
+  box = tab.bounding_box(css("#exhibit"))
+  color = tab.color_at(css("#exhibit"), box.width / 2.0, box.height / 2.0)
+  expect (color.r - color.g > 45) == is_late
+}
+
+test "a fib that's caught counts toward the party, and trying again forgets it" {
+  tab = start()
+  follow(tab, late_cake)
+  sit_down(tab, told: :buns)
+  tab.click("Skip to her theory")
+  expect tab.has_text(css("#words"), "Consider a fib and the cake.")
+  tab.click("Try Monday again")
+  expect tab.texts(css(".standing")) == ["0 clues", "0 clues", "0 clues", "0 clues"]
+  expect tab.texts(css(".lists li", showing: "Cake")) == ["Cake +1 Bakery, from 1:00"]
+}
+
+test "a story that's chosen and then walked away from isn't told" {
+  tab = start()
+  tab.click("Stay in for supper")
+  tab.click("I took the hay")
+  tab.click("Not yet")
+  play_day(tab, "green home")
+  expect tab.texts(css(".standing"))[0] == "0 clues"
+}
+
+test "she gives up the goat when she finds a track in its lane" {
+  tab = start()
+  play_day(tab, early_buns)
+  play_day(tab, "")
+  follow(tab, "green church barn mill green home")
+  sit_down(tab)
+  listen_until(tab, "I was wrong")
+  expect tab.has_text(css("#words"), "here is your track, in Hollow Way")
+  listen_until(tab, "My theory")
+  expect tab.has_text(css("#words"), "I have no theory")
+  expect tab.texts(css(".tally li"))[1] == "A hidden goat struck out"
+}
