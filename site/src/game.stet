@@ -25,6 +25,7 @@ pub live talk = if @reading is some(reading) { remarks(reading) } else { List<Re
 pub live remark = @talk.get(@step)
 pub live is_verdict = @step == @talk.size - 1
 
+pub live is_over = @week.today() is none and not @is_supper
 pub live day = @reading?.evidence.day else (@week.today() else Day.friday)
 pub live stored = @week.stored() + @ride.delivered()
 pub live load = @ride.rider.aboard + @taking
@@ -99,5 +100,10 @@ pub fn go_to_bed() {
 
 pub fn try_again() {
   if @is_supper { _ = @week.evenings.pop() }
+  go_to_bed()
+}
+
+pub fn start_over() {
+  @week = Week {}
   go_to_bed()
 }

@@ -1,5 +1,6 @@
 // A canvas for any of the game's pictures, which is painted again whenever its subject changes.
 import browser
+import ../drawing/birthday { draw_birthday }
 import ../drawing/exhibits { draw_exhibit, exhibit_height, exhibit_width }
 import ../drawing/layout { Point, map_height, map_width }
 import ../drawing/paint { Pen, fresh_pen, placed, sharpness }
@@ -8,6 +9,7 @@ import ../drawing/scenery { draw_scenery }
 import ../drawing/sketches { draw_aunt }
 import ../drawing/tracing { draw_tracing }
 import ../rules/almanac { Day }
+import ../rules/errands { Errand }
 import ../rules/evidence { Evidence }
 import ../rules/ride { Leg }
 import ../supper/remark { Exhibit, Remark }
@@ -18,6 +20,7 @@ pub type Subject =
   | tracing(Remark, Evidence)
   | exhibit(Exhibit, Evidence)
   | aunt
+  | birthday(stored: List<Errand>, is_surprised: Bool)
 
 fn Subject.size(self) -> (F64, F64) {
   match self {
@@ -34,6 +37,7 @@ fn Subject.draw(self, pen: Pen) {
     :tracing(remark, evidence) => draw_tracing(pen, remark, evidence)
     :exhibit(exhibit, evidence) => draw_exhibit(pen, exhibit, evidence.tracks)
     :aunt => placed(pen, Point(40, 80), 1.0, () => draw_aunt(pen))
+    :birthday(stored, is_surprised) => draw_birthday(pen, stored, is_surprised)
   }
 }
 

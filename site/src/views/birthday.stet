@@ -1,0 +1,63 @@
+// Saturday, when the barn is opened and the week's two versions are compared.
+import ../game
+import ../rules/errands { Errand, Theory }
+import ../rules/week { Week }
+import ../supper/remark { named }
+import ./picture { Picture }
+
+pub view Birthday(week: Week) {
+  <div class="outdoors">
+    <Picture
+      id="barn"
+      class="barn"
+      subject={:birthday(week.stored(), week.outcome() is :surprised(_))}
+      role="img"
+      aria-label="The barn on her birthday"
+    />
+    <section class="sheet finale">
+      <p id="last-words">"“{last_words(week)}”"</p>
+    </section>
+  </div>
+  <aside class="sheet summing-up">
+    <h2 id="outcome" tabindex="-1" autofocus>{headline(week)}</h2>
+    <p id="score">{score(week)}</p>
+    <ol>
+      for evening in week.evenings key evening.reading.evidence.day {
+        <li>
+          <h3>{evening.reading.evidence.day.title}</h3>
+          <p>"You carried {or_nothing(evening.ride.rider.taken)}."</p>
+          <p class="hers">"She read {or_nothing(evening.reading.account.rider.taken)}."</p>
+        </li>
+      }
+    </ol>
+    <button class="primary" on.click={game.start_over()}>"Play another week"</button>
+  </aside>
+}
+
+fn or_nothing(errands: [Errand]) -> Text {
+  if errands.is_empty() { "nothing" } else { named(errands) }
+}
+
+fn headline(week: Week) -> Str {
+  match week.outcome() {
+    :surprised(_) if week.notebook().support(:party) == 0 => "The perfect crime"
+    :surprised(_) => "Surprise!"
+    :guessed => "She knew all along"
+    :peeked => "She looked in the barn"
+    :unready => "Not quite a party"
+  }
+}
+
+fn score(week: Week) -> Text {
+  clues = week.notebook().support(:party).with_noun("clue", "clues")
+  "You fetched {week.stored().count(errand => errand.theory == Theory.party)} of the 5 things, and she found {clues} to the party."
+}
+
+fn last_words(week: Week) -> Text {
+  match week.outcome() {
+    :surprised(theory) => "But where is the {theory.name}? I had it all worked out! Thirty-one years at the Yard, and I have been led up the lane by a child on a bicycle. I have never been so proud."
+    :guessed => "Good heavens, a party! There, I have been practising that. It was all in the clay, my dear. Next year, give me something else to think about."
+    :peeked => "I confess that I came and looked last night. You left me with no theory at all, and a detective can't sleep on that. Next year, try a red herring."
+    :unready => "For me? How very dear of you. It lacks only {named(week.missing())}. We shall manage, and next year you will know the lanes better."
+  }
+}
