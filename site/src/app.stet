@@ -1,3 +1,4 @@
+import widgets/dialog
 import ./game
 import ./rules/almanac { Day }
 import ./views/birthday { Birthday }
@@ -11,11 +12,25 @@ view Page() {
     <header class="masthead">
       <h1>"Aunt Reads the Lane"</h1>
       <Days/>
+      <button class="small" disabled={game.is_fresh} on.click={await start_over()}>
+        "Start over"
+      </button>
     </header>
     <main class="table-top">
       if game.is_over { <Birthday week={game.week}/> } else { <Weekday/> }
     </main>
+    <dialog.ConfirmDialog/>
   </div>
+}
+
+fn start_over() {
+  is_sure = await dialog.confirm(
+    "Go back to Monday morning?",
+    detail: "The barn will be empty, and so will her notebook.",
+    accept: "Start the week again",
+    is_destructive: true,
+  )
+  if is_sure { game.start_over() }
 }
 
 view Days() {

@@ -1,5 +1,7 @@
 // The game's state, and all the ways in which the player can change it.
+import storage
 import ./rules/almanac { Day }
+import ./rules/diary { Diary }
 import ./rules/errands { Errand, room }
 import ./rules/ride { Move, Refusal, Ride }
 import ./rules/village { Place }
@@ -30,6 +32,24 @@ pub live day = @reading?.evidence.day else (@week.today() else Day.friday)
 pub live stored = @week.stored() + @ride.delivered()
 pub live load = @ride.rider.aboard + @taking
 
+live diary = Diary.of(@week, @ride, @is_supper)
+live saved = storage.slot("diary", Diary {}, on.outside_change: restore())
+
+pub live is_fresh = @diary == Diary {}
+
+task restore_at_start { restore() }
+
+fn restore() {
+  replayed = @saved.value.replay()
+  @is_supper = replayed is not none and @saved.value.is_supper
+  (@week, @ride) = replayed else (Week {}, Ride())
+  @step = 0
+  @taking = []
+  @notice = ""
+}
+
+fn save() { @saved.set(@diary) }
+
 // Whether it's still at the place where it starts, in or out of its hours.
 pub fn is_waiting(errand: Errand) -> Bool {
   not @stored.has(errand) and not @ride.rider.taken.has(errand)
@@ -59,6 +79,7 @@ fn make(move: Move) {
     return
   }
 
+  save()
   rider = @ride.rider
   @taking.retain(errand => rider.can_take(errand))
   @notice = if move != :wait and @ride.legs.last() is some(leg) and not leg.delivered().is_empty() {
@@ -80,13 +101,14 @@ pub fn undo() {
   @ride = Ride.of(@ride.moves[..@ride.moves.size - 1]) catch _ { panic("these moves were allowed") }
   @taking = if last is :ride(_, taken) { taken } else { [] }
   @notice = ""
+  save()
 }
 
 pub fn have_supper(told: Errand?) {
   if @is_supper or not @week.have_supper(@ride, told) { return }
   @is_supper = true
   @step = 0
-  @notice = ""
+  save()
 }
 
 pub fn turn_to(remark_number: Int) {
@@ -96,6 +118,9 @@ pub fn turn_to(remark_number: Int) {
 pub fn go_to_bed() {
   @is_supper = false
   @ride = Ride()
+  @taking = []
+  @notice = ""
+  save()
 }
 
 pub fn try_again() {
