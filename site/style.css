@@ -32,17 +32,20 @@ ol, ul { padding: 0; list-style: none; }
 .masthead h1 { color: var(--paper); font-size: 1.65rem; font-style: italic; font-weight: normal; }
 
 .days { display: flex; flex: 1; color: #bdb49c; font-size: 0.9rem; }
-.days li { margin: 0; padding: 2px 10px; border-radius: 1em; }
+.days li { display: flex; align-items: center; gap: 4px; margin: 0; padding: 2px 10px; border-radius: 1em; }
 .days [aria-current="date"] { background: #f0cf72; color: var(--ink); font-weight: bold; }
 
 .table-top { display: grid; grid-template-columns: minmax(0, 1fr) var(--side-width); gap: 12px; }
 .outdoors { display: grid; grid-template-rows: auto 1fr; gap: 10px; min-width: 0; }
 .sheet { padding: 12px 16px; border-radius: 10px; background: var(--paper); }
+.portrait { flex: none; width: 72px; border-radius: 50%; background: #ead9ac; }
 
 @media (width < 980px) {
   .page { padding-inline: 6px; }
   .table-top { grid-template-columns: minmax(0, 1fr); }
   .outdoors { display: contents; }
   .tally { order: 1; }
-  .days li { padding-inline: 7px; }
+  .masthead { justify-content: space-between; }
+  .days { order: 1; flex-basis: 100%; flex-wrap: wrap; font-size: 0.75rem; }
+  .days li { gap: 2px; padding-inline: 5px; }
 }

@@ -1,6 +1,8 @@
+import icons { Icon }
 import widgets/dialog
 import ./game
 import ./rules/almanac { Day }
+import ./views/badges { vehicle_icon }
 import ./views/birthday { Birthday }
 import ./views/handlebars { Handlebars }
 import ./views/lists { Lists }
@@ -39,6 +41,10 @@ view Days() {
       is_today = day == game.day and not game.is_over
       <li aria-current={if is_today { "date" } else { "false" }}>
         {day.title}
+        if day.shower is not none { <span title="Rain"><Icon name={icons.cloud_rain}/></span> }
+        if day.traffic().any(passing => passing.track.vehicle == :sheep) {
+          <span title="Sheep"><Icon name={vehicle_icon(:sheep)}/></span>
+        }
       </li>
     }
   </ol>

@@ -50,3 +50,20 @@ test "starting over asks first, and drops a load that was only chosen" {
   tab.reload()
   expect tab.texts(css("#whereabouts")) == ["10:00 at the cottage"]
 }
+
+test "the page fits a phone, by day and at supper" {
+  tab = start()
+  tab.resize(360, 740)
+  follow(tab, "green stores")
+  expect not tab.overflows_horizontally(css("html"))
+  follow(tab, "green home")
+  sit_down(tab)
+  expect not tab.overflows_horizontally(css("html"))
+}
+
+test "clicking about at random breaks nothing" {
+  set_time_limit(120s)
+  tab = start()
+  tab.run_random_steps(60)
+  expect tab.count(css("h1")) == 1
+}

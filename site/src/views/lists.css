@@ -13,3 +13,6 @@ li { display: flex; align-items: center; gap: 6px; margin: 2px 0 0; }
 small { color: #5c4f3f; font-size: 0.85rem; }
 .where { margin-left: auto; text-align: right; }
 mark { padding: 0 4px; border: 1px solid; background: none; color: #b3261e; font-size: 0.75rem; rotate: -4deg; }
+
+.forecast { margin-top: 10px; }
+.forecast select { width: auto; }

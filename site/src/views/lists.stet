@@ -2,19 +2,23 @@
 import icons { Icon }
 import widgets/tabs
 import ../game
+import ../rules/almanac { Day }
 import ../rules/clay { Vehicle }
 import ../rules/clock
 import ../rules/errands { Errand, Theory, errands_for }
 import ../rules/notebook { Notebook }
 import ./badges { Token, hours, tint, vehicle_icon }
+import ./guide { Guide }
 
 table Leaf | title: Str {
-  errands  | "Errands and clues"
-  traffic  | "Today's traffic"
+  errands  | "Errands"
+  traffic  | "Traffic"
+  guide    | "How to play"
 }
 
 pub view Lists() {
-  var leaf = Leaf.errands
+  var chosen: Leaf? = none
+  live leaf = @chosen else (if game.is_fresh { Leaf.guide } else { Leaf.errands })
 
   <aside class="sheet lists">
     <tabs.Tabs
@@ -22,7 +26,7 @@ pub view Lists() {
       aria-label="Lists"
       items={Leaf.all}
       selected={@leaf}
-      on.select={@leaf = value}
+      on.select={@chosen = value}
     >
       view label(item) { {item.title} }
     </tabs.Tabs>
@@ -33,6 +37,7 @@ pub view Lists() {
           <Group theory={none} notebook={game.week.notebook()}/>
         }
         :traffic => <Traffic/>
+        :guide => <Guide on.done={@chosen = :errands}/>
       }
     </tabs.Panel>
   </aside>
@@ -90,8 +95,18 @@ view Row(errand: Errand, is_noted: Bool) {
 }
 
 view Traffic() {
+  var day = game.day
+
+  <header class="forecast">
+    <select aria-label="Day" value={edit @day}>
+      for choice in Day.all { <option value={choice.name}>{choice.title}</option> }
+    </select>
+    <span id="forecast">
+      if @day.shower is some(time) { "A shower at {clock.show(time)}" } else { "Dry all day" }
+    </span>
+  </header>
   for vehicle in Vehicle.all {
-    passings = game.day.traffic().filter(passing => passing.track.vehicle == vehicle)
+    passings = @day.traffic().filter(passing => passing.track.vehicle == vehicle)
     if passings.is_empty() { continue }
     <section class="group">
       <h3><Icon name={vehicle_icon(vehicle)}/>" The {vehicle.title}"</h3>
@@ -104,7 +119,7 @@ view Traffic() {
       </p>
       <ul>
         for passing in passings key passing.time {
-          <li class.struck={passing.time < game.ride.rider.time}>
+          <li class.struck={@day == game.day and passing.time < game.ride.rider.time}>
             {passing.track.lane.title}
             <small class="where">{clock.show(passing.time)}</small>
           </li>

@@ -1,6 +1,5 @@
 .speaker { display: flex; align-items: center; justify-content: start; gap: 14px; }
 .speaker h2 { font-size: 1.45rem; }
-.portrait { flex: none; width: 72px; border-radius: 50%; background: #ead9ac; }
 small { color: #6b5d4b; }
 
 .buttons { display: flex; flex-wrap: wrap; justify-content: space-between; gap: 6px; }

@@ -55,6 +55,7 @@ test "a fib that's caught counts toward the party, and trying again forgets it" 
   tab.click("Skip to her theory")
   expect tab.has_text(css("#words"), "Consider a fib and the cake.")
   tab.click("Try Monday again")
+  tab.click("Errands")
   expect tab.texts(css(".standing")) == ["0 clues", "0 clues", "0 clues", "0 clues"]
   expect tab.texts(css(".lists li", showing: "Cake")) == ["Cake +1 Bakery, from 1:00"]
 }

@@ -1,0 +1,46 @@
+// The premise and the rules, as the player needs them.
+import ./picture { Picture }
+
+pub view Guide(on.done) {
+  <div class="guide">
+    <header>
+      <Picture class="portrait" subject={:aunt} aria-hidden="true"/>
+      <p>
+        "Your aunt's birthday is on Saturday. She is a retired detective, and the lanes are wet clay."
+      </p>
+    </header>
+    <p>
+      <b>"Get five party things to the Old Barn, and leave her believing something else."</b>
+      " Each load that she deduces is a clue, so haul some red herrings too. The theory with the most clues wins, and a tie goes to the party."
+    </p>
+    <ul>
+      <li><b>"Tread"</b>" tells her which tracks are yours."</li>
+      <li>
+        <b>"Depth"</b>
+        " tells her the weight. But the lanterns and Pip together weigh the same as the rope."
+      </li>
+      <li>
+        <b>"Crossings"</b>
+        " tell her the time, since the later track lies on top. Stale buns and cake weigh the same, but keep different hours."
+      </li>
+      <li>
+        <b>"Cobbles"</b>
+        " take no tracks, "
+        <b>"sheep"</b>
+        " trample them, and "
+        <b>"rain"</b>
+        " erases any that aren't under trees."
+      </li>
+      <li>
+        <b>"In doubt,"</b>
+        " she takes your word, then favours her own theory, and then suspects a party."
+      </li>
+    </ul>
+    <p>
+      <i>
+        "To start her on the goat, ride to the Bakery, take the stale buns to the Old Barn by the Green and the Mill, and come home by the Mill."
+      </i>
+    </p>
+    <button class="primary" on.click={on.done()}>"Show me the errands"</button>
+  </div>
+}
