@@ -34,6 +34,7 @@ fn cyclist(pen: Pen, carried: [Errand]) {
   shape(pen, "M-9 -22 l4 -13 h7 l-1 13 z", "#f4c430")
   stroke(pen, "M-1 -32 l7 7", "#d9a514", 2.6)
   shape(pen, circle(0, -39, 5), skin)
+  stroke(pen, "M2.4 -38.6 v0.3 M1 -36.4 q1 0.8 2.2 0.2", ink, 0.8)
   shape(pen, "M-5.5 -40 q1 -7 7 -6 q4 1 4 4 l4 2 z", "#c8402f")
 }
 

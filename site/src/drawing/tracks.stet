@@ -66,12 +66,14 @@ fn trampling(pen: Pen, points: [Point]) {
     for _ in 0..4 {
       (x, y) = (rng.float() * 3.0, rng.float() * 33.0 - 17.0)
       turn = angle(points[i - 1], points[i])
-      for toe in [0.0, 1.5] {
-        add_print(pen, [Point(x - 3.0, y + toe), Point(x - 0.6, y + toe)], points[i], turn, 1.0)
+      for toe in [-1.0, 1.0] {
+        print = [Point(x - 2.6, y + 0.6 * toe), Point(x - 0.8, y + toe)]
+        add_print(pen, print, points[i], turn, 1.0)
       }
     }
   }
 
+  pen.line_cap = :round
   pen.stroke_style = "#6e5238"
   pen.line_width = 1.0
   pen.stroke()

@@ -30,7 +30,7 @@ pub view Birthday(week: Week) {
         </li>
       }
     </ol>
-    <button class="primary" on.click={game.start_over()}>"Play another week"</button>
+    <button class="primary" on.click={game.start_over()}>"Play the week again"</button>
   </aside>
 }
 

@@ -30,6 +30,6 @@ test "an idle week leaves the barn bare, and another can be played" {
   tab = start()
   for _ in 0..5 { play_day(tab, "") }
   expect tab.texts(css("#outcome")) == ["Not quite a party"] and not shows_tablecloth(tab)
-  tab.click("Play another week")
+  tab.click("Play the week again")
   expect tab.texts(css("[aria-current=date]")) == ["Monday"]
 }

@@ -21,15 +21,15 @@ pub view Guide(on.done) {
       </li>
       <li>
         <b>"Crossings"</b>
-        " tell her the time, since the later track lies on top. Stale buns and cake weigh the same, but keep different hours."
+        " tell her the time, since the later track lies on top. The times on the map say when traffic is due. Stale buns and cake weigh the same, but keep different hours."
       </li>
       <li>
-        <b>"Cobbles"</b>
-        " take no tracks, "
+        <b>"Rain"</b>
+        " erases any track that isn't under trees, and "
         <b>"sheep"</b>
-        " trample them, and "
-        <b>"rain"</b>
-        " erases any that aren't under trees."
+        " trample all that they walk over. "
+        <b>"Cobbles"</b>
+        " take no tracks."
       </li>
       <li>
         <b>"In doubt,"</b>

@@ -18,7 +18,7 @@ table Leaf | title: Str {
 
 pub view Lists() {
   var chosen: Leaf? = none
-  live leaf = @chosen else (if game.is_fresh { Leaf.guide } else { Leaf.errands })
+  live leaf = @chosen else (if game.day == :monday { Leaf.guide } else { Leaf.errands })
 
   <aside class="sheet lists">
     <tabs.Tabs

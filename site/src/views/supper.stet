@@ -23,6 +23,13 @@ pub view StoryDialog(on.close) {
     if not game.ride.rider.taken.is_empty() {
       <p id="truth"><i>"Between ourselves, it was {named(game.ride.rider.taken)}."</i></p>
     }
+    if not game.ride.rider.aboard.is_empty() {
+      <p id="undelivered">
+        <b>
+          "You haven't delivered {named(game.ride.rider.aboard)}. Whatever is still on the bicycle goes back tonight."
+        </b>
+      </p>
+    }
     <fieldset class="stories" aria-label="Your story">
       <label>
         <input type="radio" name="story" checked={@told is none} on.change={@told = none}/>

@@ -81,3 +81,14 @@ test "she gives up the goat when she finds a track in its lane" {
   expect tab.has_text(css("#words"), "I have no theory")
   expect tab.texts(css(".tally li"))[1] == "A hidden goat struck out"
 }
+
+test "a load that's brought home is warned about, and is back in its shop the next day" {
+  tab = start()
+  follow(tab, "school drum home")
+  tab.click("Stay in for supper")
+  expect tab.has_text(css("#undelivered"), "You haven't delivered the big drum.")
+  tab.press("escape")
+  play_day(tab, "")
+  follow(tab, "school")
+  expect tab.has_text(css("#load"), "Carrying nothing.") and tab.is_enabled("Take the big drum")
+}
