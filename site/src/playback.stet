@@ -16,8 +16,6 @@ pub live is_playing = @played < @target
 task catch_up {
   run while @played != @target
 
-  if window.match_media("(prefers-reduced-motion: reduce)").matches { @played = @target }
-  @played = @playhead
   var last_frame = await Window.next_frame()
   loop {
     now = await Window.next_frame()
@@ -27,6 +25,12 @@ task catch_up {
 }
 
 fn advance(seconds: F64) {
+  // Undo and a new day go back at once.
+  if @played > @target or window.match_media("(prefers-reduced-motion: reduce)").matches {
+    @played = @target
+    return
+  }
+
   while @played < @target and duration() == 0.0 { @played = @played.floor() + 1.0 }
 
   // It hurries when it's more than one move behind.

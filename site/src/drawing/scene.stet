@@ -28,7 +28,7 @@ pub fn draw_day(pen: Pen, day: Day, legs: [Leg], playhead: F64) {
   }
 
   pen.global_alpha = 1.0
-  latest = legs.last_where(leg => F64(leg.time * moments_per_time + 1) < playhead)
+  latest = copy legs.last_where(leg => F64(leg.time * moments_per_time + 1) < playhead)
   if not moving.any(track => track.vehicle == :bicycle) { draw_resting(pen, latest) }
   for course in all[laid.size..] { draw_moving(pen, course, share, latest?.carried else []) }
   if events.has(:shower) { draw_rain(pen, share) }

@@ -89,6 +89,12 @@ pub fn read_lanes(before: Notebook, evidence: Evidence, told: Errand?) -> Readin
     }
   }
 
+  // Nor does she ever take one back up, or drop one without such a track.
+  claim every theory in before.struck_out { result.after.struck_out.has(theory) }
+  claim every theory in result.after.struck_out {
+    before.struck_out.has(theory) or evidence.tracks.any(track => contradicts(track, theory))
+  }
+
   // A theory that today's tracks contradict mustn't color how she reads them.
   var after = before
   after.strike_out(evidence.tracks)

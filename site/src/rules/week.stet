@@ -38,13 +38,17 @@ pub fn Week.have_supper(edit self, ride: Ride, told: Errand?) -> Bool {
 }
 
 fn Week.reading_of(self, day: Day, ride: Ride, told: Errand?) -> Reading {
+  claim result.evidence == left_by(day, ride.legs)
+
   read_lanes(@notebook(), left_by(day, ride.legs), told)
 }
 
 // She reasons only from surviving marks, so two rides that leave the same ones are read alike.
 pub proof fn only_the_marks_matter(week: Week, day: Day, one: Ride, another: Ride, told: Errand?) {
-  claim if identical(left_by(day, one.legs).tracks, left_by(day, another.legs).tracks) {
-    identical(week.reading_of(day, one, told), week.reading_of(day, another, told))
+  claim if week.reading_of(day, one, told) returns first {
+    if week.reading_of(day, another, told) returns second {
+      if identical(first.evidence, second.evidence) { identical(first, second) }
+    }
   }
 }
 

@@ -24,7 +24,7 @@ pub fn about_loads(reading: Reading) -> List<Remark> {
   remarks
 }
 
-fn about_depth(previous: Leg?, leg: Leg) -> Remark {
+fn about_depth(previous: read Leg?, leg: Leg) -> Remark {
   var words = "", route = List<Leg>()
   if previous is some(earlier) {
     words += "In {earlier.lane.title}, going to {earlier.to.phrase}, my knitting needle sinks {notches(earlier.track().depth)}. "
