@@ -66,7 +66,9 @@ fn about_time(reading: Reading, seen: [SeenLeg], errand: Errand) -> Remark? {
   words += "At half an hour a lane, I have you leaving {errand.source.phrase} no {limit} than {clock.show(bound.time)}."
   missed = twins(errand).filter(twin => bound.rules_out(twin))
   if not missed.is_empty() {
-    words += " That is too {miss} for {named(missed, last: "or")}."
+    has_loophole = missed.any(twin => could_replace(reading, twin, errand))
+    caveat = if has_loophole { ", unless you went some way that I can't see" } else { "" }
+    words += " That is too {miss} for {named(missed, last: "or")}{caveat}."
   }
 
   Remark { heading: "The crossing", words, exhibit: :crossing(bound.sighting, vehicle) }

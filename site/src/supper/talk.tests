@@ -26,6 +26,12 @@ test "she dates a load by a crossing, and counts the lanes in between" {
     .ends_with("leaving the mill no earlier than 12:30.")
 }
 
+test "she doesn't rule out by a crossing what a washed-out detour would allow" {
+  plan = "green church wait wait wait wait tent barn church green home"
+  expect said(:friday, plan, "The crossing", told: :tent)
+    .ends_with("too late for the trestle table, unless you went some way that I can't see.")
+}
+
 test "she owns up to a guess, and only to a guess" {
   plan = "green mill oats barn mill green home"
   expect said(:monday, plan, "So: the fiddler").starts_with(
