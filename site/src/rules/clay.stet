@@ -55,12 +55,55 @@ pub fn Clay.rain(edit self) {
 // What anyone who walks the lanes can see: each lane's tracks in turn, from the bottom up. Tracks
 // in different lanes don't cross, so this doesn't tell which of those came first.
 pub fn Clay.visible(self) -> List<Track> {
-  claim is_permutation(result, @marks.map(mark => mark.track))
+  spec laid = @marks.map(mark => mark.track)
+  claim is_permutation(result, laid)
+  claim every lane: Lane { in_lane(result, lane) == in_lane(laid, lane) }
+  claim every i in 1..result.size { Int(result[i - 1].lane) <= Int(result[i].lane) }
 
-  @marks.map(mark => mark.track).sorted_by(track => Int(track.lane))
+  tracks = @marks.map(mark => mark.track)
+  var found = List<Track>()
+  for at, lane in Lane.all {
+    invariant is_permutation(found, tracks.filter(track => Int(track.lane) < at))
+    invariant every i in 1..found.size { Int(found[i - 1].lane) <= Int(found[i].lane) }
+    invariant every track in found { Int(track.lane) < at }
+    invariant every other: Lane {
+      in_lane(found, other) == if Int(other) < at { in_lane(tracks, other) } else { [] }
+    }
+
+    prove every other: Lane {
+      in_lane(found + in_lane(tracks, lane), other)
+        == in_lane(found, other) + if other == lane { in_lane(tracks, lane) } else { [] }
+    } by {
+      lanes_stay_apart(found, tracks, lane, other)
+    }
+
+    found += stack(tracks, lane)
+  }
+
+  found
 }
 
 // One lane's tracks, from the bottom up.
 pub fn stack(tracks: [Track], lane: Lane) -> List<Track> {
+  claim result == in_lane(tracks, lane)
+
   tracks.filter(track => track.lane == lane)
+}
+
+pub spec fn in_lane(tracks: [Track], lane: Lane) -> [Track] {
+  tracks.filter(track => track.lane == lane)
+}
+
+// Listing one more lane's tracks leaves every other lane's as they were.
+proof fn lanes_stay_apart(found: [Track], tracks: [Track], lane: Lane, other: Lane) {
+  spec added = in_lane(tracks, lane)
+  claim in_lane(found + added, other)
+    == in_lane(found, other) + if other == lane { added } else { [] }
+
+  filter_join(found, added, track => track.lane == other)
+  if other == lane {
+    filter_all(added, track => track.lane == other)
+  } else {
+    filter_none(added, track => track.lane == other)
+  }
 }
