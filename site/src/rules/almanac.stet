@@ -1,6 +1,7 @@
 // Each day's traffic and weather. The whole village knows these, and so the aunt has been told
 // them.
 import ./clay { Track, Vehicle }
+import ./clock { day_length }
 import ./village { Place, lane_between }
 
 // A shower comes at its time exactly, before anyone who sets out then.
@@ -17,6 +18,37 @@ pub data Passing { track: Track, time: Int }
 
 // The day's traffic, with the earliest first.
 pub fn Day.traffic(self) -> List<Passing> {
+  claim every passing in result {
+    0 <= passing.time < day_length and passing.track.vehicle != :bicycle
+  }
+
+  claim every later in 0..result.size {
+    every earlier in 0..later { goes_first(result[earlier], result[later]) }
+  }
+
+  prove is_timetable_orderly
+  timetable[Int(self)]
+}
+
+// Two vehicles may set off together, but not into one lane, where neither track would be the later.
+pub fn goes_first(one: Passing, another: Passing) -> Bool {
+  one.time < another.time or (one.time == another.time and one.track.lane != another.track.lane)
+}
+
+// The build works these out, so that proofs can rely on them.
+const timetable: List<List<Passing>> = Day.all.map(day => day.rounds())
+const is_timetable_orderly: Bool = timetable.size == Day.all.size and timetable.all(is_orderly)
+
+fn is_orderly(traffic: [Passing]) -> Bool {
+  for later, passing in traffic {
+    if not (0 <= passing.time < day_length) or passing.track.vehicle == :bicycle { return false }
+    if not traffic[..later].all(earlier => goes_first(earlier, passing)) { return false }
+  }
+
+  true
+}
+
+fn Day.rounds(self) -> List<Passing> {
   passings = match self {
     :monday => round(:milk_cart, 0, [:farm, :station, :stores, :green, :home])
       + round(:post_van, 2, [:station, :church, :green, :bakery, :home, :school])
@@ -52,4 +84,10 @@ test "no two vehicles are in a lane at once, and all are done by five" {
   traffic = each(Day.all).traffic()
   expect Set.of(traffic.map(passing => (passing.track.lane, passing.time))).size == traffic.size
   expect traffic.all(passing => 0 <= passing.time < 14)
+}
+
+// Her words and close-ups name a crossing by its lane and its vehicle alone.
+test "no vehicle takes a lane twice in a day" {
+  traffic = each(Day.all).traffic()
+  expect Set.of(traffic.map(it => (it.track.lane, it.track.vehicle))).size == traffic.size
 }

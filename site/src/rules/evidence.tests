@@ -26,3 +26,21 @@ test "the tracks that survive are the ones she expects to, and their crossings d
     expect sightings[i].earliest() <= leg.time <= sightings[i].latest()
   }
 }
+
+test "a track is dated by the nearest surviving traffic on each side of it" (
+  day: Day,
+  choices: [u8; 14],
+) {
+  legs = wander(choices).legs
+  evidence = left_by(day, legs)
+  kept = legs.filter(leg => leg.time >= kept_from(day, leg.lane)).sorted_by(leg => Int(leg.lane))
+  sightings = evidence.sightings()
+  for i, leg in kept {
+    traffic =
+      day.traffic().filter(it => it.track.lane == leg.lane and evidence.tracks.has(it.track))
+    expect sightings[i].below == traffic.last_where(it => it.time <= leg.time)
+    expect sightings[i].above == traffic.first_where(it => it.time > leg.time)
+    expect sightings[i].layer
+      == traffic.count(it => it.time <= leg.time) + kept[..i].count(it => it.lane == leg.lane)
+  }
+}
