@@ -24,6 +24,9 @@ pub fn depth_with(carried: [Errand]) -> Int {
 }
 
 pub fn Leg.track(self) -> Track {
+  claim (result.lane, result.from, result.vehicle) == (@lane, @from, Vehicle.bicycle)
+  claim result.depth == 1 + @carried.sum(errand => errand.weight)
+
   Track { lane: @lane, from: @from, vehicle: :bicycle, depth: depth_with(@carried) }
 }
 
@@ -39,6 +42,7 @@ pub type Rider {
   // There's always time to get home for supper.
   claim 0 <= @time and @time + @place.lanes_from_home <= day_length
   claim @aboard.size <= room
+  claim every errand in @aboard { @taken.has(errand) }
 
 pub fn Rider.new() -> Rider { Rider { time: 0, place: :home, aboard: [], taken: [] } }
 
@@ -54,6 +58,20 @@ pub fn Rider.has_time_for(self, place: Place) -> Bool {
 // Returns the leg that was ridden, or none for a wait.
 pub fn Rider.make(edit self, move: Move) -> Leg? {
   claim if fails { identical(self, old self) } else { @time == old @time + 1 }
+  claim succeeds == is_allowed(old self, move)
+  claim if succeeds {
+    match move {
+      :wait =>
+        result is none and @place == old @place and @aboard == old @aboard and @taken == old @taken
+      :ride(to, taking) => result is some(leg)
+        and (leg.time, leg.from, leg.to, @place) == (old @time, old @place, to, to)
+        and leg.lane.joins(leg.from, leg.to)
+        and leg.taken == taking
+        and leg.carried == old @aboard + taking
+        and @aboard == leg.carried.filter(errand => errand.destination != to)
+        and @taken == old @taken + taking
+    }
+  }
 
   :ride(to, taking) = move else {
     if not @has_time_for(@place) { fail Refusal.too_late }
@@ -76,12 +94,34 @@ pub fn Rider.make(edit self, move: Move) -> Leg? {
   leg
 }
 
+spec fn is_allowed(rider: Rider, move: Move) -> Bool {
+  :ride(to, taking) = move else return rider.time + 1 + rider.place.lanes_from_home <= day_length
+  has_lane = any lane: Lane { lane.joins(rider.place, to) }
+  are_there = every i, errand in taking {
+    errand.source == rider.place
+      and errand.opens <= rider.time <= errand.closes
+      and not rider.taken.has(errand)
+      and not taking[..i].has(errand)
+  }
+
+  has_lane
+    and are_there
+    and rider.time + 1 + to.lanes_from_home <= day_length
+    and rider.aboard.size + taking.size <= 2
+}
+
 // A day's riding so far.
 pub type Ride {
   pub readonly rider: Rider,
   pub readonly moves: List<Move>,
   pub readonly legs: List<Leg>,
 }
+  // Each lane takes a half hour of its own, which is how the aunt counts from one to another.
+  claim every leg in @legs { 0 <= leg.time < @rider.time }
+  claim every later in 0..@legs.size {
+    every earlier in 0..later { @legs[later].time - @legs[earlier].time >= later - earlier }
+  }
+  claim every leg in @legs { leg.carried.all(errand => @rider.taken.has(errand)) }
 
 pub fn Ride.new() -> Ride { Ride { rider: Rider(), moves: [], legs: [] } }
 
