@@ -1,8 +1,9 @@
 // The aunt's notebook, and how she adds an evening to it. Nothing here can see the child's ride.
+import ./almanac { Day }
 import ./clay { Track }
 import ./errands { Errand, Theory }
-import ./evidence { Evidence, kept_from }
-import ./reconstruction { Leaning, explains, reconstruct }
+import ./evidence { Evidence, five_o_clock, kept_from, lasts }
+import ./reconstruction { Leaning, explains, reconstruct, shows_all_that_lasts }
 import ./ride { Ride }
 
 // A child who's caught fibbing in the week before a birthday is presumed to be planning a party.
@@ -23,10 +24,18 @@ pub fn contradicts(track: Track, theory: Theory) -> Bool {
 pub data Notebook { clues: List<Clue> = [], struck_out: List<Theory> = [] }
 
 pub fn Notebook.support(self, theory: Theory) -> Int {
+  claim result == @clues.count(clue => if clue is :errand(errand) {
+    errand.theory == theory
+  } else {
+    theory == :party
+  })
+
   @clues.count(clue => clue.theory() == theory)
 }
 
 pub fn Notebook.keeps(self, theory: Theory) -> Bool {
+  claim result == (@clues.any(clue => clue.theory() == theory) and not @struck_out.has(theory))
+
   @support(theory) > 0 and not @struck_out.has(theory)
 }
 
@@ -52,6 +61,14 @@ pub fn Notebook.favorite(self) -> Theory? {
 }
 
 fn Notebook.strike_out(edit self, tracks: [Track]) {
+  claim @clues == old @clues
+  claim every theory: Theory {
+    @struck_out.has(theory)
+      == ((old @struck_out).has(theory)
+        or (@support(theory) > 0
+          and any track in tracks { track.vehicle == :bicycle and theory.shunned == track.lane }))
+  }
+
   claim every theory: Theory {
     if @keeps(theory) {
       every track in tracks { not contradicts(track, theory) }
@@ -89,10 +106,40 @@ pub fn read_lanes(before: Notebook, evidence: Evidence, told: Errand?) -> Readin
     }
   }
 
-  // Nor does she ever take one back up, or drop one without such a track.
+  // Nor does she ever take one back up, or drop one without such a track, or before its first clue.
   claim every theory in before.struck_out { result.after.struck_out.has(theory) }
   claim every theory in result.after.struck_out {
-    before.struck_out.has(theory) or evidence.tracks.any(track => contradicts(track, theory))
+    before.struck_out.has(theory)
+      or (result.after.support(theory) > 0 and any track in evidence.tracks {
+        track.vehicle == :bicycle and theory.shunned == track.lane
+      })
+  }
+
+  // The clues from earlier evenings stay, and tonight's come after them.
+  spec added = result.after.clues[before.clues.size..]
+  claim result.before == before
+  claim result.after.clues.size >= before.clues.size and result.after.clues == before.clues + added
+
+  // She adds the fib that she caught, and each new load of her account that the clay still shows.
+  claim added.count(clue => clue == :fib) == if result.story is :disproved(_) { 1 } else { 0 }
+  claim every errand: Errand {
+    added.count(clue => clue == :errand(errand))
+      == if before.is_fresh(errand, result.account, evidence.day) { 1 } else { 0 }
+  }
+
+  // So the child is never blamed for a load with no track to show for it, or a story never told.
+  claim every errand: Errand {
+    if added.has(:errand(errand)) {
+      any leg in result.account.legs {
+        leg.carried.has(errand) and evidence.tracks.has(leg.track())
+      }
+    }
+  }
+
+  claim match result.story {
+    :untold => told is none
+    :believed(errand) => told == errand and result.account.rider.taken.has(errand)
+    :disproved(errand) => told == errand
   }
 
   // A theory that today's tracks contradict mustn't color how she reads them.
@@ -100,14 +147,49 @@ pub fn read_lanes(before: Notebook, evidence: Evidence, told: Errand?) -> Readin
   after.strike_out(evidence.tracks)
 
   (story, account) = weigh_story(evidence, after.leaning(), told)
+  prove shows_all_that_lasts(account, evidence)
   if story is :disproved(_) { after.clues.push(:fib) }
-  for errand in account.rider.taken {
-    is_new = errand.theory is not none and not after.clues.has(:errand(errand))
-    if is_new and shows_in_clay(errand, account, evidence) { after.clues.push(:errand(errand)) }
-  }
-
+  after.clues += before.fresh_clues(account, evidence)
   after.strike_out(evidence.tracks)
   Reading { evidence, story, account, before, after }
+}
+
+fn Notebook.fresh_clues(self, account: Ride, evidence: Evidence) -> List<Clue> {
+  claim not result.has(:fib)
+  claim every errand: Errand {
+    result.count(clue => clue == :errand(errand))
+      == if @is_fresh(errand, account, evidence.day) { 1 } else { 0 }
+  }
+
+  var found = List<Clue>()
+  for at, errand in account.rider.taken {
+    invariant not found.has(:fib)
+    invariant every other: Errand {
+      found.count(clue => clue == :errand(other))
+        == if account.rider.taken[..at].has(other) and @is_fresh(other, account, evidence.day) {
+          1
+        } else {
+          0
+        }
+    }
+
+    is_new = errand.theory is not none
+      and not @clues.has(:errand(errand))
+      and not found.has(:errand(errand))
+    if is_new and shows_in_clay(errand, account, evidence) { found.push(:errand(errand)) }
+  }
+
+  found
+}
+
+spec fn Notebook.is_fresh(self, errand: Errand, account: Ride, day: Day) -> Bool {
+  errand.theory is not none and not @clues.has(:errand(errand)) and is_borne(errand, account, day)
+}
+
+spec fn is_borne(errand: Errand, account: Ride, day: Day) -> Bool {
+  any leg in account.legs {
+    leg.carried.has(errand) and lasts(day, leg.lane, 3 * leg.time + 1, five_o_clock)
+  }
 }
 
 fn weigh_story(evidence: Evidence, leaning: Leaning, told: Errand?) -> (Story, Ride) {
@@ -121,5 +203,7 @@ fn weigh_story(evidence: Evidence, leaning: Leaning, told: Errand?) -> (Story, R
 
 // Whether a surviving track bears this errand's weight. She writes down nothing on hearsay alone.
 pub fn shows_in_clay(errand: Errand, account: Ride, evidence: Evidence) -> Bool {
+  claim result == is_borne(errand, account, evidence.day)
+
   account.legs.any(leg => leg.carried.has(errand) and leg.time >= kept_from(evidence.day, leg.lane))
 }

@@ -2,7 +2,7 @@
 // tracks that she found, where each thing that she has to suppose adds to her doubt.
 import ./clock { day_length }
 import ./errands { Errand, Theory, room }
-import ./evidence { Evidence, Sighting, kept_from, left_by }
+import ./evidence { Evidence, Sighting, five_o_clock, kept_from, lasts, left_by }
 import ./ride { Leg, Move, Ride, Rider }
 import ./village { Lane, Place }
 
@@ -25,12 +25,27 @@ fn Leaning.doubt_of(self, errand: Errand) -> Int {
 }
 
 pub fn explains(ride: Ride, evidence: Evidence) -> Bool {
+  claim result
+    == (ride.rider.place == :home and left_by(evidence.day, ride.legs).tracks == evidence.tracks)
+
   ride.rider.place == :home and left_by(evidence.day, ride.legs) == evidence
+}
+
+pub spec fn shows_all_that_lasts(ride: Ride, evidence: Evidence) -> Bool {
+  every leg in ride.legs {
+    if lasts(evidence.day, leg.lane, 3 * leg.time + 1, five_o_clock) {
+      evidence.tracks.has(leg.track())
+    }
+  }
 }
 
 // Returns none if no ride that includes the errand she was `told` of could have left these tracks.
 pub fn reconstruct(evidence: Evidence, leaning: Leaning, told: Errand?) -> Ride? {
-  claim if result is some(ride) { explains(ride, evidence) }
+  claim if result is some(ride) {
+    explains(ride, evidence) and shows_all_that_lasts(ride, evidence)
+  }
+
+  claim if result is some(ride) and told is some(errand) { ride.rider.taken.has(errand) }
 
   inquiry = Inquiry {
     sightings: evidence.sightings(),
@@ -41,6 +56,10 @@ pub fn reconstruct(evidence: Evidence, leaning: Leaning, told: Errand?) -> Ride?
 
   account = Ride.of(try inquiry.search()) catch _ { panic("the search keeps the rules of riding") }
   if not explains(account, evidence) { panic("the search matches every track") }
+  if told is some(errand) and not account.rider.taken.has(errand) {
+    panic("the search keeps to the story")
+  }
+
   account
 }
 
