@@ -9,7 +9,7 @@ import ./rules/week { Week }
 import ./supper/remark { Remark }
 import ./supper/talk { remarks }
 
-pub var week = Week {}
+pub var week = Week()
 pub var ride = Ride()
 
 // What has been chosen for the next lane, and isn't yet on the bicycle.
@@ -42,7 +42,7 @@ task restore_at_start { restore() }
 fn restore() {
   replayed = @saved.value.replay()
   @is_supper = replayed is not none and @saved.value.is_supper
-  (@week, @ride) = replayed else (Week {}, Ride())
+  (@week, @ride) = replayed else (Week(), Ride())
   @step = 0
   @taking = []
   @notice = ""
@@ -124,11 +124,11 @@ pub fn go_to_bed() {
 }
 
 pub fn try_again() {
-  if @is_supper { _ = @week.evenings.pop() }
+  if @is_supper { @week.take_back_supper() }
   go_to_bed()
 }
 
 pub fn start_over() {
-  @week = Week {}
+  @week = Week()
   go_to_bed()
 }

@@ -15,7 +15,7 @@ pub fn Diary.of(week: Week, ride: Ride, is_supper: Bool) -> Diary {
 
 // Returns none if the diary breaks the rules, as one that was written by hand might.
 pub fn Diary.replay(self) -> (Week, Ride)? {
-  var week = Week {}
+  var week = Week()
   for entry in @days {
     if not week.have_supper(try ridden(entry.moves), entry.told) { return none }
   }

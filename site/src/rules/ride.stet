@@ -136,4 +136,12 @@ pub fn Ride.make(edit self, move: Move) {
   @moves.push(move)
 }
 
-pub fn Ride.delivered(self) -> List<Errand> { @legs.flat_map(leg => leg.delivered()) }
+pub fn Ride.delivered(self) -> List<Errand> {
+  claim every errand: Errand { result.has(errand) == @delivers(errand) }
+
+  @legs.flat_map(leg => leg.delivered())
+}
+
+pub spec fn Ride.delivers(self, errand: Errand) -> Bool {
+  any leg in @legs { leg.carried.has(errand) and leg.to == errand.destination }
+}

@@ -1,7 +1,7 @@
 import ./rides { perfect_week, ridden }
 
 fn played(days: [(Text, Errand?)]) -> Week {
-  var week = Week {}
+  var week = Week()
   for (plan, told) in days { expect week.have_supper(ridden(plan), told) }
   week
 }
