@@ -1,7 +1,7 @@
 // The line that each track takes along its lane. The bicycle wobbles from verge to verge, so it
 // really does cross every other track there, and the order that the aunt relies on can be seen.
 import math { tau }
-import ../rules/clay { Track, Vehicle }
+import ../rules/clay { Track, Vehicle, in_lane }
 import ../rules/village { Lane }
 import ./layout { Point, along_from, lane_length, lane_point, yard_radius }
 
@@ -10,6 +10,11 @@ pub data Course { track: Track, layer: Int }
 
 // Gives each track its layer. They have to be listed from the bottom up.
 pub fn courses(tracks: [Track]) -> List<Course> {
+  claim result.size == tracks.size
+  claim every i, course in result {
+    course.track == tracks[i] and course.layer == in_lane(tracks[..i], tracks[i].lane).size
+  }
+
   List.filled_by(tracks.size, i => {
     Course { track: tracks[i], layer: tracks[..i].count(under => under.lane == tracks[i].lane) }
   })

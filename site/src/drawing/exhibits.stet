@@ -2,7 +2,7 @@
 import browser
 import math { pi }
 import random
-import ../rules/clay { Track, Vehicle, stack }
+import ../rules/clay { Track, Vehicle, in_lane, stack }
 import ../rules/evidence { Sighting }
 import ../rules/village { Lane }
 import ../supper/remark { Exhibit, notches }
@@ -138,6 +138,11 @@ fn Lens.enlarged(self, point: Point) -> Point {
 }
 
 fn Lens.show(self, pen: Pen, tracks: [Track]) {
+  // It paints all the lane's tracks, from the bottom up, and no others.
+  spec here = in_lane(tracks, @lane)
+  claim draw_track.calls.size == here.size
+  claim before draw_track(_, painted, _) { here.get(draw_track.calls.size) == painted.track }
+
   var rng = random.new(1)
   fill(pen, whole, grass)
   placed(pen, middle, enlargement, () => {

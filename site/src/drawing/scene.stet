@@ -5,7 +5,7 @@ import random
 import ../rules/almanac { Day }
 import ../rules/clay { Track, Vehicle }
 import ../rules/errands { Errand }
-import ../rules/evidence { Event, clay_before, events_at, moments_per_time }
+import ../rules/evidence { Event, clay_before, events_at, moments_per_time, was_laid }
 import ../rules/ride { Leg }
 import ./courses { Course, courses }
 import ./figures { draw_vehicle }
@@ -15,19 +15,38 @@ import ./tracks { draw_track }
 
 // The playhead counts moments, and its fraction is how far the current one has gone.
 pub fn draw_day(pen: Pen, day: Day, legs: [Leg], playhead: F64) {
+  spec now = playhead.floor().to_int_clamped()
+  spec marks = clay_before(day, legs, now).marks
+
+  // It paints all the clay's marks from the bottom up, and then only what's being laid right now.
+  claim draw_track.calls.size >= marks.size
+  claim before draw_track(_, painted, _) {
+    if marks.get(draw_track.calls.size) is some(mark) {
+      painted.track == mark.track
+    } else {
+      was_laid(day, legs, painted.track, now)
+    }
+  }
+
+  claim before draw_track(_, painted, _) { painted.track.lane.surface != :cobbled }
+
   (moment, share) = (playhead.floor().to_int_clamped(), playhead - playhead.floor())
   events: List<Event> = if share > 0.0 { events_at(day, legs, moment) } else { [] }
   laid = clay_before(day, legs, moment).marks.map(mark => mark.track)
   moving = events.filter_map(event => if event is :passage(track) { some(track) } else { none })
   all = courses(laid + moving)
 
-  for i, course in all {
+  for course in all[..laid.size] {
     is_washing = events.has(:shower) and course.track.lane.surface == :open
     pen.global_alpha = if is_washing { 1.0 - share } else { 1.0 }
-    draw_track(pen, course, share: if i < laid.size { 1.0 } else { share })
+    draw_track(pen, course)
   }
 
   pen.global_alpha = 1.0
+  for course in all[laid.size..] {
+    if course.track.lane.surface != :cobbled { draw_track(pen, course, share: share) }
+  }
+
   latest = copy legs.last_where(leg => F64(leg.time * moments_per_time + 1) < playhead)
   if not moving.any(track => track.vehicle == :bicycle) { draw_resting(pen, latest) }
   for course in all[laid.size..] { draw_moving(pen, course, share, latest?.carried else []) }

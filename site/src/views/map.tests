@@ -12,6 +12,10 @@ fn course(lane: Lane, vehicle: Vehicle, layer: Int) -> Course {
 
 fn color_at(tab: BrowserTab, at: Point) -> TestColor {
   wait(15s)
+  color_now(tab, at)
+}
+
+fn color_now(tab: BrowserTab, at: Point) -> TestColor {
   scale = tab.bounding_box(css("#tracks")).width / map_width
   tab.color_at(css("#tracks"), at.x * scale, at.y * scale)
 }
@@ -65,4 +69,24 @@ test "an early supper doesn't save a track from the afternoon's rain" {
   expect is_bicycle(color_at(tab, spot))
   sit_down(tab)
   expect color_at(tab, spot).a == 0 and tab.has_text(css("#words"), "no trace at all")
+}
+
+test "cobbles take no track, even while they're being ridden" {
+  (to, lane) = each(("green", Lane.bun_alley), ("stores", Lane.high_street))
+  tab = start()
+  follow(tab, "bakery")
+  wait(5s)
+  tab.set_frame_rate(20)
+  follow(tab, to)
+
+  // When the cyclist is seen three quarters of the way along, look behind.
+  path = course(lane, :bicycle, 0)
+  for _ in 0..40 {
+    if color_now(tab, path.point(0.75)).a > 0 { break }
+    wait(50ms)
+  }
+
+  expect color_now(tab, path.point(0.75)).a > 0
+  behind = color_now(tab, path.point(0.25))
+  expect if lane == :high_street { behind.a == 0 } else { is_bicycle(behind) }
 }
