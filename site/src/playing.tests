@@ -1,10 +1,25 @@
 // Steps that the page tests share.
-import test_tabs { BrowserTab, open_tab }
+import json
+import test_tabs { BrowserTab, open_blank_tab, open_tab }
+import ./rules/almanac { Day }
+import ./rules/diary { Diary, Entry }
 import ./rules/errands { Errand }
 import ./rules/rides { moves }
 
 pub fn start() -> BrowserTab {
   tab = open_tab("/")
+  tab.set_frame_rate(4)
+  tab
+}
+
+// Opens a saved game in which the child has stayed in on all the earlier days. Moves aren't
+// animated.
+pub fn start_on(day: Day) -> BrowserTab {
+  tab = open_blank_tab()
+  diary = Diary { days: List.filled(Int(day), Entry { moves: [], told: none }) }
+  tab.store(:local, "diary", json.encode(diary))
+  tab.set_reduced_motion(true)
+  tab.visit("/")
   tab.set_frame_rate(4)
   tab
 }

@@ -1,7 +1,11 @@
 import test_tabs { BrowserTab, TestColor, css, wait }
-import ../drawing/courses { Course }
-import ../playing { follow, play_day, sit_down, start }
+import ../drawing/courses { Course, courses, wheels }
+import ../drawing/tracks { rut_width }
+import ../playing { follow, play_day, sit_down, start, start_on }
+import ../rules/almanac { Day }
 import ../rules/clay { Track, Vehicle }
+import ../rules/evidence { left_by }
+import ../rules/rides { ridden }
 import ../rules/village { Lane }
 
 with test_tabs
@@ -89,4 +93,83 @@ test "cobbles take no track, even while they're being ridden" {
   expect color_now(tab, path.point(0.75)).a > 0
   behind = color_now(tab, path.point(0.25))
   expect if lane == :high_street { behind.a == 0 } else { is_bicycle(behind) }
+}
+
+// Each ride goes both under and over the day's traffic, and loses tracks to its rain or sheep.
+table busy_ride(day: Day) -> Str {
+  :monday    => "green stores green bakery green home school home"
+  :tuesday   => "green mill barn church barn mill green bakery home"
+  :wednesday => "green church green wait wait mill barn wait mill green bakery home"
+  :thursday  => "school green stores green bakery green stores green mill green school home"
+  :friday    => "green church barn mill school green church green mill green bakery home"
+}
+
+test "each evening the map shows just the tracks that she finds, with the later on top" {
+  set_time_limit(120s)
+  day = each(Day.all)
+  tab = start_on(day)
+  follow(tab, busy_ride(day))
+  sit_down(tab)
+  wait(1s)
+  legs = ridden(busy_ride(day)).legs
+  found = courses(left_by(day, legs).tracks)
+  expect tab.has_text(css("#words"), "I found {found.count(it => is_mine(it))} lengths")
+
+  // Look at each track, and at each of the bicycle's crossings, where no later track covers it.
+  var orders = Set<Bool>()
+  for i, upper in found {
+    above = found[i + 1..].filter(it => it.track.lane == upper.track.lane)
+    if ruts(upper).first_where(at => is_clear(at, above)) is some(at) {
+      expect seen_at(tab, at) == if is_mine(upper) { Seen.bicycle } else { :traffic }
+    }
+
+    for lower in found[..i] {
+      if lower.track.lane != upper.track.lane or is_mine(lower) == is_mine(upper) { continue }
+      crossing = if is_mine(upper) { upper.crossing(lower) } else { lower.crossing(upper) }
+      at = crossing else panic("they cross")
+      if not is_clear(at, above) { continue }
+      expect seen_at(tab, at) == if is_mine(upper) { Seen.bicycle } else { :traffic }
+      orders.add(is_mine(upper))
+    }
+  }
+
+  expect orders.size == 2
+
+  // Where she finds nothing, the clay is bare, whatever went by on this day or another.
+  for lane in Lane.all {
+    here = found.filter(it => it.track.lane == lane)
+    for vehicle in [Vehicle.bicycle, :milk_cart, :post_van] {
+      if ruts(course(lane, vehicle, 0)).first_where(at => is_clear(at, here)) is some(at) {
+        expect seen_at(tab, at) == :bare
+      }
+    }
+  }
+}
+
+type Seen = bare | bicycle | traffic
+
+fn seen_at(tab: BrowserTab, at: Point) -> Seen {
+  color = color_now(tab, at)
+  if color.a == 0 { return :bare }
+  expect color.a == 255
+  if is_bicycle(color) { :bicycle } else { :traffic }
+}
+
+fn is_mine(course: Course) -> Bool { course.track.vehicle == :bicycle }
+
+// Some points in a track's ruts, away from the yards where the cyclist may be standing.
+fn ruts(course: Course) -> List<Point> {
+  wheels(course.track.vehicle).flat_map(
+    wheel => [0.5, 0.45, 0.55, 0.4, 0.6, 0.35, 0.65].map(along => course.point(along, wheel: wheel))
+  )
+}
+
+// Whether a point is well away from all of these tracks, with their lips and hoofprints.
+fn is_clear(at: Point, others: [Course]) -> Bool {
+  others.all(other => {
+    Track { vehicle, depth, .. } = other.track
+    reach = if vehicle == :sheep { 22.0 } else { rut_width(vehicle, depth) / 2.0 + 2.5 }
+    paths = if vehicle == :milk_cart { wheels(vehicle) + [0.0] } else { wheels(vehicle) }
+    paths.all(wheel => other.pressed(wheel, 1.0).all(point => point.distance(at) > reach))
+  })
 }
