@@ -108,6 +108,13 @@ fn cross_section(pen: Pen, track: Track) {
 }
 
 fn crossing(pen: Pen, sighting: Sighting, vehicle: Vehicle, tracks: [Track]) {
+  // Of the two tracks, it's the upper one that's labelled as being on top.
+  claim before Lens.label(_, _, labelled, words, _) {
+    if crossed(sighting, vehicle, tracks) is some(it) and it.layer != sighting.layer {
+      words.ends_with("on top") == (labelled.layer == max(it.layer, sighting.layer))
+    }
+  }
+
   (mine, other) = (course_of(sighting), crossed(sighting, vehicle, tracks) else panic("she saw it"))
   at = mine.crossing(other) else panic("the bicycle crosses every track in its lane")
   lens = Lens(sighting.track.lane, at)

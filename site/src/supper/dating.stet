@@ -1,5 +1,6 @@
 // Finds the crossings that say when a leg of the aunt's account was ridden.
 import ../rules/almanac { Passing }
+import ../rules/clock { day_length }
 import ../rules/errands { Errand }
 import ../rules/evidence { Sighting, kept_from }
 import ../rules/notebook { Reading }
@@ -23,12 +24,32 @@ pub fn seen_legs(reading: Reading) -> List<SeenLeg> {
 pub data Bound { sighting: Sighting, passing: Passing, is_on_top: Bool, time: Int }
 
 pub fn Bound.rules_out(self, errand: Errand) -> Bool {
+  claim if result {
+    every start in errand.opens..=errand.closes {
+      if @is_on_top { start < @time } else { start > @time }
+    }
+  }
+
   if @is_on_top { errand.closes < @time } else { errand.opens > @time }
 }
 
 // The limits on when one leg began, from the nearest crossing to the furthest. Each lane between a
 // crossing and that leg takes half an hour.
 pub fn bounds(seen: [SeenLeg], index: Int) -> List<Bound> {
+  // No limit shuts out a time at which the leg could really have begun.
+  claim every start in 0..day_length {
+    if every other in seen { fits(other, index, start) } {
+      every bound in result {
+        if bound.is_on_top { bound.time <= start } else { start <= bound.time }
+      }
+    }
+  }
+
+  // And each is just what its crossing gives, and no looser.
+  claim every bound in result {
+    any other in seen { follows_from(bound, other, index) }
+  }
+
   var found = List<Bound>()
   for other in seen.sorted_by(it => (it.index - index).abs()) {
     (sighting, lanes_later) = (other.sighting, index - other.index)
@@ -47,4 +68,28 @@ pub fn bounds(seen: [SeenLeg], index: Int) -> List<Bound> {
   }
 
   found
+}
+
+// Whether this leg keeps to its crossings, and leaves room for the one at `index` to begin at
+// `start`.
+spec fn fits(other: SeenLeg, index: Int, start: Int) -> Bool {
+  time = other.leg.time
+  (if other.sighting.below is some(passing) { passing.time <= time })
+    and (if other.sighting.above is some(passing) { time < passing.time })
+    and (if other.index <= index { start - time >= index - other.index })
+    and (if other.index >= index { time - start >= other.index - index })
+}
+
+spec fn follows_from(bound: Bound, other: SeenLeg, index: Int) -> Bool {
+  lanes_between = (index - other.index).abs()
+  bound.sighting == other.sighting
+    and if bound.is_on_top {
+      other.sighting.below == bound.passing
+        and other.index <= index
+        and bound.time == bound.passing.time + lanes_between
+    } else {
+      other.sighting.above == bound.passing
+        and other.index >= index
+        and bound.time == bound.passing.time - 1 - lanes_between
+    }
 }

@@ -26,6 +26,21 @@ test "she dates a load by a crossing, and counts the lanes in between" {
     .ends_with("leaving the mill no earlier than 12:30.")
 }
 
+test "she counts back from a crossing that comes later in the ride" {
+  // The van takes Yew Walk at 11:30, so the child was in it by 11:00, and in Conker Lane before
+  // that.
+  expect said(:monday, "school drum green church barn church green home", "The crossing")
+    == "In Yew Walk your track lies under the post van's, and the post van went by at 11:30. At half an hour a lane, I have you leaving the school no later than 10:30."
+}
+
+test "she gives each lane its own depth, and shares out the load" {
+  plan = "school drum green church dot barn farm barn mill green home"
+  expect said(:monday, plan, "The depth").lines() == [
+    "In School Lane, going to the school, my knitting needle sinks 1 notch. In Conker Lane, leaving the school, your track is 4 notches deep. You and the bicycle account for 1. The rest is load, and I make it 3 from the school.",
+    "In Yew Walk, going to the church, my knitting needle sinks 4 notches. In Hollow Way, leaving the church, your track is 5 notches deep. You and the bicycle account for 1. The rest is load, and I make it 3 from the school and 1 from the church.",
+  ]
+}
+
 test "she doesn't rule out by a crossing what a washed-out detour would allow" {
   plan = "green church wait wait wait wait tent barn church green home"
   expect said(:friday, plan, "The crossing", told: :tent)
