@@ -1,5 +1,7 @@
 import ./almanac { Day }
-import ./rides { ridden, wander }
+import ./notebook { Notebook }
+import ./rides { ridden, wander, wandering_week }
+import ./week { Evening }
 
 fn read_as(
   day: Day,
@@ -62,8 +64,24 @@ test "she can explain any day, and never calls a true story a fib" (day: Day, ch
   expect total_doubt(day, account) <= total_doubt(day, ride)
 }
 
-fn total_doubt(day: Day, ride: Ride) -> Int {
-  ride.rider.taken.sum(errand => Leaning {}.doubt_of(errand))
+test "whatever is in her notebook, her account is no more doubtful than the truth" (seed: u32) {
+  set_time_limit(120s)
+  for Evening { ride, reading, .. } in wandering_week(seed).evenings {
+    // A false story that she believes may well be more doubtful.
+    if reading.story is :believed(errand) and not ride.rider.taken.has(errand) { continue }
+    leaning = Leaning {
+      favorite: Notebook { ..reading.before, struck_out: reading.after.struck_out }.favorite(),
+      noted: Errand.all.filter(errand => reading.before.clues.has(:errand(errand))),
+    }
+
+    day = reading.evidence.day
+    expect total_doubt(day, reading.account, leaning: leaning)
+      <= total_doubt(day, ride, leaning: leaning)
+  }
+}
+
+fn total_doubt(day: Day, ride: Ride, leaning: Leaning = Leaning {}) -> Int {
+  ride.rider.taken.sum(errand => leaning.doubt_of(errand))
     + ride.legs.count(leg => leg.time < kept_from(day, leg.lane)) * unseen_lane_doubt
     + ride.rider.aboard.size * brought_home_doubt
 }

@@ -1,7 +1,10 @@
 // A short way to write rides in tests.
-import ./errands { Errand }
+import random
+import ./almanac { Day }
+import ./errands { Errand, Theory, errands_for }
 import ./ride { Move, Ride }
 import ./village { Place }
+import ./week { Week }
 
 // Reads a plan such as "bakery wait cake green". A place is ridden to, and an errand is taken on
 // for the ride that follows it.
@@ -22,15 +25,15 @@ pub fn moves(plan: Str) -> List<Move> {
 
 pub fn ridden(plan: Str) -> Ride { Ride.of(moves(plan)) }
 
-// Turns any numbers into a ride that keeps the rules and ends at home.
-pub fn wander(choices: [u8]) -> Ride {
+// Turns any numbers into a ride that keeps the rules and ends at home. It takes nothing that's `gone`.
+pub fn wander(choices: [u8], gone: [Errand] = []) -> Ride {
   var ride = Ride()
   for choice in choices {
     places =
       (ride.rider.place.neighbors() + [ride.rider.place]).filter(to => ride.rider.has_time_for(to))
     if places.is_empty() { break }
     to = places[Int(choice) % places.size]
-    offered = Errand.all.filter(errand => ride.rider.can_take(errand))
+    offered = Errand.all.filter(errand => ride.rider.can_take(errand) and not gone.has(errand))
     var taking = List<Errand>()
     for i, errand in offered {
       is_wanted = (Int(choice) >> (4 + i)) % 2 == 1
@@ -46,6 +49,27 @@ pub fn wander(choices: [u8]) -> Ride {
   }
 
   ride
+}
+
+// Five days of wandering. Each supper has no story, a true one, or one that's picked out of the air.
+pub fn wandering_week(seed: u32) -> Week {
+  var week = Week(), rng = random.new(seed)
+
+  // Fibs and party things soon outweigh any false theory, so half of the children keep clear of them.
+  is_careful = rng.chance(0.5)
+  avoided: List<Errand> = if is_careful { errands_for(Theory.party) } else { [] }
+  for _ in Day.all {
+    ride = wander(rng.bytes(14), gone: week.stored() + avoided)
+    told: Errand? = match rng.below(if is_careful { 2 } else { 3 }) {
+      0 => none
+      1 => rng.choice(ride.rider.taken)
+      else => rng.choice(Errand.all)
+    }
+
+    expect week.have_supper(ride, told)
+  }
+
+  week
 }
 
 // Each day's plan and story, for a week in which she never gets a clue to the party.

@@ -1,4 +1,4 @@
-import ./rides { perfect_week, ridden }
+import ./rides { perfect_week, ridden, wandering_week }
 
 fn played(days: [(Text, Errand?)]) -> Week {
   var week = Week()
@@ -56,4 +56,71 @@ test "there's no supper away from home, or for fetching what's already in the ba
   expect not week.have_supper(ridden("green"), none)
   expect not week.have_supper(ridden(perfect_week[0].0), none)
   expect week.today() == :tuesday
+}
+
+test "through any week, her notebook agrees with a plain tally" (seed: u32) {
+  set_time_limit(120s)
+  var noted = Set<Errand>(), fibs = 0, struck_out = Set<Theory>()
+  for Evening { ride, told, reading } in wandering_week(seed).evenings {
+    tracks = reading.evidence.tracks
+    if reading.story is :disproved(errand) {
+      expect told == errand and not ride.rider.taken.has(errand)
+      fibs += 1
+    }
+
+    for leg in reading.account.legs {
+      // A track has survived if the day would have left fewer without it.
+      without = left_by(reading.evidence.day, reading.account.legs.filter(other => other != leg))
+      if without.tracks.size == tracks.size { continue }
+      for errand in leg.carried { noted.add(errand) }
+    }
+
+    var best: Theory? = none, most = 0
+    for theory in [Theory.party, :goat, :raft, :circus] {
+      clues = errands_for(theory).count(it => noted.has(it))
+        + if theory == :party { fibs } else { 0 }
+      is_seen = tracks.any(track => track.vehicle == :bicycle and theory.shunned == track.lane)
+      if clues > 0 and is_seen { struck_out.add(theory) }
+      if clues > most and not struck_out.has(theory) { (best, most) = (theory, clues) }
+      expect reading.after.support(theory) == clues
+      expect reading.after.struck_out.count(it => it == theory)
+        == if struck_out.has(theory) { 1 } else { 0 }
+    }
+
+    expect reading.after.favorite() == best
+  }
+}
+
+// Without this, a change to the generator could leave the tests of whole weeks with little to
+// check.
+test "generated weeks hold, strike out and outlive every false theory, and have fibs and repeats" {
+  readings = List
+    .filled_by(30, seed => wandering_week(u32(seed)))
+    .flat_map(week => week.evenings.map(evening => evening.reading))
+  for theory in [Theory.goat, :raft, :circus] {
+    expect readings.any(it => it.before.favorite() == theory and it.after.favorite() == theory)
+    expect readings.any(it => it.before.keeps(theory) and not it.after.keeps(theory))
+    expect readings.any(
+      it => it.before.struck_out.has(theory)
+        and it.after.support(theory) > it.before.support(theory)
+    )
+  }
+
+  expect readings.any(it => it.before.clues.has(:fib) and it.story is :disproved(_))
+  expect readings.any(
+    it => it.account.rider.taken.any(errand => it.before.clues.has(:errand(errand)))
+  )
+}
+
+test "a fib that's caught on Monday is still a clue on Friday, beside Tuesday's" {
+  week = played([
+    ("green home", some(:hay)), ("green home", some(:rope)), ("", none), ("", none), ("", none),
+  ])
+  expect week.notebook().clues == [:fib, :fib]
+}
+
+test "taking back a supper leaves the week as it was that morning" {
+  var week = played(perfect_week[..3])
+  week.take_back_supper()
+  expect week == played(perfect_week[..2])
 }
