@@ -1,7 +1,7 @@
 import ../rules/almanac { Day }
-import ../rules/evidence { left_by }
+import ../rules/evidence { Sighting, left_by }
 import ../rules/notebook { Notebook, read_lanes }
-import ../rules/rides { ridden, wander }
+import ../rules/rides { ridden, wander, wandering_week }
 
 fn said(day: Day, plan: Str, heading: Str, told: Errand? = none) -> Text {
   reading = read_lanes(Notebook {}, left_by(day, ridden(plan).legs), told)
@@ -85,4 +85,144 @@ test "whatever she's told, she shows only tracks that are there" (
       else => {}
     }
   }
+}
+
+test "through any week, what she says of the day, the story and her theories is so" (seed: u32) {
+  set_time_limit(120s)
+  for evening in wandering_week(seed).evenings {
+    talk = remarks(evening.reading)
+    check_the_day(talk, evening.reading.evidence)
+    check_the_story(talk, evening.reading)
+    check_theories(talk, evening.reading)
+    expect talk.filter(it => it.heading.starts_with("So: "))
+      == about_loads(evening.reading).filter(it => it.heading.starts_with("So: "))
+  }
+}
+
+fn words_under(heading: Str, talk: [Remark]) -> Text {
+  talk.filter(it => it.heading == heading).map(it => it.words).join("\n")
+}
+
+fn check_the_day(talk: [Remark], evidence: Evidence) {
+  treads = words_under("The treads", talk)
+  for vehicle in Vehicle.all[1..] {
+    expect treads.contains("the {vehicle.title} by {vehicle.tread}")
+      == evidence.tracks.any(it => it.vehicle == vehicle)
+  }
+
+  mine = evidence.tracks.filter(it => it.vehicle == :bicycle)
+  expect treads.contains(
+    if mine.is_empty() { "no trace at all" } else { "I found {mine.size} length" }
+  )
+  expect treads.contains("None is deeper") == (mine.map(it => it.depth).max() == 1)
+
+  rain = words_under("The rain", talk)
+  expect match evidence.day {
+    :wednesday => rain.starts_with("It rained at 12:30,")
+    :friday => rain.starts_with("It rained at 2:00,")
+    else => rain.is_empty()
+  }
+
+  sheep = words_under("The sheep", talk)
+  for lane in Lane.all {
+    expect sheep.contains(lane.title)
+      == evidence.tracks.any(it => it.lane == lane and it.vehicle == :sheep)
+  }
+}
+
+fn check_the_story(talk: [Remark], reading: Reading) {
+  words = words_under("Your story", talk)
+  match reading.story {
+    :untold => expect words.is_empty()
+    :believed(errand) => {
+      is_borne_out = talk.any(it => it.heading == "So: {errand.phrase}")
+      expect if is_borne_out { words.is_empty() } else { words.contains("hearsay") }
+    }
+    :disproved(errand) => {
+      expect words.starts_with("You say you took {errand.phrase}.") and words.contains("A fib")
+      exhibit =
+        talk.first_where(it => it.heading == "Your story")?.exhibit else panic("she says so")
+      check_refutation(words, exhibit, errand, reading.evidence)
+    }
+  }
+}
+
+fn check_refutation(words: Str, exhibit: Exhibit, errand: Errand, evidence: Evidence) {
+  leaving = evidence.tracks.filter(it => it.vehicle == :bicycle and it.from == errand.source)
+  deepest = leaving.map(it => it.depth).max() else {
+    expect words.contains("no track of yours leaving {errand.source.phrase}")
+    return
+  }
+
+  needed = 1 + errand.weight
+  match exhibit {
+    :depths([track]) => {
+      expect leaving.has(track) and track.depth == deepest and deepest < needed
+      expect words.contains("a track {needed} notches deep")
+        and words.contains("deeper than {deepest}.")
+    }
+    :crossing(sighting, vehicle) => {
+      here = evidence.tracks.filter(it => it.lane == sighting.track.lane)
+      passing = evidence.day.traffic()
+          .first_where(it => here.has(it.track) and it.track.vehicle == vehicle)
+        else panic("its track is there")
+      expect leaving.has(sighting.track)
+        and here[sighting.layer] == sighting.track
+        and deepest >= needed
+      at = "the {vehicle.title}'s, from {clock.show(passing.time)}."
+      if here[..sighting.layer].has(passing.track) {
+        expect errand.closes < passing.time and words.contains("on top of {at}")
+        expect words.contains("off by {clock.show(errand.closes)} ")
+      } else {
+        expect passing.time <= errand.opens and words.contains("under {at}")
+        expect words.contains("wait until {clock.show(errand.opens)} ")
+      }
+    }
+    :track(sighting) => {
+      expect leaving.has(sighting.track) and sighting.track.depth >= needed
+      expect words.contains("is deep enough")
+    }
+    else => panic("she has a track to show")
+  }
+}
+
+// A word that she uses of this theory, and of no other.
+table telltale(theory: Theory) -> Str {
+  :party  => "planning a party"
+  :goat   => "goat"
+  :raft   => "raft"
+  :circus => "circus"
+}
+
+fn check_theories(talk: [Remark], reading: Reading) {
+  (before, after) = (reading.before, reading.after)
+  last = talk[talk.size - 1]
+  expect last.heading == "My theory" and last.exhibit == :theory(after.favorite())
+  expect last.route == reading.account.legs
+  expect last.words.contains("I have no theory") == (after.favorite() is none)
+  for theory in Theory.all {
+    expect last.words.contains(telltale(theory)) == (after.favorite() == theory)
+
+    // She takes a theory back once, on the evening that it falls, and shows the track that felled
+    // it.
+    retractions =
+      talk.filter(it => it.heading == "I was wrong" and it.words.contains(telltale(theory)))
+    has_fallen = after.struck_out.has(theory) and not before.struck_out.has(theory)
+    expect retractions.size == if has_fallen { 1 } else { 0 }
+    for remark in retractions {
+      :track(Sighting { track, .. }) = remark.exhibit else panic("she shows the track")
+      expect reading.evidence.tracks.has(track) and track.vehicle == :bicycle
+      expect theory.shunned == track.lane and remark.words.contains("in {track.lane.title}.")
+    }
+  }
+
+  // Her grounds are all her clues to that theory, from every evening, and no others.
+  grounds = last.words.cut('.').0
+  for errand in Errand.all {
+    expect grounds.contains(errand.phrase)
+      == (after.clues.has(:errand(errand)) and errand.theory == after.favorite())
+  }
+
+  fibs = if after.favorite() == Theory.party { after.clues.count(it => it == :fib) } else { 0 }
+  expect grounds.split_text("a fib").list().size == fibs + 1
 }
