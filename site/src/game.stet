@@ -22,6 +22,9 @@ pub var notice = ""
 pub var is_supper = false
 pub var step = 0
 
+// The map is drawn from `ride`, so at supper that has to be the ride whose tracks she read.
+tested claim if @is_supper { @week.evenings.last()?.ride == @ride }
+
 pub live reading = if @is_supper { @week.evenings.last()?.reading } else { none }
 pub live talk = if @reading is some(reading) { remarks(reading) } else { List<Remark>() }
 pub live remark = @talk.get(@step)

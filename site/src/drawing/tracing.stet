@@ -1,6 +1,7 @@
 // The aunt's pencil marks on the map. Her line is broken where she has no track to go on.
 import browser
-import ../rules/evidence { Evidence, kept_from }
+import ../rules/clock { day_length }
+import ../rules/evidence { Evidence, five_o_clock, kept_from, lasts }
 import ../rules/ride { Leg }
 import ../supper/remark { Remark }
 import ./exhibits { spot }
@@ -8,6 +9,12 @@ import ./layout { Point, along_from, angle, lane_point }
 import ./paint { Pen, circle, disc, ink, line, paper, placed, plum, stroke }
 
 pub fn draw_tracing(pen: Pen, remark: Remark, evidence: Evidence) {
+  claim before arrow(_, leg, is_seen) {
+    if 0 <= leg.time < day_length {
+      is_seen == lasts(evidence.day, leg.lane, 3 * leg.time + 1, five_o_clock)
+    }
+  }
+
   for leg in remark.route {
     arrow(pen, leg, leg.time >= kept_from(evidence.day, leg.lane))
   }

@@ -25,7 +25,8 @@ pub fn moves(plan: Str) -> List<Move> {
 
 pub fn ridden(plan: Str) -> Ride { Ride.of(moves(plan)) }
 
-// Turns any numbers into a ride that keeps the rules and ends at home. It takes nothing that's `gone`.
+// Turns any numbers into a ride that keeps the rules and ends at home. It takes nothing that's
+// `gone`.
 pub fn wander(choices: [u8], gone: [Errand] = []) -> Ride {
   var ride = Ride()
   for choice in choices {
@@ -51,11 +52,13 @@ pub fn wander(choices: [u8], gone: [Errand] = []) -> Ride {
   ride
 }
 
-// Five days of wandering. Each supper has no story, a true one, or one that's picked out of the air.
+// Five days of wandering. Each supper has no story, a true one, or one that's picked out of the
+// air.
 pub fn wandering_week(seed: u32) -> Week {
   var week = Week(), rng = random.new(seed)
 
-  // Fibs and party things soon outweigh any false theory, so half of the children keep clear of them.
+  // Fibs and party things soon outweigh any false theory, so half of the children keep clear of
+  // them.
   is_careful = rng.chance(0.5)
   avoided: List<Errand> = if is_careful { errands_for(Theory.party) } else { [] }
   for _ in Day.all {

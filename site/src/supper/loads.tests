@@ -1,7 +1,6 @@
 // Reads the figures back out of her words, and checks them against the tracks and the timetable.
 import ../rules/evidence { kept_from }
 import ../rules/rides { wandering_week }
-import ../rules/village { Lane }
 import ../rules/week { Evening }
 
 test "through any week, all that she says of depths, times and loads is so" (seed: u32) {
