@@ -40,6 +40,8 @@ fn crossed(sighting: Sighting, vehicle: Vehicle, tracks: [Track]) -> Course? {
 }
 
 pub fn draw_exhibit(pen: Pen, exhibit: Exhibit, tracks: [Track]) {
+  claim before Lens.show(_, _, shown) { shown == tracks }
+
   fill(pen, whole, "#efe3c4")
   match exhibit {
     :treads(vehicles) => treads(pen, vehicles)

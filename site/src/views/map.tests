@@ -65,6 +65,23 @@ test "rain takes the same tracks from the map as from the aunt" {
   expect tab.has_text(css("#words"), "I found 4 lengths")
 }
 
+test "while the rain falls, a track in the open fades, and one under the trees doesn't" {
+  tab = start_on(:wednesday)
+  follow(tab, "green church barn wait")
+  wait(1s)
+  tab.set_reduced_motion(false)
+  follow(tab, "wait")
+  var is_fading = false
+  for _ in 0..16 {
+    wait(250ms)
+    in_the_open = color_now(tab, course(:cottage_lane, :bicycle, 0).point(0.5))
+    if 110 < in_the_open.a < 255 { is_fading = true }
+    expect color_now(tab, course(:hollow_way, :bicycle, 0).point(0.5)).a == 255
+  }
+
+  expect is_fading
+}
+
 test "an early supper doesn't save a track from the afternoon's rain" {
   tab = start()
   for _ in 0..2 { play_day(tab, "") }

@@ -1,5 +1,7 @@
-import test_tabs { BrowserTab, css }
-import ../playing { follow, play_day, sit_down, start }
+import test_tabs { BrowserTab, TestColor, css }
+import ../drawing/exhibits { exhibit_height, exhibit_width }
+import ../playing { follow, play_day, sit_down, start, start_on }
+import ../rules/almanac { Day }
 
 with test_tabs
 
@@ -46,6 +48,54 @@ test "her close-up shows the same track on top as her words do" {
   box = tab.bounding_box(css("#exhibit"))
   color = tab.color_at(css("#exhibit"), box.width / 2.0, box.height / 2.0)
   expect (color.r - color.g > 45) == is_late
+}
+
+test "her close-up agrees with her words for the milk cart and the tractor too" {
+  (day, plan, lies) = each(
+    (Day.thursday, "green church trestle barn mill green home", "lies under the milk cart's"),
+    (
+      Day.monday,
+      "wait green stores rope green mill barn mill green home",
+      "lies on top of the milk cart's",
+    ),
+    (Day.tuesday, "school mill planks barn church green home", "lies under the tractor's"),
+    (
+      Day.tuesday,
+      "school mill wait wait wait planks barn church green home",
+      "lies on top of the tractor's",
+    ),
+  )
+  tab = start_on(day)
+  follow(tab, plan)
+  sit_down(tab)
+  listen_until(tab, "The crossing")
+  expect tab.has_text(css("#words"), lies)
+  color = exhibit_color(tab, exhibit_width / 2.0, exhibit_height / 2.0)
+  expect (color.r - color.g > 45) == lies.contains("on top")
+}
+
+test "the two ruts that she draws are as deep as she says" {
+  tab = start()
+  follow(tab, "green mill planks barn mill green home")
+  sit_down(tab)
+  listen_until(tab, "The depth")
+  expect tab.has_text(
+    css("#words"),
+    "sinks 1 notch. In Withy Lane, leaving the mill, your track is 3",
+  )
+
+  // The clay's surface is at 76, and a notch is 12. Look beside each needle, between the notches.
+  for (share, depth) in [(0.25, 1), (0.75, 3)] {
+    for notch in 0..5 {
+      color = exhibit_color(tab, exhibit_width * share + 3.0, 76.0 + 12.0 * F64(notch) + 6.0)
+      expect (color.r < 100) == (notch < depth)
+    }
+  }
+}
+
+fn exhibit_color(tab: BrowserTab, x: F64, y: F64) -> TestColor {
+  scale = tab.bounding_box(css("#exhibit")).width / exhibit_width
+  tab.color_at(css("#exhibit"), x * scale, y * scale)
 }
 
 test "a fib that's caught counts toward the party, and trying again forgets it" {
