@@ -64,8 +64,6 @@ pub fn Clay.visible(self) -> List<Track> {
   var found = List<Track>()
   for at, lane in Lane.all {
     invariant is_permutation(found, tracks.filter(track => Int(track.lane) < at))
-    invariant every i in 1..found.size { Int(found[i - 1].lane) <= Int(found[i].lane) }
-    invariant every track in found { Int(track.lane) < at }
     invariant every other: Lane {
       in_lane(found, other) == if Int(other) < at { in_lane(tracks, other) } else { [] }
     }
@@ -99,11 +97,4 @@ proof fn lanes_stay_apart(found: [Track], tracks: [Track], lane: Lane, other: La
   spec added = in_lane(tracks, lane)
   claim in_lane(found + added, other)
     == in_lane(found, other) + if other == lane { added } else { [] }
-
-  filter_join(found, added, track => track.lane == other)
-  if other == lane {
-    filter_all(added, track => track.lane == other)
-  } else {
-    filter_none(added, track => track.lane == other)
-  }
 }

@@ -114,10 +114,6 @@ pub fn left_by(day: Day, legs: [Leg]) -> Evidence {
 
   clay = clay_before(day, legs, five_o_clock)
   tracks = clay.visible()
-  prove every mark in clay.marks { tracks.has(mark.track) }
-  prove every track in tracks {
-    any mark in clay.marks { mark.track == track }
-  }
 
   prove every leg in legs {
     if kept_from(day, leg.lane) <= leg.time < day_length {

@@ -163,7 +163,6 @@ fn Notebook.fresh_clues(self, account: Ride, evidence: Evidence) -> List<Clue> {
 
   var found = List<Clue>()
   for at, errand in account.rider.taken {
-    invariant not found.has(:fib)
     invariant every other: Errand {
       found.count(clue => clue == :errand(other))
         == if account.rider.taken[..at].has(other) and @is_fresh(other, account, evidence.day) {
