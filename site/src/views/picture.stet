@@ -31,6 +31,15 @@ fn Subject.size(self) -> (F64, F64) {
 }
 
 fn Subject.draw(self, pen: Pen) {
+  // The tracks reach the painters just as they were given.
+  claim before draw_day(_, day, legs, _) {
+    self is :day(given_day, given_legs, _) and day == given_day and legs == given_legs
+  }
+
+  claim before draw_exhibit(_, _, tracks) {
+    self is :exhibit(_, evidence) and tracks == evidence.tracks
+  }
+
   match self {
     :scenery => draw_scenery(pen)
     :day(day, legs, playhead) => draw_day(pen, day, legs, playhead)

@@ -70,8 +70,12 @@ test "her close-up agrees with her words for the milk cart and the tractor too" 
   sit_down(tab)
   listen_until(tab, "The crossing")
   expect tab.has_text(css("#words"), lies)
-  color = exhibit_color(tab, exhibit_width / 2.0, exhibit_height / 2.0)
-  expect (color.r - color.g > 45) == lies.contains("on top")
+
+  // The top rut is in the middle, and is darker than bare clay. Look on either side of its tread.
+  colors =
+    [-2.0, 0.0, 2.0].map(x => exhibit_color(tab, exhibit_width / 2.0 + x, exhibit_height / 2.0))
+  darkest = colors.min_by(color => color.g) else panic("there are three")
+  expect darkest.g < 120 and (darkest.r - darkest.g > 45) == lies.contains("on top")
 }
 
 test "the two ruts that she draws are as deep as she says" {
