@@ -136,6 +136,19 @@ test "she gives up the goat when she finds a track in its lane" {
   expect tab.texts(css(".tally li"))[1] == "A hidden goat struck out"
 }
 
+test "her notebook shows no theory that tonight's tracks contradict, at any point of supper" {
+  tab = start()
+  play_day(tab, early_buns)
+  play_day(tab, "")
+  follow(tab, "green church barn mill green home")
+  sit_down(tab)
+  for heading in ["The treads", "The rain", "I was wrong", "My theory"] {
+    listen_until(tab, heading)
+    expect tab.texts(css(".tally li"))[1] == "A hidden goat struck out"
+    expect tab.count(css(".tally .favorite")) == 0
+  }
+}
+
 test "a load that's brought home is warned about, and is back in its shop the next day" {
   tab = start()
   follow(tab, "school drum home")
