@@ -95,6 +95,20 @@ pub data Reading {
   after: Notebook,
 }
 
+// Her notebook as it lies open at supper. Tonight's clues go in once she has concluded.
+pub fn Reading.notebook(self, has_concluded: Bool) -> Notebook {
+  claim result.clues == if has_concluded { @after.clues } else { @before.clues }
+
+  // At no point of the evening does it keep a theory that one of tonight's tracks contradicts.
+  claim every theory: Theory {
+    if result.keeps(theory) {
+      every track in @evidence.tracks { track.vehicle != :bicycle or theory.shunned != track.lane }
+    }
+  }
+
+  if has_concluded { @after } else { @before }
+}
+
 pub fn read_lanes(before: Notebook, evidence: Evidence, told: Errand?) -> Reading {
   claim result.evidence == evidence
   claim explains(result.account, evidence)

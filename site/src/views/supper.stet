@@ -103,9 +103,8 @@ pub view Deductions(reading: Reading, remark: Remark) {
   </aside>
 }
 
-// Her notebook shows tonight's clues only once she has given her verdict.
 pub view Tally(reading: Reading) {
-  live notebook = if game.is_verdict { reading.after } else { reading.before }
+  live notebook = reading.notebook(game.is_verdict)
 
   <section class="sheet tally" aria-label="Her notebook">
     <ul>
