@@ -97,7 +97,8 @@ pub data Reading {
 
 // Her notebook as it lies open at supper. Tonight's clues go in once she has concluded.
 pub fn Reading.notebook(self, has_concluded: Bool) -> Notebook {
-  claim result.clues == if has_concluded { @after.clues } else { @before.clues }
+  spec written = if has_concluded { @after } else { @before }
+  claim result.clues == written.clues
 
   // At no point of the evening does it keep a theory that one of tonight's tracks contradicts.
   claim every theory: Theory {
@@ -106,7 +107,16 @@ pub fn Reading.notebook(self, has_concluded: Bool) -> Notebook {
     }
   }
 
-  if has_concluded { @after } else { @before }
+  // And it loses no other.
+  claim every theory: Theory {
+    if written.keeps(theory) and not result.keeps(theory) {
+      any track in @evidence.tracks { track.vehicle == :bicycle and theory.shunned == track.lane }
+    }
+  }
+
+  var notebook = if has_concluded { @after } else { @before }
+  notebook.strike_out(@evidence.tracks)
+  notebook
 }
 
 pub fn read_lanes(before: Notebook, evidence: Evidence, told: Errand?) -> Reading {
