@@ -56,6 +56,18 @@ test "she owns up to a guess, and only to a guess" {
     .starts_with("Of all that weighs so much, one answer fits best.")
 }
 
+test "she offers no other load for a track unless that very track could have borne it" {
+  // The hay could have gone to the barn under Tuesday's sheep, but never along Yew Walk.
+  expect said(:tuesday, "wait wait green church trestle green home", "So: the trestle table")
+    .starts_with("The same tracks would do for the tent, but ")
+}
+
+test "she doesn't flatly rule out the real load because she has it on another trip too" {
+  plan = "bakery buns green mill oats green bakery home school mill barn church dot tent barn church green home"
+  expect said(:friday, plan, "The crossing", told: :oats)
+    .contains("too late for the oats, unless you went some way that I can't see.")
+}
+
 test "she says what's wrong with a story" {
   expect said(:monday, early_buns, "Your story", told: :hay)
     .contains("no track of yours leaving the farm")
