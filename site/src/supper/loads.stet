@@ -1,9 +1,10 @@
 // What the aunt says about each load: how heavy it was, when it was fetched, and so what it was.
 import ../rules/clock
 import ../rules/errands { Errand, Theory }
+import ../rules/evidence { kept_from }
 import ../rules/notebook { Reading }
-import ../rules/reconstruction { Leaning, reconstruct }
-import ../rules/ride { Leg }
+import ../rules/reconstruction { Leaning, explains, reconstruct }
+import ../rules/ride { Leg, Ride }
 import ./dating { SeenLeg, bounds, seen_legs }
 import ./remark { Remark, listed, named, notches }
 
@@ -16,7 +17,7 @@ pub fn about_loads(reading: Reading) -> List<Remark> {
     if fresh.is_empty() { continue }
     remarks.push(about_depth(seen.get(i - 1)?.leg, witness.leg))
     for errand in fresh {
-      if about_time(reading, seen, errand) is some(remark) { remarks.push(remark) }
+      if about_time(reading, seen, witness, errand) is some(remark) { remarks.push(remark) }
       remarks.push(conclusion(reading, witness, errand))
     }
   }
@@ -51,7 +52,7 @@ fn lookalikes(errand: Errand) -> List<Errand> {
   )
 }
 
-fn about_time(reading: Reading, seen: [SeenLeg], errand: Errand) -> Remark? {
+fn about_time(reading: Reading, seen: [SeenLeg], witness: SeenLeg, errand: Errand) -> Remark? {
   found = bounds(seen, try reading.account.legs.find_where(leg => leg.taken.has(errand)))
   telling = found.find_where(it => twins(errand).any(twin => it.rules_out(twin)))
   bound = try found.get(telling else 0)
@@ -66,7 +67,7 @@ fn about_time(reading: Reading, seen: [SeenLeg], errand: Errand) -> Remark? {
   words += "At half an hour a lane, I have you leaving {errand.source.phrase} no {limit} than {clock.show(bound.time)}."
   missed = twins(errand).filter(twin => bound.rules_out(twin))
   if not missed.is_empty() {
-    has_loophole = missed.any(twin => could_replace(reading, twin, errand))
+    has_loophole = missed.any(twin => rival_account(reading, witness, twin, errand) is not none)
     caveat = if has_loophole { ", unless you went some way that I can't see" } else { "" }
     words += " That is too {miss} for {named(missed, last: "or")}{caveat}."
   }
@@ -91,15 +92,16 @@ fn conclusion(reading: Reading, witness: SeenLeg, errand: Errand) -> Remark {
 
   Remark {
     heading: "So: {errand.phrase}",
-    words: "{grounds(reading, errand)} I say you took {errand.phrase} {end}, by {lanes}. {aside}",
+    words: "{grounds(reading, witness, errand)} I say you took {errand.phrase} {end}, by {lanes}. {aside}",
     exhibit: :track(witness.sighting),
     route,
   }
 }
 
 // Why she settles on this errand, among any others that would have left the very same tracks.
-fn grounds(reading: Reading, errand: Errand) -> Text {
-  rivals = lookalikes(errand).filter(rival => could_replace(reading, rival, errand))
+fn grounds(reading: Reading, witness: SeenLeg, errand: Errand) -> Text {
+  rivals =
+    lookalikes(errand).filter(rival => rival_account(reading, witness, rival, errand) is not none)
   is_told = reading.story == :believed(errand)
   if rivals.is_empty() {
     return if is_told {
@@ -126,10 +128,20 @@ fn grounds(reading: Reading, errand: Errand) -> Text {
   "The same tracks would do for {named(rivals, last: "or")}, but {reason}."
 }
 
-fn could_replace(reading: Reading, rival: Errand, errand: Errand) -> Bool {
-  if reading.account.rider.taken.has(rival) { return false }
-  other = reconstruct(reading.evidence, Leaning { noted: [errand] }, rival) else return false
-  not other.rider.taken.has(errand)
+// Another ride that fits the day, in which the witness's track bears the rival and not the errand.
+fn rival_account(reading: Reading, witness: SeenLeg, rival: Errand, errand: Errand) -> Ride? {
+  claim if result is some(ride) {
+    explains(ride, reading.evidence) and any leg in ride.legs {
+      leg.track() == witness.sighting.track
+        and leg.time >= kept_from(reading.evidence.day, leg.lane)
+        and leg.carried.has(rival)
+        and not leg.carried.has(errand)
+    }
+  }
+
+  if reading.account.rider.taken.has(rival) { return none }
+  other = try reconstruct(reading.evidence, Leaning { noted: [errand] }, rival)
+  if other.rider.taken.has(errand) { none } else { other }
 }
 
 table musing(errand: Errand) -> Str {

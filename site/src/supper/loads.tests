@@ -1,11 +1,19 @@
 // Reads the figures back out of her words, and checks them against the tracks and the timetable.
 import ../rules/evidence { kept_from }
 import ../rules/rides { wandering_week }
-import ../rules/week { Evening }
+import ../rules/week { Evening, Week }
 
 test "through any week, all that she says of depths, times and loads is so" (seed: u32) {
   set_time_limit(120s)
-  for evening in wandering_week(seed).evenings {
+  check_loads(wandering_week(seed))
+}
+
+test "so it is in a week when she mistakes the big drum for something else" {
+  check_loads(wandering_week(1151414853))
+}
+
+fn check_loads(week: Week) {
+  for evening in week.evenings {
     reading = evening.reading
     remarks = about_loads(reading)
     var concluded = List<Errand>()
@@ -20,6 +28,7 @@ test "through any week, all that she says of depths, times and loads is so" (see
         check_times(remark, errand, evening)
       } else {
         check_conclusion(remark, errand, reading)
+        check_against_truth(remarks[i - 1], remark, errand, evening)
         concluded.push(errand)
       }
     }
@@ -138,6 +147,30 @@ fn check_conclusion(remark: Remark, errand: Errand, reading: Reading) {
     expect Errand.all.all(
       it => not rivals.contains(it.phrase) or reading.before.clues.has(:errand(it))
     )
+  }
+}
+
+// If the track that she shows was really made by another load of the same weight, for the same
+// place, then she owns that it might have been, and hasn't just said that it couldn't.
+fn check_against_truth(previous: Remark, conclusion: Remark, errand: Errand, evening: Evening) {
+  evidence = evening.reading.evidence
+  :track(sighting) = conclusion.exhibit else panic("she shows its track")
+  lane = sighting.track.lane
+  under = evidence.tracks.filter(it => it.lane == lane)[..sighting.layer]
+  [real, hers] = [evening.ride, evening.reading.account].map(ride => {
+    legs = ride.legs.filter(it => it.lane == lane and it.time >= kept_from(evidence.day, lane))
+    legs[under.count(it => it.vehicle == :bicycle)].carried
+  }) else panic("there are two")
+
+  if real.has(errand) { return }
+  ruled_out = previous.words.cut_text("That is too ").1 else ""
+  for other in real {
+    if hers.has(other) or (other.weight, other.destination) != (errand.weight, errand.destination) {
+      continue
+    }
+
+    expect between(conclusion.words, "would do for ", ", but").contains(other.phrase)
+    expect not ruled_out.contains(other.phrase) or ruled_out.contains("unless")
   }
 }
 
