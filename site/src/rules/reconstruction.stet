@@ -47,15 +47,7 @@ pub fn reconstruct(evidence: Evidence, leaning: Leaning, told: Errand?) -> Ride?
 
   claim if result is some(ride) and told is some(errand) { ride.rider.taken.has(errand) }
 
-  inquiry = Inquiry {
-    sightings: evidence.sightings(),
-    kept_from: Lane.all.map(lane => kept_from(evidence.day, lane)),
-    leaning,
-    told,
-  }
-
-  account = Ride.of(try inquiry.search()) catch _ { panic("the search keeps the rules of riding") }
-  if not explains(account, evidence) { panic("the search matches every track") }
+  account = try Inquiry(evidence, leaning: leaning, told: told).account(evidence)
   if told is some(errand) and not account.rider.taken.has(errand) {
     panic("the search keeps to the story")
   }
@@ -63,7 +55,63 @@ pub fn reconstruct(evidence: Evidence, leaning: Leaning, told: Errand?) -> Ride?
   account
 }
 
-type Inquiry { sightings: List<Sighting>, kept_from: List<Int>, leaning: Leaning, told: Errand? }
+// The idea that one track was made by a rival load, and not by the errand that she took it for.
+pub data Swap { sighting: Sighting, rival: Errand, errand: Errand }
+
+// Returns none if no ride could have left these tracks with that load on that one.
+pub fn reconstruct_with(evidence: Evidence, swap: Swap) -> Ride? {
+  claim if result is some(ride) {
+    explains(ride, evidence) and any leg in ride.legs {
+      leg.track() == swap.sighting.track
+        and leg.time >= kept_from(evidence.day, leg.lane)
+        and leg.carried.has(swap.rival)
+        and not leg.carried.has(swap.errand)
+    }
+  }
+
+  account = try Inquiry(evidence, swap: swap).account(evidence)
+  seen = account.legs.filter(leg => leg.time >= kept_from(evidence.day, leg.lane))
+  if not seen.any(leg => leg.track() == swap.sighting.track and swap.is_made_on(leg)) {
+    panic("the search makes the swap")
+  }
+
+  account
+}
+
+fn Swap.is_made_on(self, leg: Leg) -> Bool {
+  leg.carried.has(@rival) and not leg.carried.has(@errand)
+}
+
+type Inquiry {
+  sightings: List<Sighting>,
+  kept_from: List<Int>,
+  leaning: Leaning,
+  told: Errand?,
+  swap: Swap?,
+}
+
+fn Inquiry.new(
+  evidence: Evidence,
+  leaning: Leaning = Leaning {},
+  told: Errand? = none,
+  swap: Swap? = none,
+) -> Inquiry {
+  Inquiry {
+    sightings: evidence.sightings(),
+    kept_from: Lane.all.map(lane => kept_from(evidence.day, lane)),
+    leaning,
+    told,
+    swap,
+  }
+}
+
+fn Inquiry.account(self, evidence: Evidence) -> Ride? {
+  claim if result is some(ride) { explains(ride, evidence) }
+
+  account = Ride.of(try @search()) catch _ { panic("the search keeps the rules of riding") }
+  if not explains(account, evidence) { panic("the search matches every track") }
+  account
+}
 
 // The start of a ride that fits so far. `explained` has a bit for each sighting.
 type Guess { rider: Rider, moves: List<Move> = [], explained: u32 = 0, doubt: Int = 0 }
@@ -111,6 +159,10 @@ fn Inquiry.extend(self, guess: Guess, move: Move) -> Guess? {
 fn Inquiry.sighting_of(self, leg: Leg, explained: u32) -> Int? {
   for i, sighting in @sightings {
     if sighting.track.lane != leg.lane or explained & bit(i) != 0 { continue }
+    if @swap is some(swap) and swap.sighting == sighting and not swap.is_made_on(leg) {
+      return none
+    }
+
     fits = sighting.track == leg.track() and sighting.earliest() <= leg.time <= sighting.latest()
     return if fits { i } else { none }
   }

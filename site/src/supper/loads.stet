@@ -1,10 +1,9 @@
 // What the aunt says about each load: how heavy it was, when it was fetched, and so what it was.
 import ../rules/clock
 import ../rules/errands { Errand, Theory }
-import ../rules/evidence { kept_from }
 import ../rules/notebook { Reading }
-import ../rules/reconstruction { Leaning, explains, reconstruct }
-import ../rules/ride { Leg, Ride }
+import ../rules/reconstruction { Swap, reconstruct_with }
+import ../rules/ride { Leg }
 import ./dating { SeenLeg, bounds, seen_legs }
 import ./remark { Remark, listed, named, notches }
 
@@ -67,7 +66,7 @@ fn about_time(reading: Reading, seen: [SeenLeg], witness: SeenLeg, errand: Erran
   words += "At half an hour a lane, I have you leaving {errand.source.phrase} no {limit} than {clock.show(bound.time)}."
   missed = twins(errand).filter(twin => bound.rules_out(twin))
   if not missed.is_empty() {
-    has_loophole = missed.any(twin => rival_account(reading, witness, twin, errand) is not none)
+    has_loophole = missed.any(twin => could_replace(reading, witness, twin, errand))
     caveat = if has_loophole { ", unless you went some way that I can't see" } else { "" }
     words += " That is too {miss} for {named(missed, last: "or")}{caveat}."
   }
@@ -100,8 +99,7 @@ fn conclusion(reading: Reading, witness: SeenLeg, errand: Errand) -> Remark {
 
 // Why she settles on this errand, among any others that would have left the very same tracks.
 fn grounds(reading: Reading, witness: SeenLeg, errand: Errand) -> Text {
-  rivals =
-    lookalikes(errand).filter(rival => rival_account(reading, witness, rival, errand) is not none)
+  rivals = lookalikes(errand).filter(rival => could_replace(reading, witness, rival, errand))
   is_told = reading.story == :believed(errand)
   if rivals.is_empty() {
     return if is_told {
@@ -128,20 +126,11 @@ fn grounds(reading: Reading, witness: SeenLeg, errand: Errand) -> Text {
   "The same tracks would do for {named(rivals, last: "or")}, but {reason}."
 }
 
-// Another ride that fits the day, in which the witness's track bears the rival and not the errand.
-fn rival_account(reading: Reading, witness: SeenLeg, rival: Errand, errand: Errand) -> Ride? {
-  claim if result is some(ride) {
-    explains(ride, reading.evidence) and any leg in ride.legs {
-      leg.track() == witness.sighting.track
-        and leg.time >= kept_from(reading.evidence.day, leg.lane)
-        and leg.carried.has(rival)
-        and not leg.carried.has(errand)
-    }
-  }
-
-  if reading.account.rider.taken.has(rival) { return none }
-  other = try reconstruct(reading.evidence, Leaning { noted: [errand] }, rival)
-  if other.rider.taken.has(errand) { none } else { other }
+// Whether the witness's track could have borne the rival in place of the errand. A rival that she
+// has on the bicycle there already is no alternative.
+fn could_replace(reading: Reading, witness: SeenLeg, rival: Errand, errand: Errand) -> Bool {
+  swap = Swap { sighting: witness.sighting, rival, errand }
+  not witness.leg.carried.has(rival) and reconstruct_with(reading.evidence, swap) is not none
 }
 
 table musing(errand: Errand) -> Str {
