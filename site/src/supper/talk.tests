@@ -1,10 +1,11 @@
 import ../rules/almanac { Day }
 import ../rules/evidence { Sighting, left_by }
-import ../rules/notebook { Notebook, read_lanes }
+import ../rules/notebook { Clue, Notebook, read_lanes }
 import ../rules/rides { ridden, wander, wandering_week }
 
-fn said(day: Day, plan: Str, heading: Str, told: Errand? = none) -> Text {
-  reading = read_lanes(Notebook {}, left_by(day, ridden(plan).legs), told)
+fn said(day: Day, plan: Str, heading: Str, told: Errand? = none, noted: [Errand] = []) -> Text {
+  notebook = Notebook { clues: noted.map(errand => Clue.errand(errand)) }
+  reading = read_lanes(notebook, left_by(day, ridden(plan).legs), told)
   remarks(reading)
     .filter(remark => remark.heading == heading)
     .map(remark => remark.words)
@@ -54,6 +55,14 @@ test "she owns up to a guess, and only to a guess" {
   )
   expect said(:monday, "green church barn farm hay barn mill green home", "So: the hay")
     .starts_with("Of all that weighs so much, one answer fits best.")
+}
+
+test "she doesn't pass a load over for being in her notebook, and then pick one that's there too" {
+  plan = "green church trestle barn mill green home"
+  expect said(:monday, plan, "So: the trestle table", noted: [:tent])
+    .starts_with("The same tracks would do for the tent, but I have that in my notebook already.")
+  expect said(:monday, plan, "So: the trestle table", noted: [:trestle, :tent])
+    .starts_with("The same tracks would do for the tent, but I have a suspicious mind.")
 }
 
 test "she offers no other load for a track unless that very track could have borne it" {
