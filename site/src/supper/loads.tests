@@ -1,5 +1,6 @@
 // Reads the figures back out of her words, and checks them against the tracks and the timetable.
 import ../rules/evidence { kept_from }
+import ../rules/notebook { Notebook }
 import ../rules/rides { wandering_week }
 import ../rules/week { Evening, Week }
 
@@ -136,17 +137,23 @@ fn check_conclusion(remark: Remark, errand: Errand, reading: Reading) {
   expect words.contains("Again!") == reading.before.clues.has(:errand(errand))
   expect (words.contains("your story") or words.contains("your word"))
     == (reading.story == :believed(errand))
+  if words.contains("would do for ") { check_reason(words, errand, reading) }
+}
+
+// A reason for picking a load is true of that load, and tells it from one that she passes over.
+fn check_reason(words: Str, errand: Errand, reading: Reading) {
+  names = between(words, "would do for ", ", but")
+  rivals = Errand.all.filter(it => names.contains(it.phrase))
+  is_set_apart = rivals.any(rival => rival.theory != errand.theory)
   if words.contains("my theory") {
-    expect errand.theory is some(theory)
-      and reading.before.favorite() == theory
-      and reading.after.keeps(theory)
+    held = Notebook { ..reading.before, struck_out: reading.after.struck_out }.favorite()
+    expect held is not none and errand.theory == held and is_set_apart
   }
 
+  if words.contains("suspicious mind") { expect errand.theory == Theory.party and is_set_apart }
   if words.contains("in my notebook already") {
-    rivals = between(words, "would do for ", ", but")
-    expect Errand.all.all(
-      it => not rivals.contains(it.phrase) or reading.before.clues.has(:errand(it))
-    )
+    expect rivals.all(rival => reading.before.clues.has(:errand(rival)))
+    expect not reading.before.clues.has(:errand(errand))
   }
 }
 
