@@ -109,15 +109,17 @@ fn grounds(reading: Reading, witness: SeenLeg, errand: Errand) -> Text {
     }
   }
 
+  // A reason is no reason if it's just as true of every rival.
+  notebook = reading.notebook(has_concluded: false)
+  is_set_apart = rivals.any(rival => rival.theory != errand.theory)
   reason = if is_told {
     "I have your word, and no track is against it"
-  } else if rivals.all(rival => reading.before.clues.has(:errand(rival))) {
+  } else if rivals.all(rival => notebook.clues.has(:errand(rival)))
+      and not notebook.clues.has(:errand(errand)) {
     "I have that in my notebook already"
-  } else if errand.theory is some(theory)
-      and theory == reading.before.favorite()
-      and reading.after.keeps(theory) {
+  } else if is_set_apart and errand.theory is some(theory) and theory == notebook.favorite() {
     "I have my theory to go on"
-  } else if errand.theory == Theory.party {
+  } else if is_set_apart and errand.theory == Theory.party {
     "I have a suspicious mind"
   } else {
     "one has to choose"

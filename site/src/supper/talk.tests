@@ -62,7 +62,7 @@ test "she doesn't pass a load over for being in her notebook, and then pick one 
   expect said(:monday, plan, "So: the trestle table", noted: [:tent])
     .starts_with("The same tracks would do for the tent, but I have that in my notebook already.")
   expect said(:monday, plan, "So: the trestle table", noted: [:trestle, :tent])
-    .starts_with("The same tracks would do for the tent, but I have a suspicious mind.")
+    .starts_with("The same tracks would do for the tent, but I have my theory to go on.")
 }
 
 test "she offers no other load for a track unless that very track could have borne it" {
