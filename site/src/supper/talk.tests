@@ -86,6 +86,19 @@ test "she says what's wrong with a story" {
     .contains("on top of the post van's, from 12:00")
 }
 
+test "she doesn't call a story a fib by one track's hour, when another was laid in good time" {
+  // The child leaves the bakery at 11:30, under the van, and again at 1:30, on top of it.
+  plan = "school drum home bakery home bakery stores rope bakery home"
+  expect said(:monday, plan, "Your story", told: :buns).contains("is deep enough. But I have tried")
+}
+
+test "a shallow track doesn't settle a story by itself, if the load could have left unseen" {
+  // The mill can be left by the cobbles, and the church can't.
+  plan = "green church barn mill green home"
+  expect said(:monday, plan, "Your story", told: :planks).contains("Nor is there a gap in your day")
+  expect not said(:monday, plan, "Your story", told: :tent).contains("gap")
+}
+
 test "whatever she's told, she shows only tracks that are there" (
   day: Day,
   choices: [u8; 14],
