@@ -73,6 +73,15 @@ fn about_story(reading: Reading) -> Remark? {
 }
 
 fn refutation(evidence: Evidence, errand: Errand) -> (Text, Exhibit) {
+  // Unless she owns that a track is deep enough, none that she found could have begun the trip.
+  claim if result.1 is not :track(_) {
+    every sighting in evidence.sightings() {
+      if sighting.track.from == errand.source and sighting.track.depth >= 1 + errand.weight {
+        sighting.latest() < errand.opens or errand.closes < sighting.earliest()
+      }
+    }
+  }
+
   source = errand.source
   leaving = evidence.sightings().filter(it => it.track.from == source)
   deepest = leaving.max_by(it => it.track.depth) else {

@@ -1,7 +1,9 @@
 import ../rules/almanac { Day }
 import ../rules/evidence { Sighting, left_by }
 import ../rules/notebook { Clue, Notebook, read_lanes }
+import ../rules/ride { Leg }
 import ../rules/rides { ridden, wander, wandering_week }
+import ../rules/village { lane_between }
 
 fn said(day: Day, plan: Str, heading: Str, told: Errand? = none, noted: [Errand] = []) -> Text {
   notebook = Notebook { clues: noted.map(errand => Clue.errand(errand)) }
@@ -186,6 +188,17 @@ fn check_refutation(words: Str, exhibit: Exhibit, errand: Errand, evidence: Evid
   deepest = leaving.map(it => it.depth).max() else {
     expect words.contains("no track of yours leaving {errand.source.phrase}")
     return
+  }
+
+  // If the trip could have begun without leaving a track, she has to answer that too.
+  could_leave_unseen = errand.source.neighbors().any(to => {
+    lane = lane_between(errand.source, to) else panic("they're neighbors")
+    leg = Leg { time: errand.opens, lane, from: errand.source, to, taken: [], carried: [] }
+    left_by(evidence.day, [leg]).sightings().is_empty()
+  })
+
+  if exhibit is not :track(_) {
+    expect words.contains("gap in your day") == could_leave_unseen
   }
 
   needed = 1 + errand.weight
