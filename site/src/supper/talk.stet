@@ -2,7 +2,7 @@
 import ../rules/clay { Vehicle }
 import ../rules/clock
 import ../rules/errands { Errand, Theory }
-import ../rules/evidence { Evidence, trampled_at }
+import ../rules/evidence { Evidence, kept_from, trampled_at }
 import ../rules/notebook { Reading, contradicts, shows_in_clay }
 import ../rules/village { Lane }
 import ./loads { about_loads }
@@ -83,19 +83,31 @@ fn refutation(evidence: Evidence, errand: Errand) -> (Text, Exhibit) {
   }
 
   source = errand.source
+  lanes = Lane.all.filter(lane => lane.start == source or lane.end == source)
   leaving = evidence.sightings().filter(it => it.track.from == source)
-  deepest = leaving.max_by(it => it.track.depth) else {
-    lanes =
-      Lane.all.filter(it => it.surface != :cobbled and (it.start == source or it.end == source))
-    return (
+  deepest = leaving.max_by(it => it.track.depth)
+    else return (
       "But I find no track of yours leaving {source.phrase}, and no gap in your day where such a trip would fit.",
-      :lane(lanes[0]),
+      :lane(lanes.filter(lane => lane.surface != :cobbled)[0]),
+    )
+
+  likely = leaving.first_where(
+    it => it.track.depth > errand.weight
+      and it.earliest() <= errand.closes
+      and errand.opens <= it.latest()
+  )
+  if likely is some(sighting) {
+    return (
+      "This track from {source.phrase} is deep enough. But I have tried that trip at every hour, and it won't square with the rest of your tracks.",
+      :track(sighting),
     )
   }
 
+  could_leave_unseen = lanes.any(lane => errand.opens < kept_from(evidence.day, lane))
+  gap = if could_leave_unseen { " Nor is there a gap in your day where it would fit." } else { "" }
   if deepest.track.depth <= errand.weight {
     return (
-      "That would make a track {notches(errand.weight + 1)} deep, and none of yours leaves {source.phrase} deeper than {deepest.track.depth}.",
+      "That would make a track {notches(errand.weight + 1)} deep, and none of yours leaves {source.phrase} deeper than {deepest.track.depth}.{gap}",
       :depths([deepest.track]),
     )
   }
@@ -103,22 +115,16 @@ fn refutation(evidence: Evidence, errand: Errand) -> (Text, Exhibit) {
   if deepest.below is some(passing) and passing.time > errand.closes {
     vehicle = passing.track.vehicle
     return (
-      "You had to be off by {clock.show(errand.closes)} for that. But your track from {source.phrase} lies on top of the {vehicle.title}'s, from {clock.show(passing.time)}.",
+      "You had to be off by {clock.show(errand.closes)} for that. But your track from {source.phrase} lies on top of the {vehicle.title}'s, from {clock.show(passing.time)}.{gap}",
       :crossing(deepest, vehicle),
     )
   }
 
-  if deepest.above is some(passing) and passing.time <= errand.opens {
-    vehicle = passing.track.vehicle
-    return (
-      "You had to wait until {clock.show(errand.opens)} for that. But your track from {source.phrase} lies under the {vehicle.title}'s, from {clock.show(passing.time)}.",
-      :crossing(deepest, vehicle),
-    )
-  }
-
+  later = deepest.above else panic("a track that's deep enough and not too late was too early")
+  vehicle = later.track.vehicle
   (
-    "This track from {source.phrase} is deep enough. But I have tried that trip at every hour, and it won't square with the rest of your tracks.",
-    :track(deepest),
+    "You had to wait until {clock.show(errand.opens)} for that. But your track from {source.phrase} lies under the {vehicle.title}'s, from {clock.show(later.time)}.{gap}",
+    :crossing(deepest, vehicle),
   )
 }
 
