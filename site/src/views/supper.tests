@@ -78,6 +78,19 @@ test "her close-up agrees with her words for the milk cart and the tractor too" 
   expect darkest.g < 120 and (darkest.r - darkest.g > 45) == lies.contains("on top")
 }
 
+test "she rings a crossing that can be seen, and not one that a third track has run over" {
+  // In Yew Walk, the child goes over the milk cart's track, and later the van goes over both.
+  tab = start_on(:thursday)
+  follow(tab, "wait green church wait trestle green home")
+  sit_down(tab)
+  listen_until(tab, "The crossing")
+  expect tab.has_text(css("#words"), "In Yew Walk your track lies on top of the milk cart's")
+  colors =
+    [-2.0, 0.0, 2.0].map(x => exhibit_color(tab, exhibit_width / 2.0 + x, exhibit_height / 2.0))
+  darkest = colors.min_by(color => color.g) else panic("there are three")
+  expect darkest.g < 120 and darkest.r - darkest.g > 45
+}
+
 test "the two ruts that she draws are as deep as she says" {
   tab = start()
   follow(tab, "green mill planks barn mill green home")
