@@ -31,6 +31,9 @@ pub fn spot(exhibit: Exhibit, tracks: [Track]) -> Point? {
   }
 }
 
+// The crossing of two tracks that she rings.
+fn ringed(mine: Course, other: Course, _tracks: [Track]) -> Point? { mine.crossing(other) }
+
 fn course_of(sighting: Sighting) -> Course {
   Course { track: sighting.track, layer: sighting.layer }
 }
@@ -118,7 +121,7 @@ fn crossing(pen: Pen, sighting: Sighting, vehicle: Vehicle, tracks: [Track]) {
   }
 
   (mine, other) = (course_of(sighting), crossed(sighting, vehicle, tracks) else panic("she saw it"))
-  at = mine.crossing(other) else panic("the bicycle crosses every track in its lane")
+  at = ringed(mine, other, tracks) else panic("the bicycle crosses every track in its lane")
   lens = Lens(sighting.track.lane, at)
   lens.show(pen, tracks)
   (my_place, its_place) = if mine.layer > other.layer {
@@ -166,11 +169,14 @@ fn Lens.show(self, pen: Pen, tracks: [Track]) {
 }
 
 fn Lens.label(self, pen: Pen, course: Course, words: Str, at: Point) {
-  points = wheels(course.track.vehicle)
-    .flat_map(wheel => course.pressed(wheel, 1.0))
-    .map(point => @enlarged(point))
-  nearest = points.min_by(point => point.distance(at)) else return
+  nearest = @enlarged(@pointed_at(course, [], at) else return)
   line(pen, [at, nearest], ink, 1.3)
   disc(pen, nearest, 3.0, paper)
   caption(pen, words, at, 16.0)
+}
+
+// The point of the map that a label at this place in the close-up leads to.
+fn Lens.pointed_at(self, course: Course, _tracks: [Track], label: Point) -> Point? {
+  points = wheels(course.track.vehicle).flat_map(wheel => course.pressed(wheel, 1.0))
+  points.min_by(point => @enlarged(point).distance(label))
 }

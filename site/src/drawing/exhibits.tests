@@ -1,0 +1,55 @@
+import ../rules/almanac { Day }
+import ../rules/evidence { left_by }
+import ../rules/rides { wander }
+
+test "whatever she rings or points at in a close-up is the track that she names" (
+  day: Day,
+  choices: [u8; 14],
+) {
+  set_time_limit(120s)
+  evidence = left_by(day, wander(choices).legs)
+  for sighting in evidence.sightings() {
+    lane = sighting.track.lane
+    here = courses(stack(evidence.tracks, lane))
+    mine = here[sighting.layer]
+    check_label(Lens(lane, lane_point(lane, 0.5)), mine, evidence.tracks, Point(270, 16))
+    for passing in [sighting.below, sighting.above].filter_map(it => it) {
+      other = here.first_where(it => it.track == passing.track) else panic("it has survived")
+      if ringed(mine, other, evidence.tracks) is some(at) {
+        expect top_layer(here, at) == max(mine.layer, other.layer)
+        expect covers(mine, at) and covers(other, at)
+      } else {
+        // With fewer tracks than this, there's always a crossing to be seen.
+        expect here.size > 3
+      }
+
+      middle_of_it = spot(:crossing(sighting, other.track.vehicle), evidence.tracks)
+      lens = Lens(lane, middle_of_it else panic("they cross"))
+      check_label(lens, mine, evidence.tracks, Point(280, 16))
+      check_label(lens, other, evidence.tracks, Point(100, 205))
+    }
+  }
+}
+
+fn check_label(lens: Lens, course: Course, tracks: [Track], label: Point) {
+  here = courses(stack(tracks, lens.lane))
+  if lens.pointed_at(course, tracks, label) is some(at) {
+    expect top_layer(here, at) == course.layer
+    dot = lens.enlarged(at)
+    expect 0.0 < dot.x < exhibit_width and 0.0 < dot.y < exhibit_height
+  } else {
+    expect here.size > 3
+  }
+}
+
+// The layer of the track that's seen at a point.
+fn top_layer(here: [Course], at: Point) -> Int? { here.last_where(it => covers(it, at))?.layer }
+
+// Whether a point is in one of a track's ruts, or on its lip.
+fn covers(course: Course, at: Point) -> Bool {
+  reach = rut_width(course.track.vehicle, course.track.depth) / 2.0 + 1.0
+  wheels(course.track.vehicle).any(wheel => {
+    nearest = course.pressed(wheel, 1.0).min_by(point => point.distance(at)) else panic("it's laid")
+    nearest.distance(at) < reach
+  })
+}
