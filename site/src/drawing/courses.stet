@@ -20,11 +20,12 @@ pub fn courses(tracks: [Track]) -> List<Course> {
   })
 }
 
-// How far each wheel is from the vehicle's middle.
+// How far each wheel is from the vehicle's middle. The milk cart is narrow, so that the van and the
+// tractor don't run in its ruts and hide them.
 pub fn wheels(vehicle: Vehicle) -> List<F64> {
   match vehicle {
     :bicycle | :sheep => [0.0]
-    :milk_cart => [-6.5, 6.5]
+    :milk_cart => [-4.2, 4.2]
     :post_van => [-9.0, 9.0]
     :tractor => [-10.5, 10.5]
   }
@@ -57,9 +58,8 @@ pub fn Course.pressed(self, wheel: F64, share: F64) -> List<Point> {
   )
 }
 
-// Where a bicycle's course crosses another in its lane, as near the middle of the lane as it can
-// be.
-pub fn Course.crossing(self, other: Course) -> Point? {
+// Where a bicycle's course crosses another in its lane, from the middle of the lane outward.
+pub fn Course.crossings(self, other: Course) -> List<Point> {
   var found = List<Int>()
   for wheel in wheels(other.track.vehicle) {
     for step in 100..400 {
@@ -69,7 +69,7 @@ pub fn Course.crossing(self, other: Course) -> Point? {
     }
   }
 
-  @point(F64(try found.min_by(step => (step - 250).abs())) / 500.0)
+  found.sorted_by(step => (step - 250).abs()).map(step => @point(F64(step) / 500.0))
 }
 
 fn Course.is_right_of(self, other: Course, wheel: F64, step: Int) -> Bool {
@@ -82,9 +82,8 @@ test "the bicycle crosses every other track in its lane" {
   vehicle = each(Vehicle.all)
   for layer in 0..18 {
     for other in 0..18 {
-      crossing =
-        Course { track, layer }.crossing(Course { track: Track { ..track, vehicle }, layer: other })
-      expect layer == other or crossing is not none
+      theirs = Course { track: Track { ..track, vehicle }, layer: other }
+      expect layer == other or not Course { track, layer }.crossings(theirs).is_empty()
     }
   }
 }

@@ -11,7 +11,7 @@ import ./layout { Point, heading, lane_point, yard }
 import ./paint { Pen, caption, circle, disc, fill, ink, line, paper, placed, red_pencil, stroke }
 import ./scenery { clay_color, draw_lane, grass, gravel }
 import ./sketches { draw_theory }
-import ./tracks { draw_ruts, draw_track, rut_width }
+import ./tracks { draw_ruts, draw_track, hides, rut_width }
 
 pub const exhibit_width = 368.0
 pub const exhibit_height = 220.0
@@ -25,14 +25,24 @@ pub fn spot(exhibit: Exhibit, tracks: [Track]) -> Point? {
   match exhibit {
     :lane(lane) => lane_point(lane, 0.5)
     :track(sighting) => lane_point(sighting.track.lane, 0.5)
-    :crossing(sighting, vehicle) =>
-      course_of(sighting).crossing(try crossed(sighting, vehicle, tracks))
+    :crossing(sighting, vehicle) => {
+      (mine, other) = (course_of(sighting), try crossed(sighting, vehicle, tracks))
+      ringed(mine, other, tracks) else try mine.crossings(other).first()
+    }
     else => none
   }
 }
 
-// The crossing of two tracks that she rings.
-fn ringed(mine: Course, other: Course, _tracks: [Track]) -> Point? { mine.crossing(other) }
+// The crossing of two tracks that she rings. There's none if later tracks have run over them all.
+fn ringed(mine: Course, other: Course, tracks: [Track]) -> Point? {
+  upper = if mine.layer > other.layer { mine } else { other }
+  mine.crossings(other).first_where(at => is_uncovered(upper, at, tracks))
+}
+
+fn is_uncovered(course: Course, at: Point, tracks: [Track]) -> Bool {
+  later = courses(stack(tracks, course.track.lane)).filter(it => it.layer > course.layer)
+  not later.any(it => hides(it, at))
+}
 
 fn course_of(sighting: Sighting) -> Course {
   Course { track: sighting.track, layer: sighting.layer }
@@ -60,6 +70,7 @@ pub fn draw_exhibit(pen: Pen, exhibit: Exhibit, tracks: [Track]) {
         course_of(sighting),
         "yours, {notches(sighting.track.depth)} deep",
         Point(270, 16),
+        tracks,
       )
     }
     :crossing(sighting, vehicle) => crossing(pen, sighting, vehicle, tracks)
@@ -114,14 +125,15 @@ fn cross_section(pen: Pen, track: Track) {
 
 fn crossing(pen: Pen, sighting: Sighting, vehicle: Vehicle, tracks: [Track]) {
   // Of the two tracks, it's the upper one that's labelled as being on top.
-  claim before Lens.label(_, _, labelled, words, _) {
+  claim before Lens.label(_, _, labelled, words, _, _) {
     if crossed(sighting, vehicle, tracks) is some(it) and it.layer != sighting.layer {
       words.ends_with("on top") == (labelled.layer == max(it.layer, sighting.layer))
     }
   }
 
   (mine, other) = (course_of(sighting), crossed(sighting, vehicle, tracks) else panic("she saw it"))
-  at = ringed(mine, other, tracks) else panic("the bicycle crosses every track in its lane")
+  at = spot(:crossing(sighting, vehicle), tracks)
+    else panic("the bicycle crosses every track in its lane")
   lens = Lens(sighting.track.lane, at)
   lens.show(pen, tracks)
   (my_place, its_place) = if mine.layer > other.layer {
@@ -130,8 +142,9 @@ fn crossing(pen: Pen, sighting: Sighting, vehicle: Vehicle, tracks: [Track]) {
     ("underneath", "on top")
   }
 
-  lens.label(pen, mine, "you, {my_place}", Point(280, 16))
-  lens.label(pen, other, "{vehicle.title}, {its_place}", Point(100, 205))
+  lens.label(pen, mine, "you, {my_place}", Point(280, 16), tracks)
+  lens.label(pen, other, "{vehicle.title}, {its_place}", Point(100, 205), tracks)
+  if ringed(mine, other, tracks) is none { return }
   stroke(pen, circle(middle.x, middle.y, 32), paper, 5.5)
   stroke(pen, circle(middle.x, middle.y, 32), red_pencil, 3.0)
 }
@@ -168,15 +181,21 @@ fn Lens.show(self, pen: Pen, tracks: [Track]) {
   caption(pen, @lane.title, Point(60, 16), 16.0)
 }
 
-fn Lens.label(self, pen: Pen, course: Course, words: Str, at: Point) {
-  nearest = @enlarged(@pointed_at(course, [], at) else return)
-  line(pen, [at, nearest], ink, 1.3)
-  disc(pen, nearest, 3.0, paper)
+fn Lens.label(self, pen: Pen, course: Course, words: Str, at: Point, tracks: [Track]) {
+  if @pointed_at(course, tracks, at) is some(point) {
+    line(pen, [at, @enlarged(point)], ink, 1.3)
+    disc(pen, @enlarged(point), 3.0, paper)
+  }
+
   caption(pen, words, at, 16.0)
 }
 
-// The point of the map that a label at this place in the close-up leads to.
-fn Lens.pointed_at(self, course: Course, _tracks: [Track], label: Point) -> Point? {
-  points = wheels(course.track.vehicle).flat_map(wheel => course.pressed(wheel, 1.0))
-  points.min_by(point => @enlarged(point).distance(label))
+// The point of the map that a label leads to: the nearest at which its track can be seen.
+fn Lens.pointed_at(self, course: Course, tracks: [Track], label: Point) -> Point? {
+  wheels(course.track.vehicle)
+    .flat_map(wheel => course.pressed(wheel, 1.0))
+    .filter(point => (@enlarged(point).x - middle.x).abs() < middle.x - 6.0)
+    .filter(point => (@enlarged(point).y - middle.y).abs() < middle.y - 6.0)
+    .sorted_by(point => @enlarged(point).distance(label).to_int_clamped())
+    .first_where(point => is_uncovered(course, point, tracks))
 }

@@ -19,8 +19,7 @@ test "whatever she rings or points at in a close-up is the track that she names"
         expect top_layer(here, at) == max(mine.layer, other.layer)
         expect covers(mine, at) and covers(other, at)
       } else {
-        // With fewer tracks than this, there's always a crossing to be seen.
-        expect here.size > 3
+        expect is_churned(here)
       }
 
       middle_of_it = spot(:crossing(sighting, other.track.vehicle), evidence.tracks)
@@ -38,9 +37,12 @@ fn check_label(lens: Lens, course: Course, tracks: [Track], label: Point) {
     dot = lens.enlarged(at)
     expect 0.0 < dot.x < exhibit_width and 0.0 < dot.y < exhibit_height
   } else {
-    expect here.size > 3
+    expect is_churned(here)
   }
 }
+
+// Until a lane has been ridden three times, there's always something to ring and to point at.
+fn is_churned(here: [Course]) -> Bool { here.count(it => it.track.vehicle == :bicycle) >= 3 }
 
 // The layer of the track that's seen at a point.
 fn top_layer(here: [Course], at: Point) -> Int? { here.last_where(it => covers(it, at))?.layer }

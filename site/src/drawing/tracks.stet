@@ -33,6 +33,13 @@ pub fn rut_width(vehicle: Vehicle, depth: Int) -> F64 {
   if vehicle == :milk_cart { 2.0 } else { 2.0 + 1.05 * F64(depth) }
 }
 
+// Whether a point is in one of this track's ruts, on its lip, or too near to be told from it.
+pub fn hides(course: Course, at: Point) -> Bool {
+  reach = rut_width(course.track.vehicle, course.track.depth) / 2.0 + 2.0
+  wheels(course.track.vehicle)
+    .any(wheel => course.pressed(wheel, 1.0).any(point => point.distance(at) < reach))
+}
+
 pub fn rut_color(vehicle: Vehicle, depth: Int) -> Text {
   if vehicle == :bicycle {
     "hsl(14 58% {43 - 5 * depth}%)"

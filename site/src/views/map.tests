@@ -35,8 +35,8 @@ test "where the bicycle and the van cross, the later one is drawn on top" {
     if is_after_van { "green wait wait wait bakery" } else { "green wait wait bakery wait" },
   )
   (mine, vans) = if is_after_van { (1, 0) } else { (0, 1) }
-  crossing = course(:bun_alley, :bicycle, mine).crossing(course(:bun_alley, :post_van, vans))
-  color = color_at(tab, crossing else panic("they cross"))
+  crossings = course(:bun_alley, :bicycle, mine).crossings(course(:bun_alley, :post_van, vans))
+  color = color_at(tab, crossings[0])
   expect color.a == 255 and is_bicycle(color) == is_after_van
 }
 
@@ -142,8 +142,8 @@ test "each evening the map shows just the tracks that she finds, with the later 
 
     for lower in found[..i] {
       if lower.track.lane != upper.track.lane or is_mine(lower) == is_mine(upper) { continue }
-      crossing = if is_mine(upper) { upper.crossing(lower) } else { lower.crossing(upper) }
-      at = crossing else panic("they cross")
+      crossings = if is_mine(upper) { upper.crossings(lower) } else { lower.crossings(upper) }
+      at = crossings[0]
       if not is_clear(at, above) { continue }
       expect seen_at(tab, at) == if is_mine(upper) { Seen.bicycle } else { :traffic }
       orders.add(is_mine(upper))
