@@ -1,5 +1,5 @@
 import test_tabs { css }
-import ../playing { follow, start }
+import ../playing { follow, start, start_on }
 
 with test_tabs
 
@@ -28,4 +28,11 @@ test "the traffic list has the whole day, and the map has what's still to come" 
   tab.type("Day", "Friday")
   expect tab.texts(css("#forecast")) == ["A shower at 2:00"]
   expect tab.count(css(".lists li:not(.struck)")) == 11
+}
+
+test "the warning about Muck Lane doesn't hide when the sheep are due there" {
+  tab = start_on(:tuesday)
+  follow(tab, "green mill planks green")
+  warning = tab.bounding_box(css(".shunned"))
+  expect not warning.overlaps(tab.bounding_box(css(".due", text: "4:30")))
 }
