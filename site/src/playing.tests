@@ -12,11 +12,13 @@ pub fn start() -> BrowserTab {
   tab
 }
 
-// Opens a saved game in which the child has stayed in on all the earlier days. Moves aren't
-// animated.
-pub fn start_on(day: Day) -> BrowserTab {
+// Opens a saved game in which the child has stayed in on the earlier days, but for any plan for
+// Monday. Moves aren't animated.
+pub fn start_on(day: Day, monday: Str = "") -> BrowserTab {
   tab = open_blank_tab()
-  diary = Diary { days: List.filled(Int(day), Entry { moves: [], told: none }) }
+  days =
+    List.filled_by(Int(day), i => Entry { moves: moves(if i == 0 { monday } else { "" }), told: none })
+  diary = Diary { days }
   tab.store(:local, "diary", json.encode(diary))
   tab.set_reduced_motion(true)
   tab.visit("/")

@@ -1,5 +1,6 @@
 import test_tabs { css }
 import ../playing { follow, start, start_on }
+import ../rules/almanac { Day }
 
 with test_tabs
 
@@ -35,4 +36,25 @@ test "the warning about Muck Lane doesn't hide when the sheep are due there" {
   follow(tab, "green mill planks green")
   warning = tab.bounding_box(css(".shunned"))
   expect not warning.overlaps(tab.bounding_box(css(".due", text: "4:30")))
+}
+
+test "no note on the map covers another, or a sign, on any day or screen" {
+  set_time_limit(120s)
+  day = each(Day.all)
+
+  // Monday's ride gives her clues to the goat and the raft, and the drum puts the circus at stake.
+  tab = start_on(day, monday: "bakery buns green stores rope green home")
+  follow(tab, "school")
+  tab.click("Take the big drum")
+  expect tab.count(css(".shunned")) == if day == :monday { 1 } else { 3 }
+  for (width, height) in [(1920, 1080), (1280, 800), (1000, 600), (600, 900), (360, 740)] {
+    tab.resize(width, height)
+    notes = tab.bounding_boxes(css(".note"))
+    signs = tab.bounding_boxes(css(".sign"))
+    map = tab.bounding_box(css(".map"))
+    for i, note in notes {
+      expect (notes[..i] + signs).filter(other => other.overlaps(note)) == []
+      expect map.x <= note.x and note.x + note.width <= map.x + map.width
+    }
+  }
 }
