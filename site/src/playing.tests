@@ -16,8 +16,11 @@ pub fn start() -> BrowserTab {
 // Monday. Moves aren't animated.
 pub fn start_on(day: Day, monday: Str = "") -> BrowserTab {
   tab = open_blank_tab()
-  days =
-    List.filled_by(Int(day), i => Entry { moves: moves(if i == 0 { monday } else { "" }), told: none })
+  days = List.filled_by(Int(day), i => Entry {
+    moves: moves(if i == 0 { monday } else { "" }),
+    told: none,
+  })
+
   diary = Diary { days }
   tab.store(:local, "diary", json.encode(diary))
   tab.set_reduced_motion(true)

@@ -21,7 +21,11 @@ test "an errand's row follows it from its shop to the barn" {
 test "the traffic list has the whole day, and the map has what's still to come" {
   tab = start()
   follow(tab, "wait wait wait wait")
-  expect tab.texts(css(".due")) == ["12:00", "12:30", "1:00"]
+  expect tab.count(css(".due")) == 3
+  for (lane, time) in [("Bun Alley", "12:00"), ("Pudding Lane", "12:30"), ("School Lane", "1:00")] {
+    expect tab.attribute(css(".due", text: time), "title") == "The post van in {lane}"
+  }
+
   tab.click("Traffic")
   expect tab.texts(css(".lists li:not(.struck)"))
     == ["Bun Alley 12:00", "Pudding Lane 12:30", "School Lane 1:00"]

@@ -59,8 +59,8 @@ table signpost(place: Place) -> Point {
   :bakery  => Point(82, 190)
   :green   => Point(398, 282)
   :school  => Point(385, 654)
-  :stores  => Point(168, 72)
-  :church  => Point(612, 372)
+  :stores  => Point(168, 92)
+  :church  => Point(626, 386)
   :mill    => Point(660, 650)
   :station => Point(722, 54)
   :barn    => Point(944, 422)

@@ -1,5 +1,7 @@
 .pin { position: absolute; display: flex; translate: -50% -50%; white-space: nowrap; }
 
+.notes { display: grid; justify-items: center; gap: 1px; }
+
 .note {
   display: flex;
   align-items: center;

@@ -4,6 +4,7 @@ import ../drawing/layout { Point, lane_point, map_height, map_width }
 import ../game
 import ../rules/clock
 import ../rules/errands { Theory }
+import ../rules/village { Lane }
 import ./badges { tint, vehicle_icon }
 
 pub view Pin(at: Point, children: view()) {
@@ -18,31 +19,8 @@ pub view Pin(at: Point, children: view()) {
 
 pub view Warnings() {
   live now = game.ride.rider.time
-  live coming = game.day.traffic().filter(passing => passing.time >= @now)
 
-  for i, passing in @coming key i {
-    track = passing.track
-    earlier = @coming[..i].count(other => other.track.lane == track.lane)
-    <Pin at={lane_point(track.lane, 0.4 + 0.25 * F64(earlier))}>
-      <span
-        class="note due"
-        class.sheep={track.vehicle == :sheep}
-        title="The {track.vehicle.title} in {track.lane.title}"
-      >
-        <Icon name={vehicle_icon(track.vehicle)}/>
-        {clock.show(passing.time)}
-      </span>
-    </Pin>
-  }
-  for theory in Theory.all {
-    if theory.shunned is some(lane) and is_at_stake(theory) {
-      <Pin at={lane_point(lane, 0.68)}>
-        <span class="note shunned" style.background-color={tint(theory)}>
-          <Icon name={icons.ban}/>"spoils the {theory.name}"
-        </span>
-      </Pin>
-    }
-  }
+  for lane in Lane.all { <LaneNotes lane={lane}/> }
   <p class="note weather">
     match game.day.shower {
       some(time) if time > @now => {
@@ -54,6 +32,43 @@ pub view Warnings() {
       none => { <Icon name={icons.sun}/>"No rain today" }
     }
   </p>
+}
+
+// A lane's notes hang in one column, so that none can cover another.
+view LaneNotes(lane: Lane) {
+  <Pin at={notes_point(lane)}>
+    <div class="notes">
+      for passing in game.day.traffic() key (passing.track.lane, passing.time) {
+        if passing.track.lane != lane or passing.time < game.ride.rider.time { continue }
+        vehicle = passing.track.vehicle
+        <span
+          class="note due"
+          class.sheep={vehicle == :sheep}
+          title="The {vehicle.title} in {lane.title}"
+        >
+          <Icon name={vehicle_icon(vehicle)}/>
+          {clock.show(passing.time)}
+        </span>
+      }
+      for theory in Theory.all {
+        if theory.shunned == lane and is_at_stake(theory) {
+          <span class="note shunned" style.background-color={tint(theory)}>
+            <Icon name={icons.ban}/>"spoils the {theory.name}"
+          </span>
+        }
+      }
+    </div>
+  </Pin>
+}
+
+// A lane that can have a wide warning has its notes to one side, so that its name can be read.
+fn notes_point(lane: Lane) -> Point {
+  match lane {
+    :muck_lane => lane_point(lane, 0.47, aside: -30.0)
+    :withy_lane => lane_point(lane, 0.45, aside: -36.0)
+    :hollow_way => lane_point(lane, 0.42, aside: -10.0)
+    else => lane_point(lane, 0.4)
+  }
 }
 
 // Whether she has a clue to this theory, or may get one from today's ride.
