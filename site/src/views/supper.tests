@@ -127,6 +127,21 @@ test "a fib that's caught counts toward the party, and trying again forgets it" 
   expect tab.texts(css(".lists li", showing: "Cake")) == ["Cake +1 Bakery, from 1:00"]
 }
 
+test "pressing Enter once too often in her speech doesn't end the day" {
+  tab = start()
+  follow(tab, early_buns)
+  sit_down(tab)
+  for _ in 0..8 { tab.press("enter") }
+  expect tab.texts(css("#heading")) == ["My theory"]
+
+  // Both choices are still within the keyboard's reach.
+  tab.press("tab")
+  expect tab.is_focused("Try Monday again")
+  tab.press("tab")
+  tab.press("enter")
+  expect tab.texts(css("[aria-current=date]")) == ["Tuesday"]
+}
+
 test "a story that's chosen and then walked away from isn't told" {
   tab = start()
   tab.click("Stay in for supper")
