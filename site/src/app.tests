@@ -1,5 +1,5 @@
 import test_tabs { css, open_blank_tab }
-import ./playing { follow, play_day, sit_down, start }
+import ./playing { follow, play_day, sit_down, start, start_on }
 
 with test_tabs
 
@@ -49,6 +49,22 @@ test "starting over asks first, and drops a load that was only chosen" {
   expect tab.has_text(css("#load"), "Carrying nothing.")
   tab.reload()
   expect tab.texts(css("#whereabouts")) == ["10:00 at the cottage"]
+}
+
+test "wherever the page puts the focus, pressing Enter there changes nothing that's saved" {
+  set_time_limit(120s)
+  tab = start_on(:friday)
+  follow(tab, "school drum home")
+  for control in ["Start over", "Stay in for supper", "Sit down", "Go to bed"] {
+    tab.click(control)
+    saved = tab.stored(:local, "diary")
+    expect tab.count(css(":focus")) == 1
+    for _ in 0..10 { tab.press("enter") }
+    expect tab.stored(:local, "diary") == saved
+    if tab.is_visible("Start the week again") { tab.click("Cancel") }
+  }
+
+  expect tab.texts(css("#outcome")) == ["Not quite a party"]
 }
 
 test "the page fits a phone, by day and at supper" {
