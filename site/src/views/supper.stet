@@ -75,13 +75,16 @@ pub view Deductions(reading: Reading, remark: Remark) {
       role="img"
       aria-label="Her sketch: {remark.heading}"
     />
-    <p id="words" aria-live="polite">"“{remark.words}”"</p>
+    // The focus stops here at her verdict, so that one Enter too many doesn't end the day.
+    <p id="words" aria-live="polite" tabindex="-1" autofocus={game.is_verdict}>
+      "“{remark.words}”"
+    </p>
     if game.is_verdict {
       <div class="buttons">
         <button on.click={game.try_again()}>
           <Icon name={icons.undo_2}/>"Try {game.day.title} again"
         </button>
-        <button class="primary" autofocus on.click={game.go_to_bed()}>
+        <button class="primary" on.click={game.go_to_bed()}>
           <Icon name={icons.moon}/>"Go to bed"
         </button>
       </div>
