@@ -1,5 +1,5 @@
 import test_tabs { css }
-import ../playing { follow, start, start_on }
+import ../playing { follow, play_day, start, start_on }
 import ../rules/almanac { Day }
 
 with test_tabs
@@ -61,4 +61,14 @@ test "no note on the map covers another, or a sign, on any day or screen" {
       expect map.x <= note.x and note.x + note.width <= map.x + map.width
     }
   }
+}
+
+test "the errands warn that a track counts against a theory on the very day of its first clue" {
+  // The child is out of Hollow Way an hour before touching the hay, and she has no clue till
+  // supper.
+  tab = start()
+  tab.click("Show me the errands")
+  expect tab.is_visible("From the day of its first clue, leave no track in Hollow Way.")
+  play_day(tab, "green church barn farm hay barn mill green home")
+  expect tab.texts(css(".standing"))[1] == "struck out"
 }
