@@ -53,7 +53,7 @@ view Group(theory: Theory?, notebook: Notebook) {
         <span class="standing">{standing(notebook, it)}</span>
       </header>
       if it.shunned is some(lane) {
-        <p>"Once she has a clue, leave no track in {lane.title}."</p>
+        <p>"From the day of its first clue, leave no track in {lane.title}."</p>
       } else {
         <p>"Get all five to the barn by Friday."</p>
       }
