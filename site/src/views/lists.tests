@@ -72,3 +72,11 @@ test "the errands warn that a track counts against a theory on the very day of i
   play_day(tab, "green church barn farm hay barn mill green home")
   expect tab.texts(css(".standing"))[1] == "struck out"
 }
+
+test "after starting over, the traffic list is Monday's" {
+  tab = start_on(:wednesday)
+  tab.click("Traffic")
+  tab.click("Start over")
+  tab.click("Start the week again")
+  expect tab.texts(css("#forecast")) == ["Dry all day"] and tab.count(css(".lists li")) == 9
+}
