@@ -26,6 +26,32 @@ test "two tabs play the same game, and neither undoes the other's moves" {
   expect second.texts(css("#whereabouts")) == ["11:30 at the barn"]
 }
 
+test "when the game changes under a tab, it shows what a tab that's opened afresh would" {
+  set_time_limit(120s)
+  opened = each("Errands", "Traffic", "Stay in for supper")
+  change = each("ride", "go to bed", "start over")
+  tab = start_on(:wednesday)
+  tab.click("Errands")
+  tab.click(opened)
+  other = start()
+  match change {
+    "ride" => follow(other, "green")
+    "go to bed" => play_day(other, "")
+    else => {
+      other.click("Start over")
+      other.click("Start the week again")
+    }
+  }
+
+  fresh = start()
+  expect not tab.is_visible("Sit down")
+  for it in [tab, fresh] {
+    it.click(if opened == "Traffic" { "Traffic" } else { "Errands" })
+  }
+
+  expect tab.screen() == fresh.screen()
+}
+
 test "a saved game that makes no sense gives a fresh Monday" {
   tab = open_blank_tab()
   tab.store(
