@@ -14,6 +14,13 @@ pub view Handlebars() {
   live offers =
     Errand.all.filter(errand => errand.source == @rider.place and game.is_waiting(errand))
 
+  // Another tab may ride on or start over, and then the story is no longer about this ride.
+  task stay_out {
+    restart on game.day, game.ride
+
+    @is_going_in = false
+  }
+
   <section class="sheet handlebars" aria-label="Your bicycle" tabindex="-1">
     <div class="line">
       <h2 id="whereabouts">"{clock.show(@rider.time)} at {@rider.place.phrase}"</h2>

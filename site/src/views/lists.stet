@@ -36,7 +36,7 @@ pub view Lists() {
           for theory in Theory.all { <Group theory={theory} notebook={game.week.notebook()}/> }
           <Group theory={none} notebook={game.week.notebook()}/>
         }
-        :traffic => <Traffic/>
+        :traffic => <Traffic key={game.day}/>
         :guide => <Guide on.done={@chosen = :errands}/>
       }
     </tabs.Panel>
