@@ -46,3 +46,13 @@ test "a ride that can't be made says why, and takes no time" {
   expect tab.texts(role(:status)) == ["You wouldn't be home by five."]
   expect tab.texts(css("#whereabouts")) == ["4:30 at the green"] and tab.is_disabled("Wait")
 }
+
+test "it asks for a ringed place just when there is one, at every time of day" {
+  tab = start()
+  follow(tab, each("", "green"))
+  loop {
+    expect tab.has_text(css(".offers"), "Choose a ringed place") == (tab.count(css(".next")) > 0)
+    if tab.is_disabled("Wait") { break }
+    tab.click("Wait")
+  }
+}
