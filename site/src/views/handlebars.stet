@@ -54,8 +54,10 @@ pub view Handlebars() {
 }
 
 fn prompt() -> Str {
-  if game.ride.rider.time == day_length {
-    return "It's five o'clock, and she's putting on her boots."
+  rider = game.ride.rider
+  if rider.time == day_length { return "It's five o'clock, and she's putting on her boots." }
+  if not rider.place.neighbors().any(place => rider.has_time_for(place)) {
+    return "There's no time to go out again before five."
   }
 
   "Choose a ringed place to ride to. Each lane takes half an hour."
