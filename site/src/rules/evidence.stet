@@ -149,12 +149,28 @@ pub fn Evidence.sightings(self) -> List<Sighting> {
       and in_lane(@tracks, sighting.track.lane).get(sighting.layer) == sighting.track
   }
 
+  // She overlooks none.
+  claim every track in @tracks {
+    if track.vehicle == :bicycle { is_sighted(track, result) }
+  }
+
   var found = List<Sighting>()
-  for lane in Lane.all {
+  for at, lane in Lane.all {
+    invariant every track in @tracks {
+      if track.vehicle == :bicycle and Int(track.lane) < at { is_sighted(track, found) }
+    }
+
     since = kept_from(@day, lane)
     traffic = @day.traffic().filter(passing => passing.track.lane == lane and passing.time >= since)
     var passed = 0
-    for layer, track in stack(@tracks, lane) {
+    here = stack(@tracks, lane)
+    for layer, track in here {
+      invariant every other in @tracks {
+        if other.vehicle == :bicycle and (Int(other.lane) < at or here[..layer].has(other)) {
+          is_sighted(other, found)
+        }
+      }
+
       if track.vehicle == :bicycle {
         found.push(Sighting {
           track,
@@ -169,6 +185,10 @@ pub fn Evidence.sightings(self) -> List<Sighting> {
   }
 
   found
+}
+
+spec fn is_sighted(track: Track, sightings: [Sighting]) -> Bool {
+  any sighting in sightings { sighting.track == track }
 }
 
 // The first time at which a track can be laid in this lane and still be there in the evening.

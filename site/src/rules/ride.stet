@@ -122,6 +122,16 @@ pub type Ride {
     every earlier in 0..later { @legs[later].time - @legs[earlier].time >= later - earlier }
   }
   claim every leg in @legs { leg.carried.all(errand => @rider.taken.has(errand)) }
+  // The tracks make one unbroken line from home to the rider, with no lane left out.
+  claim @rider.place == if @legs.is_empty() { Place.home } else { @legs[@legs.size - 1].to }
+  claim every i, leg in @legs {
+    leg.from == if i == 0 { Place.home } else { @legs[i - 1].to }
+  }
+  claim every leg in @legs {
+    (leg.lane.start, leg.lane.end) == (leg.from, leg.to)
+      or (leg.lane.start, leg.lane.end) == (leg.to, leg.from)
+  }
+  claim every leg in @legs { leg.carried.size <= 2 }
 
 pub fn Ride.new() -> Ride { Ride { rider: Rider(), moves: [], legs: [] } }
 
@@ -132,6 +142,18 @@ pub fn Ride.of(moves: [Move]) -> Ride {
 }
 
 pub fn Ride.make(edit self, move: Move) {
+  claim succeeds == is_allowed(old @rider, move)
+  claim if fails { identical(self, old self) } else { @moves == old @moves + [move] }
+  claim if succeeds {
+    match move {
+      :wait => @legs == old @legs
+      :ride(to, taking) => @legs.last() is some(leg)
+        and @legs == old @legs + [leg]
+        and (leg.time, leg.to) == (old @rider.time, to)
+        and leg.carried == old @rider.aboard + taking
+    }
+  }
+
   if @rider.make(move) is some(leg) { @legs.push(leg) }
   @moves.push(move)
 }

@@ -24,10 +24,8 @@ pub fn seen_legs(reading: Reading) -> List<SeenLeg> {
 pub data Bound { sighting: Sighting, passing: Passing, is_on_top: Bool, time: Int }
 
 pub fn Bound.rules_out(self, errand: Errand) -> Bool {
-  claim if result {
-    every start in errand.opens..=errand.closes {
-      if @is_on_top { start < @time } else { start > @time }
-    }
+  claim result == every start in errand.opens..=errand.closes {
+    if @is_on_top { start < @time } else { start > @time }
   }
 
   if @is_on_top { errand.closes < @time } else { errand.opens > @time }
