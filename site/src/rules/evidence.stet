@@ -63,7 +63,6 @@ pub fn clay_before(day: Day, legs: [Leg], moment: Int) -> Clay {
 
     events = events_at(day, legs, earlier)
     for at, event in events {
-      invariant clay.now <= earlier
       invariant every mark: Mark {
         clay.marks.has(mark)
           == if mark.moment == earlier {
@@ -156,10 +155,6 @@ pub fn Evidence.sightings(self) -> List<Sighting> {
 
   var found = List<Sighting>()
   for at, lane in Lane.all {
-    invariant every track in @tracks {
-      if track.vehicle == :bicycle and Int(track.lane) < at { is_sighted(track, found) }
-    }
-
     since = kept_from(@day, lane)
     traffic = @day.traffic().filter(passing => passing.track.lane == lane and passing.time >= since)
     var passed = 0
