@@ -1,7 +1,9 @@
-import test_tabs { BrowserTab, TestColor, css }
+import test_tabs { BrowserTab, TestColor, css, wait }
 import ../drawing/exhibits { exhibit_height, exhibit_width }
+import ../drawing/layout { lane_point, map_width }
 import ../playing { follow, play_day, sit_down, start, start_on }
 import ../rules/almanac { Day }
+import ../rules/village { Lane }
 
 with test_tabs
 
@@ -89,6 +91,24 @@ test "she rings a crossing that can be seen, and not one that a third track has 
     [-2.0, 0.0, 2.0].map(x => exhibit_color(tab, exhibit_width / 2.0 + x, exhibit_height / 2.0))
   darkest = colors.min_by(color => color.g) else panic("there are three")
   expect darkest.g < 120 and darkest.r - darkest.g > 45
+}
+
+test "her arrows are solid along tracks, and dotted where the rain has left her guessing" {
+  tab = start_on(:wednesday)
+  follow(tab, "green church barn mill green home")
+  sit_down(tab)
+  tab.click("Skip to her theory")
+  wait(1s)
+  scale = tab.bounding_box(css("#tracing")).width / map_width
+
+  // An arrow keeps to the left verge. Hollow Way is ridden from its start, and Withy Lane to it.
+  for (lane, aside, is_solid) in [(Lane.hollow_way, -22.0, true), (Lane.withy_lane, 22.0, false)] {
+    inked = List
+      .filled_by(16, i => lane_point(lane, 0.4 + 0.01 * F64(i), aside: aside))
+      .map(at => tab.color_at(css("#tracing"), at.x * scale, at.y * scale))
+      .count(color => color.a == 255 and color.g < 100)
+    expect if is_solid { inked == 16 } else { 3 <= inked <= 10 }
+  }
 }
 
 test "the two ruts that she draws are as deep as she says" {
