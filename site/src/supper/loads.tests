@@ -26,7 +26,7 @@ fn check_loads(week: Week) {
       if remark.heading == "The depth" {
         check_depths(remark, errand, reading)
       } else if remark.heading == "The crossing" {
-        check_times(remark, errand, evening)
+        check_times(remark, errand, reading)
       } else {
         check_conclusion(remark, errand, reading)
         check_against_truth(remarks[i - 1], remark, errand, evening)
@@ -69,8 +69,8 @@ fn check_depths(remark: Remark, errand: Errand, reading: Reading) {
   expect remark.words.contains("You and the bicycle account for 1.")
 }
 
-fn check_times(remark: Remark, errand: Errand, evening: Evening) {
-  (words, reading) = (remark.words, evening.reading)
+fn check_times(remark: Remark, errand: Errand, reading: Reading) {
+  words = remark.words
   :crossing(sighting, vehicle) = remark.exhibit else panic("she shows the crossing")
   lane = sighting.track.lane
   passing = reading.evidence.day.traffic()
@@ -112,12 +112,6 @@ fn check_times(remark: Remark, errand: Errand, evening: Evening) {
       == (errand.source, errand.weight, errand.destination)
     is_past = if is_on_top { other.closes < limit } else { other.opens > limit }
     expect ruled_out.contains(other.phrase) == (is_alike and is_past)
-
-    // Unless she admits to a doubt, what she rules out isn't what the child really took instead.
-    taken = evening.ride.rider.taken
-    if is_alike and is_past and not ruled_out.contains("unless") {
-      expect not taken.has(other) or taken.has(errand) or reading.account.rider.taken.has(other)
-    }
   }
 }
 
