@@ -81,7 +81,8 @@ test "she doesn't flatly rule out the real load because she has it on another tr
 
 test "she does flatly rule a load out of one trip, though the child fetched it on another" {
   plan = "green stores pip green home bakery stores greasepaint green home bakery green bakery stores bakery home"
-  expect said(:tuesday, plan, "The crossing").lines()[0]
+  expect said(:tuesday, plan, "The crossing")
+    .lines()[0]
     .ends_with("no later than 11:00. That is too early for the greasepaint.")
 }
 
