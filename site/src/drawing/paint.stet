@@ -18,6 +18,7 @@ pub fn fresh_pen(canvas: HTMLCanvasElement) -> Pen? {
   pen = try canvas.get_context("2d")
   pen.set_transform(sharpness, 0, 0, sharpness, 0, 0)
   pen.clear_rect(0, 0, canvas.width, canvas.height)
+  canvas.aria_description = none
   pen.line_cap = :round
   pen.line_join = :round
   pen
@@ -73,7 +74,8 @@ pub fn line(pen: Pen, points: [Point], color: Str, width: F64) {
   pen.stroke()
 }
 
-// Writes centered words, with a halo that lets them be read on anything.
+// Writes centered words, with a halo that lets them be read on anything. They also become a line of
+// the canvas's description, which is how a screen reader or a test reads them.
 pub fn caption(pen: Pen, words: Str, at: Point, size: F64, halo: Str = paper) {
   pen.font = "italic {size}px Georgia, 'Liberation Serif', serif"
   pen.text_align = :center
@@ -83,4 +85,6 @@ pub fn caption(pen: Pen, words: Str, at: Point, size: F64, halo: Str = paper) {
   pen.stroke_text(words, at.x, at.y)
   pen.fill_style = ink
   pen.fill_text(words, at.x, at.y)
+  canvas = pen.canvas
+  canvas.aria_description = "{canvas.aria_description else ""}{words}\n"
 }

@@ -130,6 +130,33 @@ test "the two ruts that she draws are as deep as she says" {
   }
 }
 
+test "the lettering on her sketches gives the depths, the lanes and who is on top" {
+  tab = start()
+  follow(tab, early_buns)
+  sit_down(tab)
+  expect lettering(tab) == ["you", "milk cart", "post van"]
+  listen_until(tab, "The depth")
+  expect lettering(tab)
+    == ["1", "Pudding Lane", "from the cottage", "2", "Bun Alley", "from the bakery"]
+  listen_until(tab, "The crossing")
+  expect tab.has_text(css("#words"), "In Bun Alley your track lies under the post van's")
+  expect lettering(tab) == ["Bun Alley", "you, underneath", "post van, on top"] and has_ring(tab)
+  listen_until(tab, "So: the stale buns")
+  expect lettering(tab) == ["Bun Alley", "yours, 2 notches deep"] and not has_ring(tab)
+}
+
+fn lettering(tab: BrowserTab) -> List<Text> {
+  (tab.attribute(css("#exhibit"), "aria-description") else "").lines().map(line => "{line}")
+}
+
+// Her ring is in red pencil, at 32 from the middle of the close-up.
+fn has_ring(tab: BrowserTab) -> Bool {
+  [-32.0, 32.0].all(x => {
+    color = exhibit_color(tab, exhibit_width / 2.0 + x, exhibit_height / 2.0)
+    (color.r, color.g, color.b) == (0xb3, 0x26, 0x1e)
+  })
+}
+
 fn exhibit_color(tab: BrowserTab, x: F64, y: F64) -> TestColor {
   scale = tab.bounding_box(css("#exhibit")).width / exhibit_width
   tab.color_at(css("#exhibit"), x * scale, y * scale)
