@@ -15,13 +15,17 @@ pub fn start() -> BrowserTab {
 // Opens a saved game in which the child has stayed in on the earlier days, but for any plan for
 // Monday. Moves aren't animated.
 pub fn start_on(day: Day, monday: Str = "") -> BrowserTab {
-  tab = open_blank_tab()
   days = List.filled_by(Int(day), i => Entry {
     moves: moves(if i == 0 { monday } else { "" }),
     told: none,
   })
 
-  diary = Diary { days }
+  resume(Diary { days })
+}
+
+// Opens a saved game.
+pub fn resume(diary: Diary) -> BrowserTab {
+  tab = open_blank_tab()
   tab.store(:local, "diary", json.encode(diary))
   tab.set_reduced_motion(true)
   tab.visit("/")

@@ -55,6 +55,13 @@ fn crossed(sighting: Sighting, vehicle: Vehicle, tracks: [Track]) -> Course? {
 pub fn draw_exhibit(pen: Pen, exhibit: Exhibit, tracks: [Track]) {
   claim before Lens.show(_, _, shown) { shown == tracks }
 
+  // A track that's shown by itself is labelled with its own depth.
+  claim before Lens.label(_, _, labelled, words, _, _) {
+    if exhibit is :track(sighting) {
+      labelled.track == sighting.track and words == "yours, {notches(labelled.track.depth)} deep"
+    }
+  }
+
   fill(pen, whole, "#efe3c4")
   match exhibit {
     :treads(vehicles) => treads(pen, vehicles)
@@ -101,6 +108,11 @@ fn straight(x: F64) -> List<Point> { List.filled_by(40, step => Point(x, -3.5 * 
 
 // A track from above, and then cut through, with the needle standing in it.
 fn cross_section(pen: Pen, track: Track) {
+  // Nothing is written on it but this track's own depth, its lane and where it came from.
+  claim before caption(_, words, _, _, _) {
+    words.to_int() == track.depth or words == track.lane.title or words.ends_with(track.from.phrase)
+  }
+
   (surface, notch) = (76.0, 12.0)
   (half, depth) = (rut_width(:bicycle, track.depth) * 2.5, notch * F64(track.depth))
   fill(pen, "M-84 0 h168 V{surface} h-168 z", clay_color)
@@ -129,6 +141,12 @@ fn crossing(pen: Pen, sighting: Sighting, vehicle: Vehicle, tracks: [Track]) {
     if crossed(sighting, vehicle, tracks) is some(it) and it.layer != sighting.layer {
       words.ends_with("on top") == (labelled.layer == max(it.layer, sighting.layer))
     }
+  }
+
+  // And each label names whoever made the track that it points at.
+  claim before Lens.label(_, _, labelled, words, _, _) {
+    (labelled.track == sighting.track and words.starts_with("you, "))
+      or (labelled.track.vehicle == vehicle and words.starts_with(vehicle.title))
   }
 
   (mine, other) = (course_of(sighting), crossed(sighting, vehicle, tracks) else panic("she saw it"))

@@ -1,9 +1,14 @@
 import test_tabs { BrowserTab, TestColor, css, wait }
 import ../drawing/exhibits { exhibit_height, exhibit_width }
 import ../drawing/layout { lane_point, map_width }
-import ../playing { follow, play_day, sit_down, start, start_on }
+import ../playing { follow, play_day, resume, sit_down, start, start_on }
 import ../rules/almanac { Day }
+import ../rules/clay { Track }
+import ../rules/diary { Diary }
+import ../rules/rides { wandering_week }
 import ../rules/village { Lane }
+import ../supper/remark { Exhibit }
+import ../supper/talk { remarks }
 
 with test_tabs
 
@@ -143,6 +148,50 @@ test "the lettering on her sketches gives the depths, the lanes and who is on to
   expect lettering(tab) == ["Bun Alley", "you, underneath", "post van, on top"] and has_ring(tab)
   listen_until(tab, "So: the stale buns")
   expect lettering(tab) == ["Bun Alley", "yours, 2 notches deep"] and not has_ring(tab)
+}
+
+test "through a week, every word and figure on her sketches agrees with the tracks" {
+  set_time_limit(120s)
+  var week = wandering_week(each(1, 2, 3))
+  while week.evenings.last() is some(evening) {
+    tab = resume(Diary.of(week, evening.ride, true))
+    for i, remark in remarks(evening.reading) {
+      if i > 0 { tab.click("Go on, Aunt") }
+      check_lettering(tab, remark.exhibit, evening.reading.evidence.tracks)
+    }
+
+    tab.close()
+    week.take_back_supper()
+  }
+}
+
+fn check_lettering(tab: BrowserTab, exhibit: Exhibit, tracks: [Track]) {
+  written = lettering(tab)
+  match exhibit {
+    :treads(_) => {
+      makers = tracks.map(it => if it.vehicle == :bicycle { "you" } else { "{it.vehicle.title}" })
+      expect written.sorted() == Set.of(makers).keys().sorted()
+    }
+    :depths(measured) => expect written
+      == measured.flat_map(it => ["{it.depth}", "{it.lane.title}", "from {it.from.phrase}"])
+    :lane(lane) => expect written == [lane.title]
+    :track(sighting) => {
+      depth = tracks.filter(it => it.lane == sighting.track.lane)[sighting.layer].depth
+      expect written
+        == [sighting.track.lane.title, "yours, {depth.with_noun("notch", "notches")} deep"]
+    }
+    :crossing(sighting, vehicle) => {
+      here = tracks.filter(it => it.lane == sighting.track.lane)
+      labels: List<Text> = if here[..sighting.layer].any(it => it.vehicle == vehicle) {
+        ["you, on top", "{vehicle.title}, underneath"]
+      } else {
+        ["you, underneath", "{vehicle.title}, on top"]
+      }
+
+      expect written == ["{sighting.track.lane.title}"] + labels
+    }
+    :theory(theory) => expect written == if theory is none { ["?"] } else { [] }
+  }
 }
 
 fn lettering(tab: BrowserTab) -> List<Text> {
