@@ -16,6 +16,7 @@ fn said(day: Day, plan: Str, heading: Str, told: Errand? = none, noted: [Errand]
 
 const late_cake = "wait wait wait wait wait bakery cake green mill barn mill green home"
 const early_buns = "bakery buns green mill barn mill green home"
+const to_and_fro = "bakery stores rope bakery home bakery stores bakery cake home bakery home"
 
 test "she dates a load by a crossing, and counts the lanes in between" {
   words = said(:monday, late_cake, "The crossing")
@@ -34,6 +35,28 @@ test "she counts back from a crossing that comes later in the ride" {
   // that.
   expect said(:monday, "school drum green church barn church green home", "The crossing")
     == "In Yew Walk your track lies under the post van's, and the post van went by at 11:30. At half an hour a lane, I have you leaving the school no later than 10:30."
+}
+
+test "where several of your tracks survive, she says which one is at the crossing" {
+  // Pudding Lane holds three of the child's tracks, then the van's, and then three more.
+  crossings = said(:tuesday, to_and_fro, "The crossing").lines()
+  expect crossings[0].starts_with("In Pudding Lane your second track lies under the post van's")
+  expect crossings[1].starts_with("In Pudding Lane your fourth track lies on top of the post van's")
+}
+
+test "she says which track it is that gives a story away" {
+  expect said(:monday, "wait wait wait wait wait bakery cake home", "Your story", told: :buns)
+    .contains(
+      "in Pudding Lane, leaving the bakery, your second track lies on top of the post van's"
+    )
+  expect said(:monday, "bakery buns home", "Your story", told: :cake)
+    .contains("in Pudding Lane, leaving the bakery, your second track lies under the post van's")
+}
+
+test "she doesn't count a track that the rain has taken" {
+  // Pudding Lane is ridden before Wednesday's shower, and again after the van.
+  expect said(:wednesday, "bakery {"wait ".repeat(8)}cake home", "The crossing")
+    .starts_with("In Pudding Lane your track lies on top of the post van's")
 }
 
 test "she gives each lane its own depth, and shares out the load" {
