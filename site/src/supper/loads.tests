@@ -3,6 +3,7 @@ import ../rules/evidence { kept_from }
 import ../rules/notebook { Notebook }
 import ../rules/rides { wandering_week }
 import ../rules/week { Evening, Week }
+import ./remark { check_crossing }
 
 test "through any week, all that she says of depths, times and loads is so" (seed: u32) {
   set_time_limit(120s)
@@ -87,7 +88,9 @@ fn check_times(remark: Remark, errand: Errand, reading: Reading) {
     reading.account.legs.first_where(it => it.taken.has(errand)) else panic("it was taken")
   is_on_top = crossing.time >= passing.time
   lies = if is_on_top { "on top of" } else { "under" }
-  expect words.starts_with("In {lane.title} your track lies {lies} the {vehicle.title}'s, ")
+  expect words.starts_with("In {lane.title} your ")
+    and words.contains(" track lies {lies} the {vehicle.title}'s, ")
+  check_crossing(words, sighting, vehicle, reading.evidence)
 
   limit = time_of(
     between(

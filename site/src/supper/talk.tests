@@ -4,6 +4,7 @@ import ../rules/notebook { Clue, Notebook, read_lanes }
 import ../rules/ride { Leg }
 import ../rules/rides { ridden, wander, wandering_week }
 import ../rules/village { lane_between }
+import ./remark { check_crossing }
 
 fn said(day: Day, plan: Str, heading: Str, told: Errand? = none, noted: [Errand] = []) -> Text {
   notebook = Notebook { clues: noted.map(errand => Clue.errand(errand)) }
@@ -131,6 +132,19 @@ test "a shallow track doesn't settle a story by itself, if the load could have l
   expect not said(:monday, plan, "Your story", told: :tent).contains("gap")
 }
 
+test "whatever the story, a crossing that she cites against it is one that a player can find" (
+  day: Day,
+  choices: [u8; 14],
+) {
+  evidence = left_by(day, wander(choices).legs)
+  for errand in Errand.all {
+    (words, exhibit) = refutation(evidence, errand)
+    if exhibit is :crossing(sighting, vehicle) {
+      check_crossing(words, sighting, vehicle, evidence)
+    }
+  }
+}
+
 test "whatever she's told, she shows only tracks that are there" (
   day: Day,
   choices: [u8; 14],
@@ -246,6 +260,7 @@ fn check_refutation(words: Str, exhibit: Exhibit, errand: Errand, evidence: Evid
       expect leaving.has(sighting.track)
         and here[sighting.layer] == sighting.track
         and deepest >= needed
+      check_crossing(words, sighting, vehicle, evidence)
       at = "the {vehicle.title}'s, from {clock.show(passing.time)}."
       if here[..sighting.layer].has(passing.track) {
         expect errand.closes < passing.time and words.contains("on top of {at}")

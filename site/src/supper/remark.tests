@@ -1,0 +1,29 @@
+// Reads her words back, as a player would who has only those and the lanes to go by.
+import ../rules/evidence { Evidence }
+
+const places_in_order: List<Text> =
+  "first second third fourth fifth sixth seventh eighth ninth tenth eleventh twelfth thirteenth fourteenth"
+    .split(' ')
+    .list()
+    .map(word => "{word}")
+
+// The layer of the track that some words call yours. It's none if they don't pick out just one, or
+// if they count where there's only one.
+pub fn layer_named(words: Str, here: [Track]) -> Int? {
+  var mine = List<Int>()
+  for layer, track in here {
+    if track.vehicle == :bicycle { mine.push(layer) }
+  }
+
+  if mine.size == 1 { return if words.contains("your track") { mine[0] } else { none } }
+  mine.get(try places_in_order.find_where(word => words.contains("your {word} track")))
+}
+
+// The words name the lane and the two tracks of the sketch, and put them in their real order.
+pub fn check_crossing(words: Str, sighting: Sighting, vehicle: Vehicle, evidence: Evidence) {
+  here = evidence.tracks.filter(it => it.lane == sighting.track.lane)
+  expect words.contains(sighting.track.lane.title) and layer_named(words, here) == sighting.layer
+  theirs = here.find_where(it => it.vehicle == vehicle) else panic("it has survived")
+  lies = if sighting.layer > theirs { "on top of" } else { "under" }
+  expect words.contains(" track lies {lies} the {vehicle.title}'s")
+}
