@@ -5,7 +5,7 @@ import ../rules/notebook { Reading }
 import ../rules/reconstruction { Swap, reconstruct_with }
 import ../rules/ride { Leg }
 import ./dating { SeenLeg, bounds, seen_legs }
-import ./remark { Remark, listed, named, notches }
+import ./remark { Remark, listed, named, notches, your_track }
 
 pub fn about_loads(reading: Reading) -> List<Remark> {
   seen = seen_legs(reading)
@@ -62,7 +62,9 @@ fn about_time(reading: Reading, seen: [SeenLeg], witness: SeenLeg, errand: Erran
     ("under", "later", "early")
   }
 
-  var words = "In {bound.sighting.track.lane.title} your track lies {lies} the {vehicle.title}'s, and the {vehicle.title} went by at {clock.show(bound.passing.time)}. "
+  lane = bound.sighting.track.lane
+  yours = your_track(reading.evidence.tracks, lane, bound.sighting.layer)
+  var words = "In {lane.title} {yours} lies {lies} the {vehicle.title}'s, and the {vehicle.title} went by at {clock.show(bound.passing.time)}. "
   words += "At half an hour a lane, I have you leaving {errand.source.phrase} no {limit} than {clock.show(bound.time)}."
   missed = twins(errand).filter(twin => bound.rules_out(twin))
   if not missed.is_empty() {

@@ -1,5 +1,5 @@
 // One step of the aunt's reasoning, with the evidence that's drawn beside it.
-import ../rules/clay { Track, Vehicle }
+import ../rules/clay { Track, Vehicle, stack }
 import ../rules/errands { Errand, Theory }
 import ../rules/evidence { Sighting }
 import ../rules/ride { Leg }
@@ -17,6 +17,20 @@ pub type Exhibit =
 pub data Remark { heading: Text, words: Text, exhibit: Exhibit, route: List<Leg> = [] }
 
 pub fn notches(depth: Int) -> Text { depth.with_noun("notch", "notches") }
+
+// A day has fourteen half hours, so no lane is ridden more often than that.
+const ordinals: List<Text> = [
+  "first", "second", "third", "fourth", "fifth", "sixth", "seventh", "eighth", "ninth", "tenth",
+  "eleventh", "twelfth", "thirteenth", "fourteenth",
+]
+
+// What she calls the child's track at one layer of a lane. If several survive there, she counts them
+// from the bottom.
+pub fn your_track(tracks: [Track], lane: Lane, layer: Int) -> Text {
+  here = stack(tracks, lane)
+  if here.count(it => it.vehicle == :bicycle) == 1 { return "your track" }
+  "your {ordinals[here[..layer].count(it => it.vehicle == :bicycle)]} track"
+}
 
 pub fn listed(items: [Text], last: Str = "and") -> Text {
   if items.size < 2 { return items.join("") }

@@ -6,7 +6,7 @@ import ../rules/evidence { Evidence, kept_from, trampled_at }
 import ../rules/notebook { Reading, contradicts, shows_in_clay }
 import ../rules/village { Lane }
 import ./loads { about_loads }
-import ./remark { Exhibit, Remark, listed, notches }
+import ./remark { Exhibit, Remark, listed, notches, your_track }
 
 pub fn remarks(reading: Reading) -> List<Remark> {
   var found: List<Remark> = [about_treads(reading.evidence)]
@@ -112,10 +112,13 @@ fn refutation(evidence: Evidence, errand: Errand) -> (Text, Exhibit) {
     )
   }
 
+  lane = deepest.track.lane
+  yours =
+    "in {lane.title}, leaving {source.phrase}, {your_track(evidence.tracks, lane, deepest.layer)}"
   if deepest.below is some(passing) and passing.time > errand.closes {
     vehicle = passing.track.vehicle
     return (
-      "You had to be off by {clock.show(errand.closes)} for that. But your track from {source.phrase} lies on top of the {vehicle.title}'s, from {clock.show(passing.time)}.{gap}",
+      "You had to be off by {clock.show(errand.closes)} for that. But {yours} lies on top of the {vehicle.title}'s, from {clock.show(passing.time)}.{gap}",
       :crossing(deepest, vehicle),
     )
   }
@@ -123,7 +126,7 @@ fn refutation(evidence: Evidence, errand: Errand) -> (Text, Exhibit) {
   later = deepest.above else panic("a track that's deep enough and not too late was too early")
   vehicle = later.track.vehicle
   (
-    "You had to wait until {clock.show(errand.opens)} for that. But your track from {source.phrase} lies under the {vehicle.title}'s, from {clock.show(later.time)}.{gap}",
+    "You had to wait until {clock.show(errand.opens)} for that. But {yours} lies under the {vehicle.title}'s, from {clock.show(later.time)}.{gap}",
     :crossing(deepest, vehicle),
   )
 }

@@ -35,7 +35,7 @@ test "she counts back from a crossing that comes later in the ride" {
   // The van takes Yew Walk at 11:30, so the child was in it by 11:00, and in Conker Lane before
   // that.
   expect said(:monday, "school drum green church barn church green home", "The crossing")
-    == "In Yew Walk your track lies under the post van's, and the post van went by at 11:30. At half an hour a lane, I have you leaving the school no later than 10:30."
+    == "In Yew Walk your first track lies under the post van's, and the post van went by at 11:30. At half an hour a lane, I have you leaving the school no later than 10:30."
 }
 
 test "where several of your tracks survive, she says which one is at the crossing" {

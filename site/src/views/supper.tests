@@ -91,7 +91,7 @@ test "she rings a crossing that can be seen, and not one that a third track has 
   follow(tab, "wait green church wait trestle green home")
   sit_down(tab)
   listen_until(tab, "The crossing")
-  expect tab.has_text(css("#words"), "In Yew Walk your track lies on top of the milk cart's")
+  expect tab.has_text(css("#words"), "In Yew Walk your second track lies on top of the milk cart's")
   colors =
     [-2.0, 0.0, 2.0].map(x => exhibit_color(tab, exhibit_width / 2.0 + x, exhibit_height / 2.0))
   darkest = colors.min_by(color => color.g) else panic("there are three")
