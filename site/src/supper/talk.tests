@@ -4,6 +4,7 @@ import ../rules/notebook { Clue, Notebook, read_lanes }
 import ../rules/ride { Leg }
 import ../rules/rides { ridden, wander, wandering_week }
 import ../rules/village { lane_between }
+import ../rules/week { Week }
 import ./remark { check_crossing }
 
 fn said(day: Day, plan: Str, heading: Str, told: Errand? = none, noted: [Errand] = []) -> Text {
@@ -17,6 +18,7 @@ fn said(day: Day, plan: Str, heading: Str, told: Errand? = none, noted: [Errand]
 
 const late_cake = "wait wait wait wait wait bakery cake green mill barn mill green home"
 const early_buns = "bakery buns green mill barn mill green home"
+const two_from_the_stores = "wait green stores rope pip green church barn church green home"
 const to_and_fro = "bakery stores rope bakery home bakery stores bakery cake home bakery home"
 
 test "she dates a load by a crossing, and counts the lanes in between" {
@@ -58,6 +60,70 @@ test "she doesn't count a track that the rain has taken" {
   // Pudding Lane is ridden before Wednesday's shower, and again after the van.
   expect said(:wednesday, "bakery {"wait ".repeat(8)}cake home", "The crossing")
     .starts_with("In Pudding Lane your track lies on top of the post van's")
+}
+
+test "she gives a crossing once, though it dates two loads" {
+  expect said(:monday, two_from_the_stores, "The crossing")
+    == "In Market Row your second track lies on top of the milk cart's, and the milk cart went by at 11:00. At half an hour a lane, I have you leaving the stores no earlier than 11:00."
+  expect noted_after(:monday, two_from_the_stores) == [:errand(:lanterns), :errand(:rope)]
+
+  plan = "school drum mill planks barn mill school home"
+  expect said(:monday, plan, "The crossing")
+    == "In School Lane your first track lies under the post van's, and the post van went by at 1:00. At half an hour a lane, I have you leaving the mill no later than 11:00. That is too early for the fiddler."
+  expect noted_after(:monday, plan) == [:errand(:oats), :errand(:planks)]
+}
+
+fn noted_after(day: Day, plan: Str) -> List<Clue> {
+  read_lanes(Notebook {}, left_by(day, ridden(plan).legs), none).after.clues
+}
+
+test "she goes back to a crossing for what it rules out of a later load" {
+  plan = "wait wait wait wait wait green stores rope greasepaint green home"
+  expect said(:wednesday, plan, "The crossing").lines() == [
+    "In Market Row your second track lies on top of the post van's, and the post van went by at 1:00. At half an hour a lane, I have you leaving the stores no earlier than 1:00.",
+    "Look again at where your second track crosses the post van's in Market Row. That has you leaving the stores too late for the lanterns.",
+  ]
+}
+
+test "she goes back to a crossing to date a load from another place, or after a story" {
+  plan = "bakery wait buns green church trestle station stores bakery home"
+  expect said(:wednesday, plan, "The crossing").lines() == [
+    "In Pudding Lane your track lies under the post van's, and the post van went by at 2:00. At half an hour a lane, I have you leaving the bakery no later than 11:00. That is too early for the cake.",
+    "Look again at where your track crosses the post van's in Pudding Lane. At half an hour a lane, I have you leaving the church no later than 12:00. That is too early for the tent.",
+  ]
+
+  expect said(:monday, late_cake, "The crossing", told: :buns)
+    == "Look again at where your track crosses the post van's in Bun Alley. At half an hour a lane, I have you leaving the bakery no earlier than 12:00. That is too late for the stale buns."
+}
+
+test "two trips that left the same tracks don't get the same remark" {
+  plan = "{early_buns} bakery cake green mill barn mill green home"
+  depths = said(:monday, plan, "The depth").lines()
+  expect depths[0].contains("In Bun Alley, leaving the bakery, your track is 2 notches deep.")
+  expect depths[1].contains(
+    "In Bun Alley, leaving the bakery, your second track is 2 notches deep."
+  )
+}
+
+test "a lane that's ridden several times running is named once" {
+  expect said(:tuesday, to_and_fro, "So: the rope")
+    .contains("all the way home, by High Street and Pudding Lane (five times).")
+  expect said(:monday, "school drum green mill green school home", "So: the big drum")
+    .contains("by Conker Lane, Mill Lane (twice), Conker Lane and School Lane.")
+}
+
+test "she names the place once for two loads that come from it" {
+  expect said(:monday, two_from_the_stores, "The depth")
+    .ends_with("I make it two loads from the stores, weighing 1 and 2.")
+}
+
+test "she says why it counts that a load is in her notebook" {
+  var week = Week()
+  expect week.have_supper(ridden("school drum green mill barn mill green home"), none)
+  expect week.have_supper(ridden("school mill oats barn mill school home"), none)
+  expect words_under("So: the oats", remarks(week.evenings[1].reading)).starts_with(
+    "The same tracks would do for the big drum, but I have you fetching that on an earlier day, and I doubt that you'd do so twice. I say you took the oats to the barn"
+  )
 }
 
 test "she gives each lane its own depth, and shares out the load" {
