@@ -2,8 +2,10 @@
 import ../rules/evidence { kept_from }
 import ../rules/notebook { Notebook }
 import ../rules/rides { wandering_week }
+import ../rules/village { Lane }
 import ../rules/week { Evening, Week }
-import ./remark { check_crossing }
+import ./remark { check_crossing, layer_named }
+import ./talk { remarks }
 
 test "through any week, all that she says of depths, times and loads is so" (seed: u32) {
   set_time_limit(120s)
@@ -17,20 +19,27 @@ test "so it is in a week when she mistakes the big drum for something else" {
 fn check_loads(week: Week) {
   for evening in week.evenings {
     reading = evening.reading
-    remarks = about_loads(reading)
+    talk = remarks(reading)
+    expect Set.of(talk.map(it => it.words)).size == talk.size
     var concluded = List<Errand>()
-    for i, remark in remarks {
+    for i, remark in talk {
+      if remark.heading is not ("The depth" | "The crossing")
+          and not remark.heading.starts_with("So: ") {
+        continue
+      }
+
       // Each remark leads up to the next conclusion.
-      heading = remarks[i..].first_where(it => it.heading.starts_with("So: "))?.heading
+      heading = talk[i..].first_where(it => it.heading.starts_with("So: "))?.heading
       errand =
         Errand.all.first_where(it => heading == "So: {it.phrase}") else panic("she concludes")
       if remark.heading == "The depth" {
         check_depths(remark, errand, reading)
       } else if remark.heading == "The crossing" {
-        check_times(remark, errand, reading)
+        check_times(remark, errand, reading, talk[..i])
       } else {
         check_conclusion(remark, errand, reading)
-        check_against_truth(remarks[i - 1], remark, errand, evening)
+        check_against_truth(talk[i - 1], remark, errand, evening)
+        if talk[i - 1].heading != "The crossing" { check_silence(errand, reading, talk[..i]) }
         concluded.push(errand)
       }
     }
@@ -56,7 +65,7 @@ fn check_depths(remark: Remark, errand: Errand, reading: Reading) {
   expect sentences.size == measured.size + 2
   for i, leg in measured {
     (place, depth) = if i == measured.size - 1 {
-      ("leaving {leg.from.phrase}", between(sentences[i], "your track is ", " notch"))
+      ("leaving {leg.from.phrase}", between(sentences[i], " track is ", " notch"))
     } else {
       ("going to {leg.to.phrase}", between(sentences[i], "sinks ", " notch"))
     }
@@ -65,12 +74,26 @@ fn check_depths(remark: Remark, errand: Errand, reading: Reading) {
     expect depth.to_int() == tracks[i].depth
   }
 
-  shares = legs[first].carried.map(it => "{it.weight} from {it.source.phrase}")
-  expect between(remark.words, "I make it ", ".") == shares.join(" and ")
+  // If she says which of the lane's tracks she measured, it's the right one.
+  if not remark.words.contains("your track is ") {
+    here = reading.evidence.tracks.filter(it => it.lane == legs[first].lane)
+    layer = layer_named(remark.words, here) else panic("she names one")
+    expect here[..layer].count(it => it.vehicle == :bicycle)
+      == legs[..first].count(it => it.lane == legs[first].lane)
+  }
+
+  // She gives each weight, and names each place once.
+  (carried, shares) = (legs[first].carried, between(remark.words, "I make it ", "."))
+  if carried is [one, other] and one.source == other.source {
+    expect shares == "two loads from {one.source.phrase}, weighing {one.weight} and {other.weight}"
+  } else {
+    expect shares == carried.map(it => "{it.weight} from {it.source.phrase}").join(" and ")
+  }
+
   expect remark.words.contains("You and the bicycle account for 1.")
 }
 
-fn check_times(remark: Remark, errand: Errand, reading: Reading) {
+fn check_times(remark: Remark, errand: Errand, reading: Reading, earlier: [Remark]) {
   words = remark.words
   :crossing(sighting, vehicle) = remark.exhibit else panic("she shows the crossing")
   lane = sighting.track.lane
@@ -78,7 +101,6 @@ fn check_times(remark: Remark, errand: Errand, reading: Reading) {
       .first_where(it => it.track.lane == lane and it.track.vehicle == vehicle)
     else panic("it's in the timetable")
   expect reading.evidence.tracks.has(passing.track)
-  expect time_of(between(words, "the {vehicle.title} went by at ", ".")) == passing.time
 
   // Find the leg of her account that she's pointing at, and the one on which the load was taken.
   under = reading.evidence.tracks.filter(it => it.lane == lane)[..sighting.layer]
@@ -87,29 +109,34 @@ fn check_times(remark: Remark, errand: Errand, reading: Reading) {
   departure =
     reading.account.legs.first_where(it => it.taken.has(errand)) else panic("it was taken")
   is_on_top = crossing.time >= passing.time
-  lies = if is_on_top { "on top of" } else { "under" }
-  expect words.starts_with("In {lane.title} your ")
-    and words.contains(" track lies {lies} the {vehicle.title}'s, ")
-  check_crossing(words, sighting, vehicle, reading.evidence)
+  check_crossing(words, remark.exhibit, reading.evidence, earlier: earlier)
+  given = earlier.filter(it => it.exhibit == remark.exhibit)
+  if given.is_empty() {
+    lies = if is_on_top { "on top of" } else { "under" }
+    expect words.starts_with("In {lane.title} your ")
+      and words.contains(" track lies {lies} the {vehicle.title}'s, ")
+    expect time_of(between(words, "the {vehicle.title} went by at ", ".")) == passing.time
+  }
 
-  limit = time_of(
-    between(
-      words,
-      "leaving {errand.source.phrase} no {if is_on_top { "earlier" } else { "later" }} than ",
-      ".",
-    )
-  )
-  if is_on_top {
-    lanes = reading.account.legs.count(it => crossing.time <= it.time < departure.time)
-    expect limit == passing.time + lanes and limit <= departure.time
+  limit = if is_on_top {
+    passing.time + reading.account.legs.count(it => crossing.time <= it.time < departure.time)
   } else {
-    lanes = reading.account.legs.count(it => departure.time <= it.time <= crossing.time)
-    expect limit == passing.time - lanes and limit >= departure.time
+    passing.time - reading.account.legs.count(it => departure.time <= it.time <= crossing.time)
+  }
+
+  expect if is_on_top { limit <= departure.time } else { limit >= departure.time }
+
+  // She gives that place and time once, and comes back to them only to rule something out.
+  leaving = "leaving {errand.source.phrase} no {if is_on_top { "earlier" } else { "later" }} than "
+  too = " too {if is_on_top { "late" } else { "early" }} for "
+  if given.any(it => it.words.contains("{leaving}{clock.show(limit)}.")) {
+    expect not words.contains(" than ") and words.contains("leaving {errand.source.phrase}{too}")
+  } else {
+    expect time_of(between(words, leaving, ".")) == limit
   }
 
   // She rules out just the things of that place and weight whose hours are past the limit.
-  ruled_out =
-    words.cut_text(" That is too {if is_on_top { "late" } else { "early" }} for ").1 else ""
+  ruled_out = words.cut_text(too).1 else ""
   for other in Errand.all {
     is_alike = (other.source, other.weight, other.destination)
       == (errand.source, errand.weight, errand.destination)
@@ -118,13 +145,29 @@ fn check_times(remark: Remark, errand: Errand, reading: Reading) {
   }
 }
 
+// If she cites no crossing for a load, then none rules anything out, and any that would date it
+// has.
+fn check_silence(errand: Errand, reading: Reading, earlier: [Remark]) {
+  departure = reading.account.legs.find_where(it => it.taken.has(errand)) else panic("it was taken")
+  limits = bounds(seen_legs(reading), departure)
+  expect not limits.any(limit => twins(errand).any(twin => limit.rules_out(twin)))
+  expect limits.is_empty()
+    or limits.any(
+      limit => earlier.any(
+        it => it.exhibit == :crossing(limit.sighting, limit.passing.track.vehicle)
+          and it.words.contains("leaving {errand.source.phrase} no ")
+          and it.words.contains(" than {clock.show(limit.time)}.")
+      )
+    )
+}
+
 fn check_conclusion(remark: Remark, errand: Errand, reading: Reading) {
   words = remark.words
   route = reading.account.legs.filter(leg => leg.carried.has(errand))
   is_delivered = route.last()?.to == errand.destination
   end = if is_delivered { "to {errand.destination.phrase}" } else { "all the way home" }
   lanes = between(words, "I say you took {errand.phrase} {end}, by ", ".")
-  expect lanes.replace(" and ", ", ") == route.map(leg => leg.lane.title).join(", ")
+  expect lanes_named(lanes) == route.map(leg => leg.lane)
   expect remark.route == route
 
   :track(sighting) = remark.exhibit else panic("she shows its track")
@@ -135,6 +178,28 @@ fn check_conclusion(remark: Remark, errand: Errand, reading: Reading) {
   expect (words.contains("your story") or words.contains("your word"))
     == (reading.story == :believed(errand))
   if words.contains("would do for ") { check_reason(words, errand, reading) }
+}
+
+// Reads a list such as "Bun Alley and Mill Lane (twice)", in which no lane may follow itself.
+fn lanes_named(list: Str) -> List<Lane> {
+  counts = "twice three four five six seven eight nine ten eleven twelve thirteen".split(' ').list()
+  var lanes = List<Lane>()
+  for item in list.replace(" and ", ", ").split_text(", ") {
+    (title, times) = item.cut_text(" (")
+    lane = Lane.all.first_where(it => it.title == title) else panic("it's a lane")
+    expect lanes.last() != lane
+    count = if times is some(said) {
+      2
+        + (counts.find_where(it => said == "{it})" or said == "{it} times)")
+          else panic("it's a count"))
+    } else {
+      1
+    }
+
+    lanes += List.filled(count, lane)
+  }
+
+  lanes
 }
 
 // A reason for picking a load is true of that load, and tells it from one that she passes over.
@@ -148,7 +213,11 @@ fn check_reason(words: Str, errand: Errand, reading: Reading) {
   }
 
   if words.contains("suspicious mind") { expect errand.theory == Theory.party and is_set_apart }
-  if words.contains("in my notebook already") {
+  expect ["your word", "my theory", "suspicious mind", "has to choose", "on an earlier day"].count(
+    reason => words.contains(reason)
+  ) == 1
+  if words.contains("on an earlier day") {
+    expect words.contains("I doubt that you'd do so twice")
     expect rivals.all(rival => reading.before.clues.has(:errand(rival)))
     expect not reading.before.clues.has(:errand(errand))
   }
@@ -167,7 +236,7 @@ fn check_against_truth(previous: Remark, conclusion: Remark, errand: Errand, eve
   }) else panic("there are two")
 
   if real.has(errand) { return }
-  ruled_out = previous.words.cut_text("That is too ").1 else ""
+  ruled_out = previous.words.cut_text(" too ").1 else ""
   for other in real {
     if hers.has(other) or (other.weight, other.destination) != (errand.weight, errand.destination) {
       continue

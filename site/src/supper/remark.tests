@@ -19,11 +19,18 @@ pub fn layer_named(words: Str, here: [Track]) -> Int? {
   mine.get(try places_in_order.find_where(word => words.contains("your {word} track")))
 }
 
-// The words name the lane and the two tracks of the sketch, and put them in their real order.
-pub fn check_crossing(words: Str, sighting: Sighting, vehicle: Vehicle, evidence: Evidence) {
+// The words name the lane and the two tracks of the sketch. They give their real order and the
+// traffic's time, unless one of the earlier remarks has.
+pub fn check_crossing(words: Str, exhibit: Exhibit, evidence: Evidence, earlier: [Remark] = []) {
+  :crossing(sighting, vehicle) = exhibit else panic("she shows the crossing")
   here = evidence.tracks.filter(it => it.lane == sighting.track.lane)
   expect words.contains(sighting.track.lane.title) and layer_named(words, here) == sighting.layer
   theirs = here.find_where(it => it.vehicle == vehicle) else panic("it has survived")
-  lies = if sighting.layer > theirs { "on top of" } else { "under" }
-  expect words.contains(" track lies {lies} the {vehicle.title}'s")
+  if earlier.any(it => it.exhibit == exhibit) {
+    expect words.contains(" track crosses the {vehicle.title}'s")
+    expect not words.contains(" lies ") and not words.contains("went by")
+  } else {
+    lies = if sighting.layer > theirs { "on top of" } else { "under" }
+    expect words.contains(" track lies {lies} the {vehicle.title}'s")
+  }
 }

@@ -205,9 +205,7 @@ test "whatever the story, a crossing that she cites against it is one that a pla
   evidence = left_by(day, wander(choices).legs)
   for errand in Errand.all {
     (words, exhibit) = refutation(evidence, errand)
-    if exhibit is :crossing(sighting, vehicle) {
-      check_crossing(words, sighting, vehicle, evidence)
-    }
+    if exhibit is :crossing(_, _) { check_crossing(words, exhibit, evidence) }
   }
 }
 
@@ -218,15 +216,15 @@ test "whatever she's told, she shows only tracks that are there" (
 ) {
   set_time_limit(120s)
   evidence = left_by(day, wander(choices).legs)
-  for remark in remarks(read_lanes(Notebook {}, evidence, told)) {
+  talk = remarks(read_lanes(Notebook {}, evidence, told))
+  for i, remark in talk {
     match remark.exhibit {
       :depths(tracks) => expect tracks.all(track => evidence.tracks.has(track))
       :track(sighting) => expect evidence.tracks.has(sighting.track)
       :crossing(sighting, vehicle) => {
         here = evidence.tracks.filter(track => track.lane == sighting.track.lane)
-        layer = here.find_where(track => track.vehicle == vehicle) else panic("it was washed away")
-        expect here[sighting.layer] == sighting.track
-        expect remark.words.contains("on top of") == (sighting.layer > layer)
+        expect here[sighting.layer] == sighting.track and here.any(it => it.vehicle == vehicle)
+        check_crossing(remark.words, remark.exhibit, evidence, earlier: talk[..i])
       }
       else => {}
     }
@@ -326,7 +324,7 @@ fn check_refutation(words: Str, exhibit: Exhibit, errand: Errand, evidence: Evid
       expect leaving.has(sighting.track)
         and here[sighting.layer] == sighting.track
         and deepest >= needed
-      check_crossing(words, sighting, vehicle, evidence)
+      check_crossing(words, exhibit, evidence)
       at = "the {vehicle.title}'s, from {clock.show(passing.time)}."
       if here[..sighting.layer].has(passing.track) {
         expect errand.closes < passing.time and words.contains("on top of {at}")
