@@ -5,35 +5,49 @@ import ../rules/notebook { Reading }
 import ../rules/reconstruction { Swap, reconstruct_with }
 import ../rules/ride { Leg }
 import ./dating { SeenLeg, bounds, seen_legs }
-import ./remark { Remark, listed, named, notches, your_track }
+import ./remark { Exhibit, Remark, lanes_of, listed, named, notches, your_track }
 
-pub fn about_loads(reading: Reading) -> List<Remark> {
+// She's given the remarks that she has made earlier in the supper, so as not to repeat them.
+pub fn about_loads(reading: Reading, earlier: [Remark] = []) -> List<Remark> {
   seen = seen_legs(reading)
-  var remarks = List<Remark>()
+  var said: List<Remark> = earlier
   for i, witness in seen {
     fresh =
       witness.leg.carried.filter(errand => not seen[..i].any(it => it.leg.carried.has(errand)))
     if fresh.is_empty() { continue }
-    remarks.push(about_depth(seen.get(i - 1)?.leg, witness.leg))
+
+    // Two trips can leave tracks that are just alike, and then she says which one she's measuring.
+    var depth = about_depth(seen.get(i - 1)?.leg, witness.leg, "your track")
+    if said.any(it => it.words == depth.words) {
+      yours = your_track(reading.evidence.tracks, witness.leg.lane, witness.sighting.layer)
+      depth = about_depth(seen.get(i - 1)?.leg, witness.leg, yours)
+    }
+
+    said.push(depth)
     for errand in fresh {
-      if about_time(reading, seen, witness, errand) is some(remark) { remarks.push(remark) }
-      remarks.push(conclusion(reading, witness, errand))
+      if about_time(reading, seen, witness, errand, said) is some(remark) { said.push(remark) }
+      said.push(conclusion(reading, witness, errand))
     }
   }
 
-  remarks
+  said[earlier.size..]
 }
 
-fn about_depth(previous: read Leg?, leg: Leg) -> Remark {
+fn about_depth(previous: read Leg?, leg: Leg, yours: Str) -> Remark {
   var words = "", route = List<Leg>()
   if previous is some(earlier) {
     words += "In {earlier.lane.title}, going to {earlier.to.phrase}, my knitting needle sinks {notches(earlier.track().depth)}. "
     route.push(earlier)
   }
 
-  shares = leg.carried.map(errand => "{errand.weight} from {errand.source.phrase}")
-  words += "In {leg.lane.title}, leaving {leg.from.phrase}, your track is {notches(leg.track().depth)} deep. "
-  words += "You and the bicycle account for 1. The rest is load, and I make it {listed(shares)}."
+  shares = if leg.carried is [one, other] and one.source == other.source {
+    "two loads from {one.source.phrase}, weighing {one.weight} and {other.weight}"
+  } else {
+    listed(leg.carried.map(errand => "{errand.weight} from {errand.source.phrase}"))
+  }
+
+  words += "In {leg.lane.title}, leaving {leg.from.phrase}, {yours} is {notches(leg.track().depth)} deep. "
+  words += "You and the bicycle account for 1. The rest is load, and I make it {shares}."
   route.push(leg)
   Remark { heading: "The depth", words, exhibit: :depths(route.map(it => it.track())), route }
 }
@@ -51,7 +65,13 @@ fn lookalikes(errand: Errand) -> List<Errand> {
   )
 }
 
-fn about_time(reading: Reading, seen: [SeenLeg], witness: SeenLeg, errand: Errand) -> Remark? {
+fn about_time(
+  reading: Reading,
+  seen: [SeenLeg],
+  witness: SeenLeg,
+  errand: Errand,
+  said: [Remark],
+) -> Remark? {
   found = bounds(seen, try reading.account.legs.find_where(leg => leg.taken.has(errand)))
   telling = found.find_where(it => twins(errand).any(twin => it.rules_out(twin)))
   bound = try found.get(telling else 0)
@@ -64,16 +84,28 @@ fn about_time(reading: Reading, seen: [SeenLeg], witness: SeenLeg, errand: Erran
 
   lane = bound.sighting.track.lane
   yours = your_track(reading.evidence.tracks, lane, bound.sighting.layer)
-  var words = "In {lane.title} {yours} lies {lies} the {vehicle.title}'s, and the {vehicle.title} went by at {clock.show(bound.passing.time)}. "
-  words += "At half an hour a lane, I have you leaving {errand.source.phrase} no {limit} than {clock.show(bound.time)}."
+  exhibit = Exhibit.crossing(bound.sighting, vehicle)
+  given = said.filter(it => it.exhibit == exhibit)
+  var words = if given.is_empty() {
+    "In {lane.title} {yours} lies {lies} the {vehicle.title}'s, and the {vehicle.title} went by at {clock.show(bound.passing.time)}."
+  } else {
+    "Look again at where {yours} crosses the {vehicle.title}'s in {lane.title}."
+  }
+
+  leaving = "you leaving {errand.source.phrase}"
+  timing = " At half an hour a lane, I have {leaving} no {limit} than {clock.show(bound.time)}."
+  is_timed = given.any(it => it.words.contains(timing))
   missed = twins(errand).filter(twin => bound.rules_out(twin))
+  if is_timed and missed.is_empty() { return none }
+  if not is_timed { words += timing }
   if not missed.is_empty() {
     has_loophole = missed.any(twin => could_replace(reading, witness, twin, errand))
     caveat = if has_loophole { ", unless you went some way that I can't see" } else { "" }
-    words += " That is too {miss} for {named(missed, last: "or")}{caveat}."
+    verb = if is_timed { "has {leaving}" } else { "is" }
+    words += " That {verb} too {miss} for {named(missed, last: "or")}{caveat}."
   }
 
-  Remark { heading: "The crossing", words, exhibit: :crossing(bound.sighting, vehicle) }
+  Remark { heading: "The crossing", words, exhibit }
 }
 
 fn conclusion(reading: Reading, witness: SeenLeg, errand: Errand) -> Remark {
@@ -84,7 +116,6 @@ fn conclusion(reading: Reading, witness: SeenLeg, errand: Errand) -> Remark {
     "all the way home"
   }
 
-  lanes = listed(route.map(leg => "{leg.lane.title}"))
   aside = if reading.before.clues.has(:errand(errand)) {
     "Again! I shan't count it twice."
   } else {
@@ -93,7 +124,7 @@ fn conclusion(reading: Reading, witness: SeenLeg, errand: Errand) -> Remark {
 
   Remark {
     heading: "So: {errand.phrase}",
-    words: "{grounds(reading, witness, errand)} I say you took {errand.phrase} {end}, by {lanes}. {aside}",
+    words: "{grounds(reading, witness, errand)} I say you took {errand.phrase} {end}, by {lanes_of(route)}. {aside}",
     exhibit: :track(witness.sighting),
     route,
   }
@@ -118,7 +149,7 @@ fn grounds(reading: Reading, witness: SeenLeg, errand: Errand) -> Text {
     "I have your word, and no track is against it"
   } else if rivals.all(rival => notebook.clues.has(:errand(rival)))
       and not notebook.clues.has(:errand(errand)) {
-    "I have that in my notebook already"
+    "I have you fetching {if rivals.size == 1 { "that" } else { "each of those" }} on an earlier day, and I doubt that you'd do so twice"
   } else if is_set_apart and errand.theory is some(theory) and theory == notebook.favorite() {
     "I have my theory to go on"
   } else if is_set_apart and errand.theory == Theory.party {

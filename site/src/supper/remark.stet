@@ -24,12 +24,30 @@ const ordinals: List<Text> = [
   "eleventh", "twelfth", "thirteenth", "fourteenth",
 ]
 
+const repeats: List<Text> = [
+  "twice", "three times", "four times", "five times", "six times", "seven times", "eight times",
+  "nine times", "ten times", "eleven times", "twelve times", "thirteen times", "fourteen times",
+]
+
 // What she calls the child's track at one layer of a lane. If several survive there, she counts them
 // from the bottom.
 pub fn your_track(tracks: [Track], lane: Lane, layer: Int) -> Text {
   here = stack(tracks, lane)
   if here.count(it => it.vehicle == :bicycle) == 1 { return "your track" }
   "your {ordinals[here[..layer].count(it => it.vehicle == :bicycle)]} track"
+}
+
+// A lane that's ridden several times running is named once, with how many times.
+pub fn lanes_of(route: [Leg]) -> Text {
+  var names = List<Text>(), run = 0
+  for i, leg in route {
+    run += 1
+    if route.get(i + 1)?.lane == leg.lane { continue }
+    names.push(if run == 1 { leg.lane.title } else { "{leg.lane.title} ({repeats[run - 2]})" })
+    run = 0
+  }
+
+  listed(names)
 }
 
 pub fn listed(items: [Text], last: Str = "and") -> Text {

@@ -12,7 +12,7 @@ pub fn remarks(reading: Reading) -> List<Remark> {
   var found: List<Remark> = [about_treads(reading.evidence)]
   found += about_gaps(reading.evidence)
   if about_story(reading) is some(remark) { found.push(remark) }
-  found += about_loads(reading)
+  found += about_loads(reading, earlier: found)
   for theory in reading.after.struck_out {
     if not reading.before.struck_out.has(theory) {
       found.push(retraction(reading.evidence, theory))

@@ -69,7 +69,7 @@ test "she gives a crossing once, though it dates two loads" {
 
   plan = "school drum mill planks barn mill school home"
   expect said(:monday, plan, "The crossing")
-    == "In School Lane your first track lies under the post van's, and the post van went by at 1:00. At half an hour a lane, I have you leaving the mill no later than 11:00. That is too early for the fiddler."
+    == "In School Lane your second track lies under the post van's, and the post van went by at 1:00. At half an hour a lane, I have you leaving the mill no later than 11:00. That is too early for the fiddler."
   expect noted_after(:monday, plan) == [:errand(:oats), :errand(:planks)]
 }
 
@@ -151,8 +151,9 @@ test "she owns up to a guess, and only to a guess" {
 
 test "she doesn't pass a load over for being in her notebook, and then pick one that's there too" {
   plan = "green church trestle barn mill green home"
-  expect said(:monday, plan, "So: the trestle table", noted: [:tent])
-    .starts_with("The same tracks would do for the tent, but I have that in my notebook already.")
+  expect said(:monday, plan, "So: the trestle table", noted: [:tent]).starts_with(
+    "The same tracks would do for the tent, but I have you fetching that on an earlier day, "
+  )
   expect said(:monday, plan, "So: the trestle table", noted: [:trestle, :tent])
     .starts_with("The same tracks would do for the tent, but I have my theory to go on.")
 }
