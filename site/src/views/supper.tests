@@ -98,6 +98,57 @@ test "she rings a crossing that can be seen, and not one that a third track has 
   expect darkest.g < 120 and darkest.r - darkest.g > 45
 }
 
+test "where later tracks cover a crossing, her sketch lists the lane's tracks from the bottom up" {
+  tab = start_on(:tuesday)
+  follow(
+    tab,
+    "school home bakery wait stores wait wait rope green mill green stores wait greasepaint green home",
+  )
+  sit_down(tab)
+  listen_until(tab, "The crossing")
+  expect tab.has_text(css("#words"), "In Market Row your first track lies on top of the post van's")
+  expect not has_ring(tab)
+  expect lettering(tab)[3..] == [
+    "Layer by layer, with the latest at the top",
+    "post van, underneath",
+    "your first track, on top",
+    "your second track",
+    "your third track",
+  ]
+
+  expect layers_seen(tab) == [(false, true), (true, true), (true, false), (true, false)]
+}
+
+test "so it does where the ring shows the van on another of your tracks, which lies between" {
+  tab = start_on(:wednesday)
+  follow(
+    tab,
+    "wait school mill oats planks green home school home school home wait school mill green home",
+  )
+  sit_down(tab)
+  listen_until(tab, "The crossing")
+  expect tab.has_text(css("#words"), "In School Lane your first track lies under the post van's")
+  expect has_ring(tab) and lettering(tab).has("your first track, underneath")
+  expect layers_seen(tab)
+    == [(true, true), (true, false), (true, false), (true, false), (false, true), (true, false)]
+}
+
+// Reads the rows under her close-up, from the foot of the sketch up. Each is 22 high, and gives
+// whether its rut is the bicycle's and whether it's boxed in red pencil.
+fn layers_seen(tab: BrowserTab) -> List<(Bool, Bool)> {
+  box = tab.bounding_box(css("#exhibit"))
+  var rows = List<(Bool, Bool)>(), y = box.height * exhibit_width / box.width - 17.0
+  while y > exhibit_height + 30.0 {
+    rut = [80.0, 81.5, 83.0, 84.5].map(x => exhibit_color(tab, x, y)).min_by(color => color.g)
+      else panic("there are four")
+    expect rut.a == 255 and rut.g < 120
+    rows.push((rut.r - rut.g > rut.g - rut.b + 12, is_red_pencil(exhibit_color(tab, 8.0, y))))
+    y -= 22.0
+  }
+
+  rows
+}
+
 test "her arrows are solid along tracks, and dotted where the rain has left her guessing" {
   tab = start_on(:wednesday)
   follow(tab, "green church barn mill green home")
@@ -198,13 +249,14 @@ fn lettering(tab: BrowserTab) -> List<Text> {
   (tab.attribute(css("#exhibit"), "aria-description") else "").lines().map(line => "{line}")
 }
 
-// Her ring is in red pencil, at 32 from the middle of the close-up.
+// Her ring is 32 from the middle of the close-up.
 fn has_ring(tab: BrowserTab) -> Bool {
-  [-32.0, 32.0].all(x => {
-    color = exhibit_color(tab, exhibit_width / 2.0 + x, exhibit_height / 2.0)
-    (color.r, color.g, color.b) == (0xb3, 0x26, 0x1e)
-  })
+  [-32.0, 32.0].all(
+    x => is_red_pencil(exhibit_color(tab, exhibit_width / 2.0 + x, exhibit_height / 2.0))
+  )
 }
+
+fn is_red_pencil(color: TestColor) -> Bool { (color.r, color.g, color.b) == (0xb3, 0x26, 0x1e) }
 
 fn exhibit_color(tab: BrowserTab, x: F64, y: F64) -> TestColor {
   scale = tab.bounding_box(css("#exhibit")).width / exhibit_width
