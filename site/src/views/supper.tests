@@ -3,11 +3,13 @@ import ../drawing/exhibits { exhibit_height, exhibit_width }
 import ../drawing/layout { lane_point, map_width }
 import ../playing { follow, play_day, resume, sit_down, start, start_on }
 import ../rules/almanac { Day }
-import ../rules/clay { Track }
+import ../rules/clay { Track, Vehicle }
 import ../rules/diary { Diary }
-import ../rules/rides { wandering_week }
+import ../rules/evidence { left_by }
+import ../rules/notebook { Notebook, read_lanes }
+import ../rules/rides { ridden, wandering_week }
 import ../rules/village { Lane }
-import ../supper/remark { Exhibit }
+import ../supper/remark { Exhibit, layer_named }
 import ../supper/talk { remarks }
 
 with test_tabs
@@ -239,9 +241,49 @@ fn check_lettering(tab: BrowserTab, exhibit: Exhibit, tracks: [Track]) {
         ["you, underneath", "{vehicle.title}, on top"]
       }
 
-      expect written == ["{sighting.track.lane.title}"] + labels
+      expect written[..3] == ["{sighting.track.lane.title}"] + labels
+      if written.size > 3 or not has_ring(tab) { check_layers(tab, here, sighting.layer, vehicle) }
     }
     :theory(theory) => expect written == if theory is none { ["?"] } else { [] }
+  }
+}
+
+// The rows are the lane's tracks, by name and by rut, and just the two that she means are marked.
+fn check_layers(tab: BrowserTab, here: [Track], mine: Int, vehicle: Vehicle) {
+  (written, rows) = (lettering(tab), layers_seen(tab))
+  expect rows.size == here.size and written.size == 4 + here.size
+  theirs = here.find_where(it => it.vehicle == vehicle) else panic("it has survived")
+  for layer, track in here {
+    (name, place) = written[4 + layer].cut_text(", ")
+    is_mine = track.vehicle == :bicycle
+    expect if is_mine { layer_named(name, here) == layer } else { name == track.vehicle.title }
+    expect rows[layer] == (is_mine, layer == mine or layer == theirs)
+    expect (place == "on top") == (layer == max(mine, theirs))
+    expect (place == "underneath") == (layer == min(mine, theirs))
+  }
+}
+
+test "however a lane is churned, her sketch shows the order that she gives" {
+  set_time_limit(120s)
+
+  // Each lane is ridden all day long, so that it holds up to fifteen tracks, of every maker.
+  (day, plan) = each(
+    (
+      Day.monday,
+      "bakery buns home {"bakery home ".repeat(2)}bakery cake home {"bakery home ".repeat(3)}",
+    ),
+    (Day.monday, "green stores rope green {"stores green ".repeat(5)}home"),
+    (Day.tuesday, "green mill planks green mill oats green {"mill green ".repeat(4)}home"),
+    (Day.thursday, "school wait wait wait drum {"green school ".repeat(4)}home"),
+    (Day.thursday, "green church trestle green {"church green ".repeat(5)}home"),
+  )
+  tab = start_on(day)
+  follow(tab, plan)
+  sit_down(tab)
+  reading = read_lanes(Notebook {}, left_by(day, ridden(plan).legs), none)
+  for i, remark in remarks(reading) {
+    if i > 0 { tab.click("Go on, Aunt") }
+    check_lettering(tab, remark.exhibit, reading.evidence.tracks)
   }
 }
 
