@@ -7,6 +7,7 @@ import ../rules/evidence { Sighting }
 import ../rules/village { Lane }
 import ../supper/remark { Exhibit, notches }
 import ./courses { Course, courses, wheels }
+import ./layers { draw_layers, layers_height }
 import ./layout { Point, heading, lane_point, yard }
 import ./paint { Pen, caption, circle, disc, fill, ink, line, paper, placed, red_pencil, stroke }
 import ./scenery { clay_color, draw_lane, grass, gravel }
@@ -19,6 +20,17 @@ pub const exhibit_height = 220.0
 const whole = "M0 0 H{exhibit_width} V{exhibit_height} H0 z"
 const middle = Point(exhibit_width / 2.0, exhibit_height / 2.0)
 const enlargement = 3.2
+
+// The sketch of a crossing is taller when it has the lane's layers under it.
+pub fn full_height(exhibit: Exhibit, tracks: [Track]) -> F64 {
+  if exhibit is :crossing(sighting, vehicle)
+      and crossed(sighting, vehicle, tracks) is some(other)
+      and is_tangled(course_of(sighting), other, tracks) {
+    return exhibit_height + layers_height(tracks, sighting.track.lane)
+  }
+
+  exhibit_height
+}
 
 // Where on the map an exhibit is taken from, if it's of one spot.
 pub fn spot(exhibit: Exhibit, tracks: [Track]) -> Point? {
@@ -37,6 +49,16 @@ pub fn spot(exhibit: Exhibit, tracks: [Track]) -> Point? {
 fn ringed(mine: Course, other: Course, tracks: [Track]) -> Point? {
   upper = if mine.layer > other.layer { mine } else { other }
   mine.crossings(other).first_where(at => is_uncovered(upper, at, tracks))
+}
+
+// Whether the close-up fails to show one of these tracks on the other. She may have nothing to
+// ring or to point at, or a third track may run between the two just where she rings them.
+fn is_tangled(mine: Course, other: Course, tracks: [Track]) -> Bool {
+  at = ringed(mine, other, tracks) else return true
+  (lower, upper) = (min(mine.layer, other.layer), max(mine.layer, other.layer))
+  lens = Lens(mine.track.lane, at)
+  [mine, other].any(it => lens.pointed_at(it, tracks, middle) is none)
+    or courses(stack(tracks, lens.lane)).any(it => lower < it.layer < upper and hides(it, at))
 }
 
 fn is_uncovered(course: Course, at: Point, tracks: [Track]) -> Bool {
@@ -149,6 +171,16 @@ fn crossing(pen: Pen, sighting: Sighting, vehicle: Vehicle, tracks: [Track]) {
       or (labelled.track.vehicle == vehicle and words.starts_with(vehicle.title))
   }
 
+  // It always has a ring or the lane's layers, and those are marked at the two tracks that she
+  // means.
+  claim ring called or draw_layers called
+  claim before draw_layers(_, shown, lane, lower, upper) {
+    shown == tracks
+      and lane == sighting.track.lane
+      and crossed(sighting, vehicle, tracks) is some(it)
+      and (lower, upper) == (min(it.layer, sighting.layer), max(it.layer, sighting.layer))
+  }
+
   (mine, other) = (course_of(sighting), crossed(sighting, vehicle, tracks) else panic("she saw it"))
   at = spot(:crossing(sighting, vehicle), tracks)
     else panic("the bicycle crosses every track in its lane")
@@ -162,7 +194,16 @@ fn crossing(pen: Pen, sighting: Sighting, vehicle: Vehicle, tracks: [Track]) {
 
   lens.label(pen, mine, "you, {my_place}", Point(280, 16), tracks)
   lens.label(pen, other, "{vehicle.title}, {its_place}", Point(100, 205), tracks)
-  if ringed(mine, other, tracks) is none { return }
+  if ringed(mine, other, tracks) is not none { ring(pen) }
+  if is_tangled(mine, other, tracks) {
+    (lower, upper) = (min(mine.layer, other.layer), max(mine.layer, other.layer))
+    placed(pen, Point(0, exhibit_height), 1.0, () => {
+      draw_layers(pen, tracks, sighting.track.lane, lower, upper)
+    })
+  }
+}
+
+fn ring(pen: Pen) {
   stroke(pen, circle(middle.x, middle.y, 32), paper, 5.5)
   stroke(pen, circle(middle.x, middle.y, 32), red_pencil, 3.0)
 }

@@ -1,5 +1,5 @@
 import ../rules/almanac { Day }
-import ../rules/evidence { left_by }
+import ../rules/evidence { Evidence, left_by }
 import ../rules/rides { wander }
 
 test "whatever she rings or points at in a close-up is the track that she names" (
@@ -26,6 +26,40 @@ test "whatever she rings or points at in a close-up is the track that she names"
       lens = Lens(lane, middle_of_it else panic("they cross"))
       check_label(lens, mine, evidence.tracks, Point(280, 16))
       check_label(lens, other, evidence.tracks, Point(100, 205))
+    }
+  }
+}
+
+test "a sketch does without the layers only if its ring has just the one track on the other" (
+  day: Day,
+  choices: [u8; 14],
+) {
+  set_time_limit(120s)
+  check_plain_sketches(left_by(day, wander(choices).legs))
+}
+
+test "nor if a track is so run over that there's a spot to ring, and none to point at" {
+  check_plain_sketches(left_by(:monday, wander([0, 0, 0, 0, 0, 0, 0, 0, 0, 28, 0, 0, 0, 0]).legs))
+}
+
+fn check_plain_sketches(evidence: Evidence) {
+  tracks = evidence.tracks
+  for sighting in evidence.sightings() {
+    here = courses(stack(tracks, sighting.track.lane))
+    for passing in [sighting.below, sighting.above].filter_map(it => it) {
+      exhibit = Exhibit.crossing(sighting, passing.track.vehicle)
+      if full_height(exhibit, tracks) > exhibit_height {
+        expect here.size > 2
+        continue
+      }
+
+      mine = here[sighting.layer]
+      other = here.first_where(it => it.track == passing.track) else panic("it has survived")
+      at = ringed(mine, other, tracks) else panic("it has a ring")
+      expect here.filter(it => covers(it, at)).reversed()[..2]
+        == [mine, other].sorted_by(it => -it.layer)
+      lens = Lens(sighting.track.lane, at)
+      expect [mine, other].all(it => lens.pointed_at(it, tracks, middle) is not none)
     }
   }
 }

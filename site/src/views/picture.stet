@@ -1,7 +1,7 @@
 // A canvas for any of the game's pictures, which is painted again whenever its subject changes.
 import browser
 import ../drawing/birthday { draw_birthday }
-import ../drawing/exhibits { draw_exhibit, exhibit_height, exhibit_width }
+import ../drawing/exhibits { draw_exhibit, exhibit_width, full_height }
 import ../drawing/layout { Point, map_height, map_width }
 import ../drawing/paint { Pen, fresh_pen, placed, sharpness }
 import ../drawing/scene { draw_day }
@@ -24,7 +24,7 @@ pub type Subject =
 
 fn Subject.size(self) -> (F64, F64) {
   match self {
-    :exhibit(_, _) => (exhibit_width, exhibit_height)
+    :exhibit(exhibit, evidence) => (exhibit_width, full_height(exhibit, evidence.tracks))
     :aunt => (80.0, 80.0)
     else => (map_width, map_height)
   }
@@ -53,16 +53,22 @@ fn Subject.draw(self, pen: Pen) {
 pub view Picture(subject: Subject, ...canvas) {
   var mounted: HTMLCanvasElement? = none
 
+  live size = subject.size()
+
   task paint {
     restart on subject, @mounted is none
 
-    pen = fresh_pen(@mounted else return) else return
+    canvas = @mounted else return
+
+    // A change of height wipes the canvas, so that has to come first.
+    if F64(canvas.height) != @size.1 * sharpness { await next_draw() }
+    pen = fresh_pen(canvas) else return
     subject.draw(pen)
   }
 
   <canvas
-    width={subject.size().0 * sharpness}
-    height={subject.size().1 * sharpness}
+    width={@size.0 * sharpness}
+    height={@size.1 * sharpness}
     on.mount={@mounted = element}
     ...
   ></canvas>

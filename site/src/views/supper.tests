@@ -141,9 +141,10 @@ fn layers_seen(tab: BrowserTab) -> List<(Bool, Bool)> {
   box = tab.bounding_box(css("#exhibit"))
   var rows = List<(Bool, Bool)>(), y = box.height * exhibit_width / box.width - 17.0
   while y > exhibit_height + 30.0 {
-    rut = [80.0, 81.5, 83.0, 84.5].map(x => exhibit_color(tab, x, y)).min_by(color => color.g)
+    // A rut is darker than bare clay. Look beside the van's pale tread, and between the others'.
+    rut = [80.0, 81.5, 83.0, 84.5].map(x => exhibit_color(tab, x, y + 1.0)).min_by(color => color.g)
       else panic("there are four")
-    expect rut.a == 255 and rut.g < 120
+    expect rut.a == 255 and rut.g < 145
     rows.push((rut.r - rut.g > rut.g - rut.b + 12, is_red_pencil(exhibit_color(tab, 8.0, y))))
     y -= 22.0
   }
