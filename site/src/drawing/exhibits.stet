@@ -131,7 +131,7 @@ fn straight(x: F64) -> List<Point> { List.filled_by(40, step => Point(x, -3.5 * 
 // A track from above, and then cut through, with the needle standing in it.
 fn cross_section(pen: Pen, track: Track) {
   // Nothing is written on it but this track's own depth, its lane and where it came from.
-  claim before caption(_, words, _, _, _) {
+  claim before caption(_, words, _, _) {
     words.to_int() == track.depth or words == track.lane.title or words.ends_with(track.from.phrase)
   }
 

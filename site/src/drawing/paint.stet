@@ -76,11 +76,11 @@ pub fn line(pen: Pen, points: [Point], color: Str, width: F64) {
 
 // Writes centered words, with a halo that lets them be read on anything. They also become a line of
 // the canvas's description, which is how a screen reader or a test reads them.
-pub fn caption(pen: Pen, words: Str, at: Point, size: F64, halo: Str = paper) {
+pub fn caption(pen: Pen, words: Str, at: Point, size: F64) {
   pen.font = "italic {size}px Georgia, 'Liberation Serif', serif"
   pen.text_align = :center
   pen.text_baseline = :middle
-  pen.stroke_style = halo
+  pen.stroke_style = paper
   pen.line_width = size / 3.5
   pen.stroke_text(words, at.x, at.y)
   pen.fill_style = ink

@@ -8,7 +8,7 @@ import ./layout {
   Point, heading, lane_length, lane_line, lane_point, lane_width, map_height, map_width, yard,
   yard_radius,
 }
-import ./paint { Pen, caption, disc, fill, line, oval, placed, stroke }
+import ./paint { Pen, disc, fill, line, oval, placed, stroke }
 
 pub const grass = "#a3b872"
 pub const clay_color = "#cf9c6b"
@@ -24,16 +24,6 @@ pub fn draw_scenery(pen: Pen) {
   for place in Place.all { gravel(pen, yard(place), edit rng) }
   for (at, is_yew) in trees(edit rng) { tree(pen, at, 0.85 + 0.3 * rng.float(), is_yew) }
   for place in Place.all { draw_building(pen, place) }
-  for lane in Lane.all { name_lane(pen, lane) }
-}
-
-fn name_lane(pen: Pen, lane: Lane) {
-  turn = heading(lane, 0.5)
-  aside = if lane == :coal_hill { -33.0 } else { 34.0 }  // The church is on its usual side.
-  placed(pen, lane_point(lane, 0.5, aside: aside), 1.0, () => {
-    pen.rotate(if turn.cos() < -0.2 { turn + tau / 2.0 } else { turn })
-    caption(pen, lane.title, Point(0, 0), 14.0, halo: "#c4d29b")
-  })
 }
 
 fn anywhere(edit rng: Rng) -> Point { Point(rng.float() * map_width, rng.float() * map_height) }

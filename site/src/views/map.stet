@@ -3,8 +3,9 @@ import ../drawing/layout { Point, map_height, map_width, yard }
 import ../game
 import ../playback
 import ../rules/errands { Errand }
-import ../rules/village { Place }
+import ../rules/village { Lane, Place }
 import ./badges { Token, hours }
+import ./names { LaneName }
 import ./picture { Picture }
 import ./pins { Pin, Warnings }
 
@@ -31,6 +32,7 @@ pub view VillageMap() {
         aria-hidden="true"
       />
     }
+    for lane in Lane.all { <LaneName lane={lane}/> }
     for place in Place.all { <Sign place={place}/> }
     if not game.is_supper {
       <Warnings/>
