@@ -6,6 +6,7 @@ import ./pins { Pin }
 
 pub view LaneName(lane: Lane) {
   aside = if lane == :coal_hill { -33.0 } else { 34.0 }  // The church is on its usual side.
+
   <Pin at={lane_point(lane, 0.5, aside: aside)}>
     <span class="lane-name" style.rotate="{slant(lane)}rad">{lane.title}</span>
   </Pin>
