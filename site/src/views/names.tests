@@ -1,6 +1,7 @@
 import test_tabs { BoundingBox, BrowserTab, css }
-import ../drawing/layout { Point }
-import ../playing { sit_down, start_on }
+import ../drawing/layout { Point, lane_line, lane_width, map_width }
+import ../playing { follow, sit_down, start_on }
+import ../rules/almanac { Day }
 
 with test_tabs
 
@@ -75,4 +76,55 @@ test "on a phone, all sixteen names can be read, while riding and at supper" {
   expect plates(tab).all(name => name.height >= 10.0) and spoiled(tab) == []
   sit_down(tab)
   expect plates(tab).all(name => name.height >= 10.0) and spoiled(tab) == []
+}
+
+// The first four are wide enough for the names and the times together, and the fourth only just.
+const screens = [
+  (1920, 1080), (1366, 800), (1280, 600), (1040, 700), (1000, 600), (600, 900), (390, 800),
+  (360, 740),
+]
+
+test "every name can be read beside its own lane, on any day or screen" {
+  set_time_limit(120s)
+
+  // Monday's ride gives her clues to the goat and the raft, and the drum puts the circus at stake.
+  tab = start_on(each(Day.all), monday: "bakery buns green stores rope green home")
+  check_every_screen(tab)
+  follow(tab, "school")
+  tab.click("Take the big drum")
+  check_every_screen(tab)
+
+  // A column of notes shifts as its times go by.
+  tab.resize(1040, 700)
+  for _ in 0..12 {
+    tab.click("Wait")
+    expect spoiled(tab) == []
+  }
+
+  follow(tab, "home")
+  sit_down(tab)
+  check_every_screen(tab)
+}
+
+fn check_every_screen(tab: BrowserTab) {
+  for (width, height) in screens {
+    tab.resize(width, height)
+    if tab.is_visible("Lane names") and not tab.is_checked("Lane names") { tab.click("Lane names") }
+    expect (width, spoiled(tab)) == (width, [])
+    map = tab.bounding_box(css(".map"))
+    for name in plates(tab) {
+      expect name.height >= 10.0
+
+      // No lane is nearer to it than its own, and it's on the verge, where it hides no track.
+      scale = map_width / map.width
+      middle = Point((name.middle.x - map.x) * scale, (name.middle.y - map.y) * scale)
+      expect Lane.all.min_by(lane => distance_to(lane, middle)) == name.lane
+      gap = distance_to(name.lane, middle) - name.height * scale / 2.0 - lane_width / 2.0
+      expect 0.0 < gap < 12.0
+    }
+  }
+}
+
+fn distance_to(lane: Lane, point: Point) -> F64 {
+  lane_line(lane).map(it => it.distance(point)).min() else panic("a lane has points")
 }
