@@ -1,3 +1,5 @@
+.village { container-type: inline-size; }
+
 .map {
   position: relative;
   aspect-ratio: 1000 / 680;
@@ -30,6 +32,10 @@
 .sign span { display: flex; }
 .sign .shut { opacity: 0.35; }
 
+.names-switch { display: none; }
+
 @container (width < 560px) {
+  .names-switch { display: flex; align-items: center; justify-content: end; gap: 8px; padding-top: 8px; color: var(--paper); }
+  .village:not(.by-name) .names, .by-name .notices { display: none; }
   .sign span { font-size: 6px; }
 }

@@ -10,35 +10,51 @@ import ./picture { Picture }
 import ./pins { Pin, Warnings }
 
 pub view VillageMap() {
-  <div class="map">
+  // A small map has room for the lanes' names or for its times and signs, and not for both.
+  var shows_names = false
+
+  <div class="village" class.by-name={@shows_names}>
+    <div class="map">
+      <Layers/>
+      <div class="names">
+        for lane in Lane.all { <LaneName lane={lane}/> }
+      </div>
+      <div class="notices">
+        for place in Place.all { <Sign place={place}/> }
+        if not game.is_supper { <Warnings/> }
+      </div>
+      if not game.is_supper {
+        for place in Place.all { <Yard place={place}/> }
+      }
+    </div>
+    <label class="names-switch">
+      <input type="checkbox" role="switch" checked={edit @shows_names}/>"Lane names"
+    </label>
+  </div>
+}
+
+view Layers() {
+  <Picture
+    class="layer scenery"
+    class.dusk={game.is_supper}
+    subject={:scenery}
+    role="img"
+    aria-label="A map of the village"
+  />
+  <Picture
+    id="tracks"
+    class="layer"
+    subject={:day(game.day, game.ride.legs, playback.playhead)}
+    aria-hidden="true"
+  />
+  if game.reading is some(reading) and game.remark is some(remark) and not playback.is_playing {
     <Picture
-      class="layer scenery"
-      class.dusk={game.is_supper}
-      subject={:scenery}
-      role="img"
-      aria-label="A map of the village"
-    />
-    <Picture
-      id="tracks"
+      id="tracing"
       class="layer"
-      subject={:day(game.day, game.ride.legs, playback.playhead)}
+      subject={:tracing(remark, reading.evidence)}
       aria-hidden="true"
     />
-    if game.reading is some(reading) and game.remark is some(remark) and not playback.is_playing {
-      <Picture
-        id="tracing"
-        class="layer"
-        subject={:tracing(remark, reading.evidence)}
-        aria-hidden="true"
-      />
-    }
-    for lane in Lane.all { <LaneName lane={lane}/> }
-    for place in Place.all { <Sign place={place}/> }
-    if not game.is_supper {
-      <Warnings/>
-      for place in Place.all { <Yard place={place}/> }
-    }
-  </div>
+  }
 }
 
 view Yard(place: Place) {
@@ -59,7 +75,7 @@ view Yard(place: Place) {
 table signpost(place: Place) -> Point {
   :home    => Point(112, 616)
   :bakery  => Point(82, 190)
-  :green   => Point(398, 282)
+  :green   => Point(424, 272)
   :school  => Point(385, 654)
   :stores  => Point(168, 92)
   :church  => Point(626, 386)

@@ -43,7 +43,8 @@ fn is_inside(point: Point, box: BoundingBox) -> Bool {
 // The lanes whose names run into a note, a sign or another name, or off the map.
 fn spoiled(tab: BrowserTab) -> List<Lane> {
   (names, map) = (plates(tab), tab.bounding_box(css(".map")))
-  covers = tab.bounding_boxes(css(".note, .sign"))
+  notices = css(".note, .sign")
+  covers: List<BoundingBox> = if tab.is_visible(notices) { tab.bounding_boxes(notices) } else { [] }
   names
     .filter(
       name => name.points().any(
@@ -72,15 +73,34 @@ test "on a wide screen, the lanes' names and their times are all whole" {
 test "on a phone, all sixteen names can be read, while riding and at supper" {
   tab = start_on(:tuesday)
   tab.resize(390, 800)
-  if tab.is_visible("Lane names") { tab.click("Lane names") }
+  tab.click("Lane names")
   expect plates(tab).all(name => name.height >= 10.0) and spoiled(tab) == []
+  follow(tab, "green home")
   sit_down(tab)
+  expect tab.has_text(css("#words"), "I found 2 lengths")
   expect plates(tab).all(name => name.height >= 10.0) and spoiled(tab) == []
+}
+
+test "the switch trades the times and signs for the names, and only a small map needs it" {
+  tab = start_on(:tuesday)
+  tab.resize(390, 800)
+  expect shown(tab) == (0, 11, 10)
+  tab.click("Lane names")
+  expect shown(tab) == (16, 0, 0)
+  tab.resize(1366, 800)
+  expect shown(tab) == (16, 11, 10) and not tab.is_visible("Lane names")
+  tab.resize(390, 800)
+  tab.click("Lane names")
+  expect shown(tab) == (0, 11, 10)
+}
+
+fn shown(tab: BrowserTab) -> (Int, Int, Int) {
+  (tab.texts(css(".lane-name")).size, tab.texts(css(".due")).size, tab.texts(css(".sign")).size)
 }
 
 // The first four are wide enough for the names and the times together, and the fourth only just.
 const screens = [
-  (1920, 1080), (1366, 800), (1280, 600), (1040, 700), (1000, 600), (600, 900), (390, 800),
+  (1920, 1080), (1366, 800), (1280, 600), (1000, 600), (980, 600), (600, 900), (390, 800),
   (360, 740),
 ]
 
@@ -95,7 +115,7 @@ test "every name can be read beside its own lane, on any day or screen" {
   check_every_screen(tab)
 
   // A column of notes shifts as its times go by.
-  tab.resize(1040, 700)
+  tab.resize(1000, 600)
   for _ in 0..12 {
     tab.click("Wait")
     expect spoiled(tab) == []

@@ -61,12 +61,16 @@ view LaneNotes(lane: Lane) {
   </Pin>
 }
 
-// A lane that can have a wide warning has its notes to one side, so that its name can be read.
+// A lane's notes keep to the side that its name isn't on, where they would otherwise reach it.
 fn notes_point(lane: Lane) -> Point {
   match lane {
     :muck_lane => lane_point(lane, 0.47, aside: -30.0)
     :withy_lane => lane_point(lane, 0.45, aside: -36.0)
-    :hollow_way => lane_point(lane, 0.42, aside: -10.0)
+    :hollow_way => lane_point(lane, 0.37, aside: -16.0)
+    :pudding_lane | :coal_hill => lane_point(lane, 0.45, aside: 14.0)
+    :market_row => lane_point(lane, 0.42, aside: 10.0)
+    :conker_lane => lane_point(lane, 0.6, aside: 14.0)
+    :cottage_lane | :yew_walk | :bun_alley | :mill_lane => lane_point(lane, 0.4, aside: -12.0)
     else => lane_point(lane, 0.4)
   }
 }
