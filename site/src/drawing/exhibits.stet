@@ -132,7 +132,9 @@ fn straight(x: F64) -> List<Point> { List.filled_by(40, step => Point(x, -3.5 * 
 fn cross_section(pen: Pen, track: Track) {
   // Nothing is written on it but this track's own depth, its lane and where it came from.
   claim before caption(_, words, _, _) {
-    words.to_int() == track.depth or words == track.lane.title or words.ends_with(track.from.phrase)
+    words.to_int() == track.depth
+      or words == track.lane.title
+      or words == "from {track.from.phrase}"
   }
 
   (surface, notch) = (76.0, 12.0)

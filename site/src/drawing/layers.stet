@@ -47,7 +47,9 @@ fn row(pen: Pen, track: Track, words: Str, is_marked: Bool, rows_above: Int) {
   placed(pen, Point(0, title_height + row_height * (F64(rows_above) + 0.5)), 1.0, () => {
     caption(pen, words, Point(246, 0), 15.0)
     rut(pen, track)
-    if is_marked { stroke(pen, "M8 -10 H{exhibit_width - 8.0} V10 H8 z", red_pencil, 2.0) }
+    if is_marked {
+      stroke(pen, "M8 -10 H{exhibit_width - 8.0} V10 H8 z", red_pencil, 2.0)
+    }
   })
 }
 

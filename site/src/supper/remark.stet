@@ -29,8 +29,8 @@ const repeats: List<Text> = [
   "nine times", "ten times", "eleven times", "twelve times", "thirteen times", "fourteen times",
 ]
 
-// What she calls the child's track at one layer of a lane. If several survive there, she counts them
-// from the bottom.
+// What she calls the child's track at one layer of a lane. If several survive there, she counts
+// them from the bottom.
 pub fn your_track(tracks: [Track], lane: Lane, layer: Int) -> Text {
   here = stack(tracks, lane)
   if here.count(it => it.vehicle == :bicycle) == 1 { return "your track" }

@@ -1,11 +1,11 @@
 // Reads her words back, as a player would who has only those and the lanes to go by.
 import ../rules/evidence { Evidence }
 
-const places_in_order: List<Text> =
-  "first second third fourth fifth sixth seventh eighth ninth tenth eleventh twelfth thirteenth fourteenth"
-    .split(' ')
-    .list()
-    .map(word => "{word}")
+const places_in_order: List<Text> = "first second third fourth fifth sixth seventh eighth ninth tenth eleventh twelfth thirteenth fourteenth".split(
+  ' '
+)
+  .list()
+  .map(word => "{word}")
 
 // The layer of the track that some words call yours. It's none if they don't pick out just one, or
 // if they count where there's only one.
@@ -15,7 +15,10 @@ pub fn layer_named(words: Str, here: [Track]) -> Int? {
     if track.vehicle == :bicycle { mine.push(layer) }
   }
 
-  if mine.size == 1 { return if words.contains("your track") { mine[0] } else { none } }
+  if mine.size == 1 {
+    return if words.contains("your track") { mine[0] } else { none }
+  }
+
   mine.get(try places_in_order.find_where(word => words.contains("your {word} track")))
 }
 
