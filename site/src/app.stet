@@ -1,7 +1,7 @@
 import icons { Icon }
 import widgets/dialog
 import ./game
-import ./rules/almanac { Day }
+import ./rules/almanac { days_of }
 import ./views/badges { vehicle_icon }
 import ./views/birthday { Birthday }
 import ./views/handlebars { Handlebars }
@@ -19,7 +19,7 @@ view Page() {
       </button>
     </header>
     <main class="table-top">
-      if game.is_over { <Birthday week={game.week}/> } else { <Weekday/> }
+      if game.is_over { <Birthday week={game.week}/> } else { <Today/> }
     </main>
     <dialog.ConfirmDialog/>
   </div>
@@ -37,11 +37,11 @@ fn start_over() {
 
 view Days() {
   <ol class="days" aria-label="The week">
-    for day in Day.all {
+    for day in days_of(game.week.number) key day.weekday {
       is_today = day == game.day and not game.is_over
       <li aria-current={if is_today { "date" } else { "false" }}>
-        {day.title}
-        if day.shower is not none { <span title="Rain"><Icon name={icons.cloud_rain}/></span> }
+        {day.weekday.title}
+        if day.shower() is not none { <span title="Rain"><Icon name={icons.cloud_rain}/></span> }
         if day.traffic().any(passing => passing.track.vehicle == :sheep) {
           <span title="Sheep"><Icon name={vehicle_icon(:sheep)}/></span>
         }
@@ -50,7 +50,7 @@ view Days() {
   </ol>
 }
 
-view Weekday() {
+view Today() {
   <div class="outdoors">
     <VillageMap/>
     if game.reading is some(reading) { <Tally reading={reading}/> } else { <Handlebars/> }

@@ -9,8 +9,8 @@ import ./rules/week { Week }
 import ./supper/remark { Remark }
 import ./supper/talk { remarks }
 
-pub var week = Week()
-pub var ride = Ride()
+pub var week = Week(1)
+pub var ride = Ride(1)
 
 // What has been chosen for the next lane, and isn't yet on the bicycle.
 pub var taking: List<Errand> = []
@@ -31,7 +31,7 @@ pub live remark = @talk.get(@step)
 pub live is_verdict = @step == @talk.size - 1
 
 pub live is_over = @week.today() is none and not @is_supper
-pub live day = @reading?.evidence.day else (@week.today() else Day.friday)
+pub live day = @reading?.evidence.day else (@week.today() else Day(@week.number, :friday))
 pub live stored = @week.stored() + @ride.delivered()
 pub live load = @ride.rider.aboard + @taking
 
@@ -43,9 +43,9 @@ pub live is_fresh = @diary == Diary {}
 task restore_at_start { restore() }
 
 fn restore() {
-  replayed = @saved.value.replay()
+  replayed = @saved.value.replay(1)
   @is_supper = replayed is not none and @saved.value.is_supper
-  (@week, @ride) = replayed else (Week(), Ride())
+  (@week, @ride) = replayed else (Week(1), Ride(1))
   @step = 0
   @taking = []
   @notice = ""
@@ -101,7 +101,10 @@ table explain(refusal: Refusal) -> Str {
 
 pub fn undo() {
   last = copy @ride.moves.last() else return
-  @ride = Ride.of(@ride.moves[..@ride.moves.size - 1]) catch _ { panic("these moves were allowed") }
+  @ride = Ride.of(@week.number, @ride.moves[..@ride.moves.size - 1]) catch _ {
+    panic("these moves were allowed")
+  }
+
   @taking = if last is :ride(_, taken) { taken } else { [] }
   @notice = ""
   save()
@@ -120,7 +123,7 @@ pub fn turn_to(remark_number: Int) {
 
 pub fn go_to_bed() {
   @is_supper = false
-  @ride = Ride()
+  @ride = Ride(@week.number)
   @taking = []
   @notice = ""
   save()
@@ -132,6 +135,6 @@ pub fn try_again() {
 }
 
 pub fn start_over() {
-  @week = Week()
+  @week = Week(@week.number)
   go_to_bed()
 }

@@ -1,7 +1,7 @@
 // Steps that the page tests share.
 import json
 import test_tabs { BrowserTab, open_blank_tab, open_tab }
-import ./rules/almanac { Day }
+import ./rules/almanac { Weekday }
 import ./rules/diary { Diary, Entry }
 import ./rules/errands { Errand }
 import ./rules/rides { moves }
@@ -14,7 +14,7 @@ pub fn start() -> BrowserTab {
 
 // Opens a saved game in which the child has stayed in on the earlier days, but for any plan for
 // Monday. Moves aren't animated.
-pub fn start_on(day: Day, monday: Str = "") -> BrowserTab {
+pub fn start_on(day: Weekday, monday: Str = "") -> BrowserTab {
   days = List.filled_by(Int(day), i => Entry {
     moves: moves(if i == 0 { monday } else { "" }),
     told: none,

@@ -7,7 +7,7 @@ test "whatever she rings or points at in a close-up is the track that she names"
   choices: [u8; 14],
 ) {
   set_time_limit(120s)
-  evidence = left_by(day, wander(choices).legs)
+  evidence = left_by(day, wander(day.week, choices).legs)
   for sighting in evidence.sightings() {
     lane = sighting.track.lane
     here = courses(stack(evidence.tracks, lane))
@@ -35,11 +35,13 @@ test "a sketch does without the layers only if its ring has just the one track o
   choices: [u8; 14],
 ) {
   set_time_limit(120s)
-  check_plain_sketches(left_by(day, wander(choices).legs))
+  check_plain_sketches(left_by(day, wander(day.week, choices).legs))
 }
 
 test "nor if a track is so run over that there's a spot to ring, and none to point at" {
-  check_plain_sketches(left_by(:monday, wander([0, 0, 0, 0, 0, 0, 0, 0, 0, 28, 0, 0, 0, 0]).legs))
+  check_plain_sketches(
+    left_by(Day(1, :monday), wander(1, [0, 0, 0, 0, 0, 0, 0, 0, 0, 28, 0, 0, 0, 0]).legs)
+  )
 }
 
 fn check_plain_sketches(evidence: Evidence) {

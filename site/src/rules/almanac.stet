@@ -1,16 +1,43 @@
-// Each day's traffic and weather. The whole village knows these, and so the aunt has been told
-// them.
-import ./clay { Track, Vehicle }
+// Each day's traffic and weather, and each week's hours. The whole village knows these, and so the
+// aunt has been told them.
+import ./clay { Track }
 import ./clock { day_length }
-import ./village { Place, lane_between }
+import ./errands { Errand }
+import ./timetables { Round, Schedule, Timetable, WeekNumber, timetables, week_count, week_numbers }
+import ./village { lane_between }
+
+pub table Weekday | title: Str {
+  monday          | "Monday"
+  tuesday         | "Tuesday"
+  wednesday       | "Wednesday"
+  thursday        | "Thursday"
+  friday          | "Friday"
+}
+
+pub data Day { week: WeekNumber, weekday: Weekday }
+
+pub fn Day.new(week: WeekNumber, weekday: Weekday) -> Day { Day { week, weekday } }
+
+pub fn days_of(week: WeekNumber) -> List<Day> { Weekday.all.map(weekday => Day(week, weekday)) }
 
 // A shower comes at its time exactly, before anyone who sets out then.
-pub table Day | title: Str  | shower: Int? {
-  monday      | "Monday"    | none
-  tuesday     | "Tuesday"   | none
-  wednesday   | "Wednesday" | some(5)
-  thursday    | "Thursday"  | none
-  friday      | "Friday"    | some(8)
+pub fn Day.shower(self) -> Int? { timetables[@week - 1].days[Int(@weekday)].shower }
+
+// When an errand can be carried off. Its hours hold all week.
+pub data Hours { opens: Int, closes: Int } where 0 <= opens <= closes < day_length
+
+pub fn Hours.has(self, time: Int) -> Bool { @opens <= time <= @closes }
+
+pub fn hours(week: WeekNumber, errand: Errand) -> Hours { all_hours[week - 1][Int(errand)] }
+
+const all_hours: List<List<Hours>> =
+  timetables.map(timetable => Errand.all.map(errand => hours_in(timetable, errand)))
+
+fn hours_in(timetable: Timetable, errand: Errand) -> Hours {
+  Hours {
+    opens: timetable.from.first_where(it => it.0 == errand)?.1 else 0,
+    closes: timetable.until.first_where(it => it.0 == errand)?.1 else day_length - 1,
+  }
 }
 
 // One vehicle's trip along one lane.
@@ -26,8 +53,8 @@ pub fn Day.traffic(self) -> List<Passing> {
     every earlier in 0..later { goes_first(result[earlier], result[later]) }
   }
 
-  prove is_timetable_orderly
-  timetable[Int(self)]
+  prove is_traffic_orderly
+  all_traffic[@week - 1][Int(@weekday)]
 }
 
 // Two vehicles may set off together, but not into one lane, where neither track would be the later.
@@ -36,8 +63,10 @@ pub fn goes_first(one: Passing, another: Passing) -> Bool {
 }
 
 // The build works these out, so that proofs can rely on them.
-const timetable: List<List<Passing>> = Day.all.map(day => day.rounds())
-const is_timetable_orderly: Bool = timetable.size == Day.all.size and timetable.all(is_orderly)
+const all_traffic: List<List<List<Passing>>> = timetables.map(it => it.days.map(traffic_of))
+
+const is_traffic_orderly: Bool = all_traffic.size == week_count
+  and all_traffic.all(week => week.size == Weekday.all.size and week.all(is_orderly))
 
 fn is_orderly(traffic: [Passing]) -> Bool {
   for later, passing in traffic {
@@ -48,29 +77,12 @@ fn is_orderly(traffic: [Passing]) -> Bool {
   true
 }
 
-fn Day.rounds(self) -> List<Passing> {
-  passings = match self {
-    :monday => round(:milk_cart, 0, [:farm, :station, :stores, :green, :home])
-      + round(:post_van, 2, [:station, :church, :green, :bakery, :home, :school])
-    :tuesday => round(:post_van, 2, [:station, :stores, :green, :bakery, :home])
-      + round(:tractor, 4, [:farm, :barn, :mill, :green, :school])
-      + round(:sheep, 11, [:station, :church, :barn, :farm])
-    :wednesday => round(:milk_cart, 1, [:farm, :station, :church, :green, :home])
-      + round(:post_van, 5, [:station, :stores, :green, :bakery, :home, :school])
-      + round(:tractor, 7, [:farm, :barn, :mill, :green])
-    :thursday => round(:milk_cart, 2, [:farm, :barn, :church, :green, :home])
-      + round(:sheep, 4, [:school, :green, :stores, :station])
-      + round(:tractor, 6, [:farm, :barn, :mill, :green, :bakery])
-      + round(:post_van, 7, [:station, :church, :green, :school, :home])
-    :friday => round(:milk_cart, 4, [:farm, :barn, :church, :green, :home])
-      + round(:post_van, 8, [:station, :stores, :green, :bakery, :home])
-      + round(:tractor, 9, [:farm, :barn, :mill, :green])
-  }
-
-  passings.sorted_by(passing => passing.time)
+fn traffic_of(schedule: Schedule) -> List<Passing> {
+  schedule.rounds.flat_map(((round, start)) => passings(round, start)).sorted_by(it => it.time)
 }
 
-fn round(vehicle: Vehicle, start: Int, stops: [Place]) -> List<Passing> {
+fn passings(round: Round, start: Int) -> List<Passing> {
+  (vehicle, stops) = (round.vehicle, round.stops)
   List.filled_by(stops.size - 1, i => {
     lane = lane_between(stops[i], stops[i + 1]) else panic("traffic keeps to the lanes")
     Passing {
@@ -81,13 +93,13 @@ fn round(vehicle: Vehicle, start: Int, stops: [Place]) -> List<Passing> {
 }
 
 test "no two vehicles are in a lane at once, and all are done by five" {
-  traffic = each(Day.all).traffic()
+  traffic = Day(each(week_numbers), each(Weekday.all)).traffic()
   expect Set.of(traffic.map(passing => (passing.track.lane, passing.time))).size == traffic.size
   expect traffic.all(passing => 0 <= passing.time < 14)
 }
 
 // Her words and close-ups name a crossing by its lane and its vehicle alone.
 test "no vehicle takes a lane twice in a day" {
-  traffic = each(Day.all).traffic()
+  traffic = Day(each(week_numbers), each(Weekday.all)).traffic()
   expect Set.of(traffic.map(it => (it.track.lane, it.track.vehicle))).size == traffic.size
 }

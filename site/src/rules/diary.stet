@@ -2,6 +2,7 @@
 import json { Json }
 import ./errands { Errand }
 import ./ride { Move, Ride }
+import ./timetables { WeekNumber }
 import ./week { Week }
 
 pub data Entry { moves: List<Move>, told: Errand? }
@@ -14,13 +15,13 @@ pub fn Diary.of(week: Week, ride: Ride, is_supper: Bool) -> Diary {
 }
 
 // Returns none if the diary breaks the rules, as one that was written by hand might.
-pub fn Diary.replay(self) -> (Week, Ride)? {
-  var week = Week()
+pub fn Diary.replay(self, number: WeekNumber) -> (Week, Ride)? {
+  var week = Week(number)
   for entry in @days {
-    if not week.have_supper(try ridden(entry.moves), entry.told) { return none }
+    if not week.have_supper(try ridden(number, entry.moves), entry.told) { return none }
   }
 
-  ride = try ridden(@today)
+  ride = try ridden(number, @today)
   fits = if @is_supper {
     week.evenings.last()?.ride == ride
   } else {
@@ -30,6 +31,6 @@ pub fn Diary.replay(self) -> (Week, Ride)? {
   if fits { (week, ride) } else { none }
 }
 
-fn ridden(moves: [Move]) -> Ride? {
-  Ride.of(moves) catch _ { return none }
+fn ridden(number: WeekNumber, moves: [Move]) -> Ride? {
+  Ride.of(number, moves) catch _ { return none }
 }

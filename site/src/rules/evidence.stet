@@ -29,7 +29,7 @@ pub spec fn was_laid(day: Day, legs: [Leg], track: Track, moment: Int) -> Bool {
 }
 
 pub spec fn lasts(day: Day, lane: Lane, laid: Int, now: Int) -> Bool {
-  is_washed = lane.surface == :open and day.shower is some(time) and laid < 3 * time <= now
+  is_washed = lane.surface == :open and day.shower() is some(time) and laid < 3 * time <= now
   is_trampled = any passing in day.traffic() {
     passing.track.vehicle == :sheep and passing.track.lane == lane and laid < 3 * passing.time < now
   }
@@ -43,13 +43,13 @@ pub fn events_at(day: Day, legs: [Leg], moment: Int) -> List<Event> {
     result.has(:passage(track)) == was_laid(day, legs, track, moment)
   }
 
-  claim result.has(:shower) == (day.shower is some(time) and moment == 3 * time - 1)
+  claim result.has(:shower) == (day.shower() is some(time) and moment == 3 * time - 1)
 
   time = moment / moments_per_time
   match moment % moments_per_time {
     0 => day.traffic().filter(it => it.time == time).map(passing => Event.passage(passing.track))
     1 => legs.filter(leg => leg.time == time).map(leg => Event.passage(leg.track()))
-    else => if day.shower == time + 1 { [:shower] } else { [] }
+    else => if day.shower() == time + 1 { [:shower] } else { [] }
   }
 }
 
@@ -197,7 +197,7 @@ pub fn kept_from(day: Day, lane: Lane) -> Int {
   match lane.surface {
     :cobbled => day_length
     :sheltered => trampled
-    :open => max(trampled, day.shower else 0)
+    :open => max(trampled, day.shower() else 0)
   }
 }
 

@@ -2,14 +2,14 @@ import ./rides { ridden, wander }
 
 test "a track that's laid in the same half hour as the van's lies on top of it" {
   // On Monday the van takes Bun Alley at noon.
-  before = left_by(:monday, ridden("green wait wait bakery").legs)
-  after = left_by(:monday, ridden("green wait wait wait bakery").legs)
+  before = left_by(Day(1, :monday), ridden("green wait wait bakery").legs)
+  after = left_by(Day(1, :monday), ridden("green wait wait wait bakery").legs)
   expect stack(before.tracks, :bun_alley).map(track => track.vehicle) == [:bicycle, :post_van]
   expect stack(after.tracks, :bun_alley).map(track => track.vehicle) == [:post_van, :bicycle]
 }
 
 test "Wednesday's shower takes the morning's tracks, except under the trees" {
-  evidence = left_by(:wednesday, ridden("green church barn mill green home").legs)
+  evidence = left_by(Day(1, :wednesday), ridden("green church barn mill green home").legs)
   expect evidence.sightings().map(it => (it.track.lane, it.track.from))
     == [(:cottage_lane, :green), (:yew_walk, :green), (:hollow_way, :church)]
 }
@@ -18,7 +18,7 @@ test "the tracks that survive are the ones she expects to, and their crossings d
   day: Day,
   choices: [u8; 14],
 ) {
-  legs = wander(choices).legs
+  legs = wander(day.week, choices).legs
   sightings = left_by(day, legs).sightings()
   kept = legs.filter(leg => leg.time >= kept_from(day, leg.lane)).sorted_by(leg => Int(leg.lane))
   expect sightings.map(sighting => sighting.track) == kept.map(leg => leg.track())
@@ -31,7 +31,7 @@ test "a track is dated by the nearest surviving traffic on each side of it" (
   day: Day,
   choices: [u8; 14],
 ) {
-  legs = wander(choices).legs
+  legs = wander(day.week, choices).legs
   evidence = left_by(day, legs)
   kept = legs.filter(leg => leg.time >= kept_from(day, leg.lane)).sorted_by(leg => Int(leg.lane))
   sightings = evidence.sightings()

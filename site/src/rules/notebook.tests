@@ -1,9 +1,9 @@
-import ./almanac { Day }
+import ./almanac { Day, Weekday }
 import ./evidence { left_by }
 import ./rides { ridden }
 
-fn evening(notebook: Notebook, day: Day, plan: Str, told: Errand? = none) -> Reading {
-  read_lanes(notebook, left_by(day, ridden(plan).legs), told)
+fn evening(notebook: Notebook, day: Weekday, plan: Str, told: Errand? = none) -> Reading {
+  read_lanes(notebook, left_by(Day(1, day), ridden(plan).legs), told)
 }
 
 const with_buns = Notebook { clues: [:errand(:buns)] }

@@ -4,6 +4,7 @@ import ./clock { day_length }
 import ./errands { Errand, Theory, room }
 import ./evidence { Evidence, Sighting, five_o_clock, kept_from, lasts, left_by }
 import ./ride { Leg, Move, Ride, Rider }
+import ./timetables { WeekNumber }
 import ./village { Lane, Place }
 
 const unseen_lane_doubt = 20
@@ -26,9 +27,13 @@ fn Leaning.doubt_of(self, errand: Errand) -> Int {
 
 pub fn explains(ride: Ride, evidence: Evidence) -> Bool {
   claim result
-    == (ride.rider.place == :home and left_by(evidence.day, ride.legs).tracks == evidence.tracks)
+    == (ride.rider.week == evidence.day.week
+      and ride.rider.place == :home
+      and left_by(evidence.day, ride.legs).tracks == evidence.tracks)
 
-  ride.rider.place == :home and left_by(evidence.day, ride.legs) == evidence
+  ride.rider.week == evidence.day.week
+    and ride.rider.place == :home
+    and left_by(evidence.day, ride.legs) == evidence
 }
 
 pub spec fn shows_all_that_lasts(ride: Ride, evidence: Evidence) -> Bool {
@@ -83,6 +88,7 @@ fn Swap.is_made_on(self, leg: Leg) -> Bool {
 }
 
 type Inquiry {
+  week: WeekNumber,
   sightings: List<Sighting>,
   kept_from: List<Int>,
   leaning: Leaning,
@@ -97,6 +103,7 @@ fn Inquiry.new(
   swap: Swap? = none,
 ) -> Inquiry {
   Inquiry {
+    week: evidence.day.week,
     sightings: evidence.sightings(),
     kept_from: Lane.all.map(lane => kept_from(evidence.day, lane)),
     leaning,
@@ -108,7 +115,7 @@ fn Inquiry.new(
 fn Inquiry.account(self, evidence: Evidence) -> Ride? {
   claim if result is some(ride) { explains(ride, evidence) }
 
-  account = Ride.of(try @search()) catch _ { panic("the search keeps the rules of riding") }
+  account = Ride.of(@week, try @search()) catch _ { panic("the search keeps the rules of riding") }
   if not explains(account, evidence) { panic("the search matches every track") }
   account
 }
@@ -121,7 +128,7 @@ fn is_likelier(a: Guess, b: Guess) -> Bool { a.doubt < b.doubt }
 // Follows the least doubtful guess each time, so the first to finish is the simplest.
 fn Inquiry.search(self) -> List<Move>? {
   var guesses = Heap<Guess>(), tried = Tried {}
-  guesses.push(Guess { rider: Rider() }, is_likelier)
+  guesses.push(Guess { rider: Rider(@week) }, is_likelier)
   while guesses.pop(is_likelier) is some(guess) {
     is_as_told = if @told is some(errand) { guess.rider.taken.has(errand) } else { true }
     if not tried.add(guess, is_as_told) { continue }

@@ -1,15 +1,15 @@
-import ./almanac { Day }
+import ./almanac { Day, Weekday }
 import ./notebook { Notebook }
 import ./rides { ridden, wander, wandering_week }
 import ./week { Evening }
 
 fn read_as(
-  day: Day,
+  day: Weekday,
   plan: Str,
   leaning: Leaning = Leaning {},
   told: Errand? = none,
 ) -> List<Errand>? {
-  reconstruct(left_by(day, ridden(plan).legs), leaning, told)?.rider.taken
+  reconstruct(left_by(Day(1, day), ridden(plan).legs), leaning, told)?.rider.taken
 }
 
 const cake_in_the_open = "wait wait wait wait wait bakery cake green mill barn mill green home"
@@ -20,7 +20,8 @@ const cake_by_the_cobbles =
 const fiddler_at_two = "school mill wait wait wait wait wait wait fiddler barn mill school home"
 
 test "a day at home needs no explaining" {
-  account = reconstruct(left_by(:friday, []), Leaning {}, none) else panic("it has an account")
+  account =
+    reconstruct(left_by(Day(1, :friday), []), Leaning {}, none) else panic("it has an account")
   expect account.legs.is_empty()
 }
 
@@ -55,7 +56,7 @@ test "she knows nothing of an errand that the rain washed away" {
 
 test "she can explain any day, and never calls a true story a fib" (day: Day, choices: [u8; 14]) {
   set_time_limit(120s)
-  ride = wander(choices)
+  ride = wander(day.week, choices)
   evidence = left_by(day, ride.legs)
   told = ride.rider.taken.last()
   account = reconstruct(evidence, Leaning {}, told) else panic("the truth is one explanation")
@@ -64,9 +65,12 @@ test "she can explain any day, and never calls a true story a fib" (day: Day, ch
   expect total_doubt(day, account) <= total_doubt(day, ride)
 }
 
-test "whatever is in her notebook, her account is no more doubtful than the truth" (seed: u32) {
+test "whatever is in her notebook, her account is no more doubtful than the truth" (
+  number: WeekNumber,
+  seed: u32,
+) {
   set_time_limit(120s)
-  for Evening { ride, reading, .. } in wandering_week(seed).evenings {
+  for Evening { ride, reading, .. } in wandering_week(number, seed).evenings {
     // A false story that she believes may well be more doubtful.
     if reading.story is :believed(errand) and not ride.rider.taken.has(errand) { continue }
     leaning = Leaning {

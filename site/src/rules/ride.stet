@@ -1,7 +1,9 @@
 // How the child gets about. The aunt tries out her ideas by these same rules.
+import ./almanac { hours }
 import ./clay { Track, Vehicle }
 import ./clock { day_length }
 import ./errands { Errand, room }
+import ./timetables { WeekNumber }
 import ./village { Lane, Place, lane_between }
 
 // What's done with one half hour. Loads and passengers are taken on as the bicycle sets off.
@@ -32,8 +34,10 @@ pub fn Leg.track(self) -> Track {
 
 pub fn Leg.delivered(self) -> List<Errand> { @carried.filter(errand => errand.destination == @to) }
 
-// `taken` has all that has been picked up today, since nothing can be picked up twice.
+// `taken` has all that has been picked up today, since nothing can be picked up twice. The week
+// sets the errands' hours.
 pub type Rider {
+  pub readonly week: WeekNumber,
   pub readonly time: Int,
   pub readonly place: Place,
   pub readonly aboard: List<Errand>,
@@ -44,10 +48,12 @@ pub type Rider {
   claim @aboard.size <= room
   claim every errand in @aboard { @taken.has(errand) }
 
-pub fn Rider.new() -> Rider { Rider { time: 0, place: :home, aboard: [], taken: [] } }
+pub fn Rider.new(week: WeekNumber) -> Rider {
+  Rider { week, time: 0, place: :home, aboard: [], taken: [] }
+}
 
 pub fn Rider.can_take(self, errand: Errand) -> Bool {
-  errand.source == @place and errand.is_open(@time) and not @taken.has(errand)
+  errand.source == @place and hours(@week, errand).has(@time) and not @taken.has(errand)
 }
 
 // Whether the rider could be at this place in half an hour, and still be home by five.
@@ -58,6 +64,7 @@ pub fn Rider.has_time_for(self, place: Place) -> Bool {
 // Returns the leg that was ridden, or none for a wait.
 pub fn Rider.make(edit self, move: Move) -> Leg? {
   claim if fails { identical(self, old self) } else { @time == old @time + 1 }
+  claim @week == old @week
   claim succeeds == is_allowed(old self, move)
   claim if succeeds {
     match move {
@@ -99,7 +106,7 @@ spec fn is_allowed(rider: Rider, move: Move) -> Bool {
   has_lane = any lane: Lane { lane.joins(rider.place, to) }
   are_there = every i, errand in taking {
     errand.source == rider.place
-      and errand.opens <= rider.time <= errand.closes
+      and hours(rider.week, errand).opens <= rider.time <= hours(rider.week, errand).closes
       and not rider.taken.has(errand)
       and not taking[..i].has(errand)
   }
@@ -133,15 +140,18 @@ pub type Ride {
   }
   claim every leg in @legs { leg.carried.size <= 2 }
 
-pub fn Ride.new() -> Ride { Ride { rider: Rider(), moves: [], legs: [] } }
+pub fn Ride.new(week: WeekNumber) -> Ride { Ride { rider: Rider(week), moves: [], legs: [] } }
 
-pub fn Ride.of(moves: [Move]) -> Ride {
-  var ride = Ride()
+pub fn Ride.of(week: WeekNumber, moves: [Move]) -> Ride {
+  claim if succeeds { result.rider.week == week }
+
+  var ride = Ride(week)
   for move in moves { ride.make(move) }
   ride
 }
 
 pub fn Ride.make(edit self, move: Move) {
+  claim @rider.week == old @rider.week
   claim succeeds == is_allowed(old @rider, move)
   claim if fails { identical(self, old self) } else { @moves == old @moves + [move] }
   claim if succeeds {

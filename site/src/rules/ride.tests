@@ -27,6 +27,6 @@ expect ridden("wait ".repeat(12) + "green home").rider.time == 14
 expect ridden("wait ".repeat(12) + "green wait") fails Refusal.too_late
 expect ridden("wait ".repeat(13) + "green") fails Refusal.too_late
 
-test "however the child wanders, there's a way home" (choices: [u8; 14]) {
-  expect wander(choices).rider.place == :home
+test "however the child wanders, there's a way home" (week: WeekNumber, choices: [u8; 14]) {
+  expect wander(week, choices).rider.place == :home
 }

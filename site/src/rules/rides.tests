@@ -1,8 +1,9 @@
 // A short way to write rides in tests.
 import random
-import ./almanac { Day }
+import ./almanac { Weekday }
 import ./errands { Errand, Theory, errands_for }
 import ./ride { Move, Ride }
+import ./timetables { WeekNumber }
 import ./village { Place }
 import ./week { Week }
 
@@ -23,12 +24,12 @@ pub fn moves(plan: Str) -> List<Move> {
   found
 }
 
-pub fn ridden(plan: Str) -> Ride { Ride.of(moves(plan)) }
+pub fn ridden(plan: Str, week: WeekNumber = 1) -> Ride { Ride.of(week, moves(plan)) }
 
 // Turns any numbers into a ride that keeps the rules and ends at home. It takes nothing that's
 // `gone`.
-pub fn wander(choices: [u8], gone: [Errand] = []) -> Ride {
-  var ride = Ride()
+pub fn wander(week: WeekNumber, choices: [u8], gone: [Errand] = []) -> Ride {
+  var ride = Ride(week)
   for choice in choices {
     places =
       (ride.rider.place.neighbors() + [ride.rider.place]).filter(to => ride.rider.has_time_for(to))
@@ -54,15 +55,15 @@ pub fn wander(choices: [u8], gone: [Errand] = []) -> Ride {
 
 // Five days of wandering. Each supper has no story, a true one, or one that's picked out of the
 // air.
-pub fn wandering_week(seed: u32) -> Week {
-  var week = Week(), rng = random.new(seed)
+pub fn wandering_week(number: WeekNumber, seed: u32) -> Week {
+  var week = Week(number), rng = random.new(seed)
 
   // Fibs and party things soon outweigh any false theory, so half of the children keep clear of
   // them.
   is_careful = rng.chance(0.5)
   avoided: List<Errand> = if is_careful { errands_for(Theory.party) } else { [] }
-  for _ in Day.all {
-    ride = wander(rng.bytes(14), gone: week.stored() + avoided)
+  for _ in Weekday.all {
+    ride = wander(number, rng.bytes(14), gone: week.stored() + avoided)
     told: Errand? = match rng.below(if is_careful { 2 } else { 3 }) {
       0 => none
       1 => rng.choice(ride.rider.taken)

@@ -1,16 +1,21 @@
 // The five days, as a whole game.
-import ./almanac { Day }
+import ./almanac { Day, Weekday }
 import ./errands { Errand, Theory, errands_for }
 import ./evidence { left_by }
 import ./notebook { Notebook, Reading, read_lanes }
 import ./ride { Ride }
+import ./timetables { WeekNumber }
 
 pub data Evening { ride: Ride, told: Errand?, reading: Reading }
 
-pub type Week { pub readonly evenings: List<Evening> }
-  claim @evenings.size <= Day.all.size
+pub type Week { pub readonly number: WeekNumber, pub readonly evenings: List<Evening> }
+  claim @evenings.size <= Weekday.all.size
+  // Every ride keeps this week's hours.
+  claim every evening in @evenings { evening.ride.rider.week == @number }
   // Each supper is about its own day, and begins with the notebook that the last one left.
-  claim every i, evening in @evenings { evening.reading.evidence.day == Day.all[i] }
+  claim every i, evening in @evenings {
+    evening.reading.evidence.day == Day(@number, Weekday.all[i])
+  }
   claim every i, evening in @evenings {
     evening.reading.before == if i == 0 { Notebook {} } else { @evenings[i - 1].reading.after }
   }
@@ -26,13 +31,13 @@ spec fn remembers(later: Notebook, earlier: Notebook) -> Bool {
     and every theory in earlier.struck_out { later.struck_out.has(theory) }
 }
 
-pub fn Week.new() -> Week { Week { evenings: [] } }
+pub fn Week.new(number: WeekNumber) -> Week { Week { number, evenings: [] } }
 
 // Why the surprise came off, or didn't. An aunt with no theory at all goes to look in the barn.
 pub type Outcome = surprised(Theory) | guessed | peeked | unready
 
 // The day that's still to be ridden, or none once Friday's supper is over.
-pub fn Week.today(self) -> Day? { Day.all.get(@evenings.size) }
+pub fn Week.today(self) -> Day? { Day(@number, try Weekday.all.get(@evenings.size)) }
 
 pub fn Week.notebook(self) -> Notebook {
   claim result
@@ -65,7 +70,9 @@ spec fn is_delivered(week: Week, errand: Errand) -> Bool {
 
 pub fn Week.allows(self, ride: Ride) -> Bool {
   stored = @stored()
-  @today() is not none and not ride.rider.taken.any(errand => stored.has(errand))
+  @today() is not none
+    and ride.rider.week == @number
+    and not ride.rider.taken.any(errand => stored.has(errand))
 }
 
 // Ends the day, unless the ride isn't one that brings the child home today.
@@ -73,11 +80,13 @@ pub fn Week.have_supper(edit self, ride: Ride, told: Errand?) -> Bool {
   spec earlier = old self
   claim result
     == (earlier.evenings.size < 5
+      and ride.rider.week == earlier.number
       and ride.rider.place == :home
       and every errand in ride.rider.taken {
         errand.theory is none or not is_delivered(earlier, errand)
       })
 
+  claim @number == earlier.number
   claim if not result { identical(self, earlier) }
 
   // She's given her notebook, the day's tracks and the story, and nothing else.

@@ -1,7 +1,7 @@
 import ./rides { perfect_week, ridden, wandering_week }
 
 fn played(days: [(Text, Errand?)]) -> Week {
-  var week = Week()
+  var week = Week(1)
   for (plan, told) in days { expect week.have_supper(ridden(plan), told) }
   week
 }
@@ -55,13 +55,13 @@ test "there's no supper away from home, or for fetching what's already in the ba
   var week = played(perfect_week[..1])
   expect not week.have_supper(ridden("green"), none)
   expect not week.have_supper(ridden(perfect_week[0].0), none)
-  expect week.today() == :tuesday
+  expect week.today() == Day(1, :tuesday)
 }
 
-test "through any week, her notebook agrees with a plain tally" (seed: u32) {
+test "through any week, her notebook agrees with a plain tally" (number: WeekNumber, seed: u32) {
   set_time_limit(120s)
   var noted = Set<Errand>(), fibs = 0, struck_out = Set<Theory>()
-  for Evening { ride, told, reading } in wandering_week(seed).evenings {
+  for Evening { ride, told, reading } in wandering_week(number, seed).evenings {
     tracks = reading.evidence.tracks
     if reading.story is :disproved(errand) {
       expect told == errand and not ride.rider.taken.has(errand)
@@ -95,7 +95,7 @@ test "through any week, her notebook agrees with a plain tally" (seed: u32) {
 // check.
 test "generated weeks hold, strike out and outlive every false theory, and have fibs and repeats" {
   readings = List
-    .filled_by(30, seed => wandering_week(u32(seed)))
+    .filled_by(30, seed => wandering_week(1, u32(seed)))
     .flat_map(week => week.evenings.map(evening => evening.reading))
   for theory in [Theory.goat, :raft, :circus] {
     expect readings.any(it => it.before.favorite() == theory and it.after.favorite() == theory)

@@ -1,7 +1,6 @@
 // Finds the crossings that say when a leg of the aunt's account was ridden.
-import ../rules/almanac { Passing }
+import ../rules/almanac { Hours, Passing }
 import ../rules/clock { day_length }
-import ../rules/errands { Errand }
 import ../rules/evidence { Sighting, kept_from }
 import ../rules/notebook { Reading }
 import ../rules/ride { Leg }
@@ -23,12 +22,12 @@ pub fn seen_legs(reading: Reading) -> List<SeenLeg> {
 // Lying on top of the traffic gives an earliest time, and lying under it gives a latest.
 pub data Bound { sighting: Sighting, passing: Passing, is_on_top: Bool, time: Int }
 
-pub fn Bound.rules_out(self, errand: Errand) -> Bool {
-  claim result == every start in errand.opens..=errand.closes {
+pub fn Bound.rules_out(self, hours: Hours) -> Bool {
+  claim result == every start in hours.opens..=hours.closes {
     if @is_on_top { start < @time } else { start > @time }
   }
 
-  if @is_on_top { errand.closes < @time } else { errand.opens > @time }
+  if @is_on_top { hours.closes < @time } else { hours.opens > @time }
 }
 
 // The limits on when one leg began, from the nearest crossing to the furthest. Each lane between a

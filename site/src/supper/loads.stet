@@ -1,4 +1,5 @@
 // What the aunt says about each load: how heavy it was, when it was fetched, and so what it was.
+import ../rules/almanac { hours }
 import ../rules/clock
 import ../rules/errands { Errand, Theory }
 import ../rules/notebook { Reading }
@@ -72,8 +73,9 @@ fn about_time(
   errand: Errand,
   said: [Remark],
 ) -> Remark? {
+  week = reading.evidence.day.week
   found = bounds(seen, try reading.account.legs.find_where(leg => leg.taken.has(errand)))
-  telling = found.find_where(it => twins(errand).any(twin => it.rules_out(twin)))
+  telling = found.find_where(it => twins(errand).any(twin => it.rules_out(hours(week, twin))))
   bound = try found.get(telling else 0)
   vehicle = bound.passing.track.vehicle
   (lies, limit, miss) = if bound.is_on_top {
@@ -95,7 +97,7 @@ fn about_time(
   leaving = "you leaving {errand.source.phrase}"
   timing = " At half an hour a lane, I have {leaving} no {limit} than {clock.show(bound.time)}."
   is_timed = given.any(it => it.words.contains(timing))
-  missed = twins(errand).filter(twin => bound.rules_out(twin))
+  missed = twins(errand).filter(twin => bound.rules_out(hours(week, twin)))
   if is_timed and missed.is_empty() { return none }
   if not is_timed { words += timing }
   if not missed.is_empty() {

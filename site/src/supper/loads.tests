@@ -2,18 +2,22 @@
 import ../rules/evidence { kept_from }
 import ../rules/notebook { Notebook }
 import ../rules/rides { wandering_week }
+import ../rules/timetables { WeekNumber }
 import ../rules/village { Lane }
 import ../rules/week { Evening, Week }
 import ./remark { check_crossing, layer_named }
 import ./talk { remarks }
 
-test "through any week, all that she says of depths, times and loads is so" (seed: u32) {
+test "through any week, all that she says of depths, times and loads is so" (
+  number: WeekNumber,
+  seed: u32,
+) {
   set_time_limit(120s)
-  check_loads(wandering_week(seed))
+  check_loads(wandering_week(number, seed))
 }
 
 test "so it is in a week when she mistakes the big drum for something else" {
-  check_loads(wandering_week(1151414853))
+  check_loads(wandering_week(1, 1151414853))
 }
 
 fn check_loads(week: Week) {
@@ -140,7 +144,8 @@ fn check_times(remark: Remark, errand: Errand, reading: Reading, earlier: [Remar
   for other in Errand.all {
     is_alike = (other.source, other.weight, other.destination)
       == (errand.source, errand.weight, errand.destination)
-    is_past = if is_on_top { other.closes < limit } else { other.opens > limit }
+    open = hours(reading.evidence.day.week, other)
+    is_past = if is_on_top { open.closes < limit } else { open.opens > limit }
     expect ruled_out.contains(other.phrase) == (is_alike and is_past)
   }
 }
@@ -149,8 +154,9 @@ fn check_times(remark: Remark, errand: Errand, reading: Reading, earlier: [Remar
 // has.
 fn check_silence(errand: Errand, reading: Reading, earlier: [Remark]) {
   departure = reading.account.legs.find_where(it => it.taken.has(errand)) else panic("it was taken")
+  week = reading.evidence.day.week
   limits = bounds(seen_legs(reading), departure)
-  expect not limits.any(limit => twins(errand).any(twin => limit.rules_out(twin)))
+  expect not limits.any(limit => twins(errand).any(twin => limit.rules_out(hours(week, twin))))
   expect limits.is_empty()
     or limits.any(
       limit => earlier.any(

@@ -1,4 +1,5 @@
 // Turns the aunt's reading of a day into what she says at supper.
+import ../rules/almanac { Hours, hours }
 import ../rules/clay { Vehicle }
 import ../rules/clock
 import ../rules/errands { Errand, Theory }
@@ -39,7 +40,7 @@ fn about_treads(evidence: Evidence) -> Remark {
 
 fn about_gaps(evidence: Evidence) -> List<Remark> {
   var found = List<Remark>()
-  if evidence.day.shower is some(time) {
+  if evidence.day.shower() is some(time) {
     open = Lane.all.filter(lane => lane.surface == :open)
     barest = open.sorted_by(lane => evidence.tracks.count(track => track.lane == lane))[0]
     words = "It rained at {clock.show(time)}, which was careless of it. Whatever went by before then is gone, except under the trees."
@@ -73,16 +74,19 @@ fn about_story(reading: Reading) -> Remark? {
 }
 
 fn refutation(evidence: Evidence, errand: Errand) -> (Text, Exhibit) {
+  spec open = hours(evidence.day.week, errand)
+
   // Unless she owns that a track is deep enough, none that she found could have begun the trip.
   claim if result.1 is not :track(_) {
     every sighting in evidence.sightings() {
       if sighting.track.from == errand.source and sighting.track.depth >= 1 + errand.weight {
-        sighting.latest() < errand.opens or errand.closes < sighting.earliest()
+        sighting.latest() < open.opens or open.closes < sighting.earliest()
       }
     }
   }
 
   source = errand.source
+  Hours { opens, closes } = hours(evidence.day.week, errand)
   lanes = Lane.all.filter(lane => lane.start == source or lane.end == source)
   leaving = evidence.sightings().filter(it => it.track.from == source)
   deepest = leaving.max_by(it => it.track.depth)
@@ -92,9 +96,7 @@ fn refutation(evidence: Evidence, errand: Errand) -> (Text, Exhibit) {
     )
 
   likely = leaving.first_where(
-    it => it.track.depth > errand.weight
-      and it.earliest() <= errand.closes
-      and errand.opens <= it.latest()
+    it => it.track.depth > errand.weight and it.earliest() <= closes and opens <= it.latest()
   )
   if likely is some(sighting) {
     return (
@@ -103,7 +105,7 @@ fn refutation(evidence: Evidence, errand: Errand) -> (Text, Exhibit) {
     )
   }
 
-  could_leave_unseen = lanes.any(lane => errand.opens < kept_from(evidence.day, lane))
+  could_leave_unseen = lanes.any(lane => opens < kept_from(evidence.day, lane))
   gap = if could_leave_unseen { " Nor is there a gap in your day where it would fit." } else { "" }
   if deepest.track.depth <= errand.weight {
     return (
@@ -115,10 +117,10 @@ fn refutation(evidence: Evidence, errand: Errand) -> (Text, Exhibit) {
   lane = deepest.track.lane
   yours =
     "in {lane.title}, leaving {source.phrase}, {your_track(evidence.tracks, lane, deepest.layer)}"
-  if deepest.below is some(passing) and passing.time > errand.closes {
+  if deepest.below is some(passing) and passing.time > closes {
     vehicle = passing.track.vehicle
     return (
-      "You had to be off by {clock.show(errand.closes)} for that. But {yours} lies on top of the {vehicle.title}'s, from {clock.show(passing.time)}.{gap}",
+      "You had to be off by {clock.show(closes)} for that. But {yours} lies on top of the {vehicle.title}'s, from {clock.show(passing.time)}.{gap}",
       :crossing(deepest, vehicle),
     )
   }
@@ -126,7 +128,7 @@ fn refutation(evidence: Evidence, errand: Errand) -> (Text, Exhibit) {
   later = deepest.above else panic("a track that's deep enough and not too late was too early")
   vehicle = later.track.vehicle
   (
-    "You had to wait until {clock.show(errand.opens)} for that. But {yours} lies under the {vehicle.title}'s, from {clock.show(later.time)}.{gap}",
+    "You had to wait until {clock.show(opens)} for that. But {yours} lies under the {vehicle.title}'s, from {clock.show(later.time)}.{gap}",
     :crossing(deepest, vehicle),
   )
 }

@@ -1,15 +1,16 @@
-import ../rules/almanac { Day }
+import ../rules/almanac { Day, Weekday }
 import ../rules/evidence { Sighting, left_by }
 import ../rules/notebook { Clue, Notebook, read_lanes }
 import ../rules/ride { Leg }
 import ../rules/rides { ridden, wander, wandering_week }
+import ../rules/timetables { WeekNumber }
 import ../rules/village { lane_between }
 import ../rules/week { Week }
 import ./remark { check_crossing }
 
-fn said(day: Day, plan: Str, heading: Str, told: Errand? = none, noted: [Errand] = []) -> Text {
+fn said(day: Weekday, plan: Str, heading: Str, told: Errand? = none, noted: [Errand] = []) -> Text {
   notebook = Notebook { clues: noted.map(errand => Clue.errand(errand)) }
-  reading = read_lanes(notebook, left_by(day, ridden(plan).legs), told)
+  reading = read_lanes(notebook, left_by(Day(1, day), ridden(plan).legs), told)
   remarks(reading)
     .filter(remark => remark.heading == heading)
     .map(remark => remark.words)
@@ -73,8 +74,8 @@ test "she gives a crossing once, though it dates two loads" {
   expect noted_after(:monday, plan) == [:errand(:oats), :errand(:planks)]
 }
 
-fn noted_after(day: Day, plan: Str) -> List<Clue> {
-  read_lanes(Notebook {}, left_by(day, ridden(plan).legs), none).after.clues
+fn noted_after(day: Weekday, plan: Str) -> List<Clue> {
+  read_lanes(Notebook {}, left_by(Day(1, day), ridden(plan).legs), none).after.clues
 }
 
 test "she goes back to a crossing for what it rules out of a later load" {
@@ -118,7 +119,7 @@ test "she names the place once for two loads that come from it" {
 }
 
 test "she says why it counts that a load is in her notebook" {
-  var week = Week()
+  var week = Week(1)
   expect week.have_supper(ridden("school drum green mill barn mill green home"), none)
   expect week.have_supper(ridden("school mill oats barn mill school home"), none)
   expect words_under("So: the oats", remarks(week.evenings[1].reading)).starts_with(
@@ -177,6 +178,11 @@ test "she does flatly rule a load out of one trip, though the child fetched it o
     .ends_with("no later than 11:00. That is too early for the greasepaint.")
 }
 
+test "in week 1, she has rain on Wednesday and on Friday" {
+  expect Weekday.all.map(day => "{said(day, "", "The rain").cut(',').0}")
+    == ["", "", "It rained at 12:30", "", "It rained at 2:00"]
+}
+
 test "she says what's wrong with a story" {
   expect said(:monday, early_buns, "Your story", told: :hay)
     .contains("no track of yours leaving the farm")
@@ -203,7 +209,7 @@ test "whatever the story, a crossing that she cites against it is one that a pla
   day: Day,
   choices: [u8; 14],
 ) {
-  evidence = left_by(day, wander(choices).legs)
+  evidence = left_by(day, wander(day.week, choices).legs)
   for errand in Errand.all {
     (words, exhibit) = refutation(evidence, errand)
     if exhibit is :crossing(_, _) { check_crossing(words, exhibit, evidence) }
@@ -216,7 +222,7 @@ test "whatever she's told, she shows only tracks that are there" (
   told: Errand?,
 ) {
   set_time_limit(120s)
-  evidence = left_by(day, wander(choices).legs)
+  evidence = left_by(day, wander(day.week, choices).legs)
   talk = remarks(read_lanes(Notebook {}, evidence, told))
   for i, remark in talk {
     match remark.exhibit {
@@ -232,9 +238,12 @@ test "whatever she's told, she shows only tracks that are there" (
   }
 }
 
-test "through any week, what she says of the day, the story and her theories is so" (seed: u32) {
+test "through any week, what she says of the day, the story and her theories is so" (
+  number: WeekNumber,
+  seed: u32,
+) {
   set_time_limit(120s)
-  for evening in wandering_week(seed).evenings {
+  for evening in wandering_week(number, seed).evenings {
     talk = remarks(evening.reading)
     check_the_day(talk, evening.reading.evidence)
     check_the_story(talk, evening.reading)
@@ -262,10 +271,9 @@ fn check_the_day(talk: [Remark], evidence: Evidence) {
   expect treads.contains("None is deeper") == (mine.map(it => it.depth).max() == 1)
 
   rain = words_under("The rain", talk)
-  expect match evidence.day {
-    :wednesday => rain.starts_with("It rained at 12:30,")
-    :friday => rain.starts_with("It rained at 2:00,")
-    else => rain.is_empty()
+  expect match evidence.day.shower() {
+    some(time) => rain.starts_with("It rained at {clock.show(time)},")
+    none => rain.is_empty()
   }
 
   sheep = words_under("The sheep", talk)
@@ -293,6 +301,7 @@ fn check_the_story(talk: [Remark], reading: Reading) {
 }
 
 fn check_refutation(words: Str, exhibit: Exhibit, errand: Errand, evidence: Evidence) {
+  Hours { opens, closes } = hours(evidence.day.week, errand)
   leaving = evidence.tracks.filter(it => it.vehicle == :bicycle and it.from == errand.source)
   deepest = leaving.map(it => it.depth).max() else {
     expect words.contains("no track of yours leaving {errand.source.phrase}")
@@ -302,7 +311,7 @@ fn check_refutation(words: Str, exhibit: Exhibit, errand: Errand, evidence: Evid
   // If the trip could have begun without leaving a track, she has to answer that too.
   could_leave_unseen = errand.source.neighbors().any(to => {
     lane = lane_between(errand.source, to) else panic("they're neighbors")
-    leg = Leg { time: errand.opens, lane, from: errand.source, to, taken: [], carried: [] }
+    leg = Leg { time: opens, lane, from: errand.source, to, taken: [], carried: [] }
     left_by(evidence.day, [leg]).sightings().is_empty()
   })
 
@@ -328,11 +337,11 @@ fn check_refutation(words: Str, exhibit: Exhibit, errand: Errand, evidence: Evid
       check_crossing(words, exhibit, evidence)
       at = "the {vehicle.title}'s, from {clock.show(passing.time)}."
       if here[..sighting.layer].has(passing.track) {
-        expect errand.closes < passing.time and words.contains("on top of {at}")
-        expect words.contains("off by {clock.show(errand.closes)} ")
+        expect closes < passing.time and words.contains("on top of {at}")
+        expect words.contains("off by {clock.show(closes)} ")
       } else {
-        expect passing.time <= errand.opens and words.contains("under {at}")
-        expect words.contains("wait until {clock.show(errand.opens)} ")
+        expect passing.time <= opens and words.contains("under {at}")
+        expect words.contains("wait until {clock.show(opens)} ")
       }
     }
     :track(sighting) => {

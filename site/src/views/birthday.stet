@@ -22,9 +22,9 @@ pub view Birthday(week: Week) {
     <h2 id="outcome" tabindex="-1" autofocus>{headline(week)}</h2>
     <p id="score">{score(week)}</p>
     <ol>
-      for evening in week.evenings key evening.reading.evidence.day {
+      for evening in week.evenings key evening.reading.evidence.day.weekday {
         <li>
-          <h3>{evening.reading.evidence.day.title}</h3>
+          <h3>{evening.reading.evidence.day.weekday.title}</h3>
           <p>"You carried {or_nothing(evening.ride.rider.taken)}."</p>
           <p class="hers">"She read {or_nothing(evening.reading.account.rider.taken)}."</p>
         </li>

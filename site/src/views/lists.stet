@@ -2,7 +2,7 @@
 import icons { Icon }
 import widgets/tabs
 import ../game
-import ../rules/almanac { Day }
+import ../rules/almanac { Day, Weekday }
 import ../rules/clay { Vehicle }
 import ../rules/clock
 import ../rules/errands { Errand, Theory, errands_for }
@@ -18,7 +18,7 @@ table Leaf | title: Str {
 
 pub view Lists() {
   var chosen: Leaf? = none
-  live leaf = @chosen else (if game.day == :monday { Leaf.guide } else { Leaf.errands })
+  live leaf = @chosen else (if game.day.weekday == :monday { Leaf.guide } else { Leaf.errands })
 
   <aside class="sheet lists">
     <tabs.Tabs
@@ -95,14 +95,16 @@ view Row(errand: Errand, is_noted: Bool) {
 }
 
 view Traffic() {
-  var day = game.day
+  var weekday = game.day.weekday
+
+  live day = Day(game.week.number, @weekday)
 
   <header class="forecast">
-    <select aria-label="Day" value={edit @day}>
-      for choice in Day.all { <option value={choice.name}>{choice.title}</option> }
+    <select aria-label="Day" value={edit @weekday}>
+      for choice in Weekday.all { <option value={choice.name}>{choice.title}</option> }
     </select>
     <span id="forecast">
-      if @day.shower is some(time) { "A shower at {clock.show(time)}" } else { "Dry all day" }
+      if @day.shower() is some(time) { "A shower at {clock.show(time)}" } else { "Dry all day" }
     </span>
   </header>
   for vehicle in Vehicle.all {

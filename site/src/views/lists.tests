@@ -1,6 +1,5 @@
 import test_tabs { css }
 import ../playing { follow, play_day, start, start_on }
-import ../rules/almanac { Day }
 
 with test_tabs
 
@@ -44,7 +43,7 @@ test "the warning about Muck Lane doesn't hide when the sheep are due there" {
 
 test "no note on the map covers another, or a sign, on any day or screen" {
   set_time_limit(120s)
-  day = each(Day.all)
+  day = each(Weekday.all)
 
   // Monday's ride gives her clues to the goat and the raft, and the drum puts the circus at stake.
   tab = start_on(day, monday: "bakery buns green stores rope green home")

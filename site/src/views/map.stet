@@ -2,6 +2,7 @@
 import ../drawing/layout { Point, map_height, map_width, yard }
 import ../game
 import ../playback
+import ../rules/almanac
 import ../rules/errands { Errand }
 import ../rules/village { Lane, Place }
 import ./badges { Token, hours }
@@ -92,7 +93,7 @@ view Sign(place: Place) {
       for errand in Errand.all {
         if errand.source == place and game.is_waiting(errand) and not game.is_supper {
           <span
-            class.shut={not errand.is_open(game.ride.rider.time)}
+            class.shut={not almanac.hours(game.week.number, errand).has(game.ride.rider.time)}
             title="{errand.title}, {hours(errand)}"
           >
             <Token errand={errand}/>

@@ -2,7 +2,7 @@ import test_tabs { BrowserTab, TestColor, css, wait }
 import ../drawing/courses { Course, courses, wheels }
 import ../drawing/tracks { rut_width }
 import ../playing { follow, play_day, sit_down, start, start_on }
-import ../rules/almanac { Day }
+import ../rules/almanac { Day, Weekday }
 import ../rules/clay { Track, Vehicle }
 import ../rules/evidence { left_by }
 import ../rules/rides { ridden }
@@ -113,7 +113,7 @@ test "cobbles take no track, even while they're being ridden" {
 }
 
 // Each ride goes both under and over the day's traffic, and loses tracks to its rain or sheep.
-table busy_ride(day: Day) -> Str {
+table busy_ride(day: Weekday) -> Str {
   :monday    => "green stores green bakery green home school home"
   :tuesday   => "green mill barn church barn mill green bakery home"
   :wednesday => "green church green wait wait mill barn wait mill green bakery home"
@@ -123,13 +123,13 @@ table busy_ride(day: Day) -> Str {
 
 test "each evening the map shows just the tracks that she finds, with the later on top" {
   set_time_limit(120s)
-  day = each(Day.all)
+  day = each(Weekday.all)
   tab = start_on(day)
   follow(tab, busy_ride(day))
   sit_down(tab)
   wait(1s)
   legs = ridden(busy_ride(day)).legs
-  found = courses(left_by(day, legs).tracks)
+  found = courses(left_by(Day(1, day), legs).tracks)
   expect tab.has_text(css("#words"), "I found {found.count(it => is_mine(it))} lengths")
 
   // Look at each track, and at each of the bicycle's crossings, where no later track covers it.

@@ -1,7 +1,7 @@
 import test_tabs { BoundingBox, BrowserTab, css }
 import ../drawing/layout { Point, lane_line, lane_width, map_width }
 import ../playing { follow, sit_down, start_on }
-import ../rules/almanac { Day }
+import ../rules/almanac { Weekday }
 
 with test_tabs
 
@@ -108,7 +108,7 @@ test "every name can be read beside its own lane, on any day or screen" {
   set_time_limit(120s)
 
   // Monday's ride gives her clues to the goat and the raft, and the drum puts the circus at stake.
-  tab = start_on(each(Day.all), monday: "bakery buns green stores rope green home")
+  tab = start_on(each(Weekday.all), monday: "bakery buns green stores rope green home")
   check_every_screen(tab)
   follow(tab, "school")
   tab.click("Take the big drum")

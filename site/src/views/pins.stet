@@ -22,7 +22,7 @@ pub view Warnings() {
 
   for lane in Lane.all { <LaneNotes lane={lane}/> }
   <p class="note weather">
-    match game.day.shower {
+    match game.day.shower() {
       some(time) if time > @now => {
         <Icon name={icons.cloud_rain}/>"Rain at {clock.show(time)}"
       }

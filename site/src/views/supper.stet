@@ -64,7 +64,7 @@ pub view Deductions(reading: Reading, remark: Remark) {
     <header class="speaker">
       <Picture class="portrait" subject={:aunt} aria-hidden="true"/>
       <div>
-        <small>"{game.day.title}'s supper, {game.step + 1} of {game.talk.size}"</small>
+        <small>"{game.day.weekday.title}'s supper, {game.step + 1} of {game.talk.size}"</small>
         <h2 id="heading">{remark.heading}</h2>
       </div>
     </header>
@@ -82,7 +82,7 @@ pub view Deductions(reading: Reading, remark: Remark) {
     if game.is_verdict {
       <div class="buttons">
         <button on.click={game.try_again()}>
-          <Icon name={icons.undo_2}/>"Try {game.day.title} again"
+          <Icon name={icons.undo_2}/>"Try {game.day.weekday.title} again"
         </button>
         <button class="primary" on.click={game.go_to_bed()}>
           <Icon name={icons.moon}/>"Go to bed"

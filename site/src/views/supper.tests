@@ -2,7 +2,7 @@ import test_tabs { BrowserTab, TestColor, css, wait }
 import ../drawing/exhibits { exhibit_height, exhibit_width }
 import ../drawing/layout { lane_point, map_width }
 import ../playing { follow, play_day, resume, sit_down, start, start_on }
-import ../rules/almanac { Day }
+import ../rules/almanac { Day, Weekday }
 import ../rules/clay { Track, Vehicle }
 import ../rules/diary { Diary }
 import ../rules/evidence { left_by }
@@ -61,15 +61,15 @@ test "her close-up shows the same track on top as her words do" {
 
 test "her close-up agrees with her words for the milk cart and the tractor too" {
   (day, plan, lies) = each(
-    (Day.thursday, "green church trestle barn mill green home", "lies under the milk cart's"),
+    (Weekday.thursday, "green church trestle barn mill green home", "lies under the milk cart's"),
     (
-      Day.monday,
+      Weekday.monday,
       "wait green stores rope green mill barn mill green home",
       "lies on top of the milk cart's",
     ),
-    (Day.tuesday, "school mill planks barn church green home", "lies under the tractor's"),
+    (Weekday.tuesday, "school mill planks barn church green home", "lies under the tractor's"),
     (
-      Day.tuesday,
+      Weekday.tuesday,
       "school mill wait wait wait planks barn church green home",
       "lies on top of the tractor's",
     ),
@@ -206,7 +206,7 @@ test "the lettering on her sketches gives the depths, the lanes and who is on to
 
 test "through a week, every word and figure on her sketches agrees with the tracks" {
   set_time_limit(120s)
-  var week = wandering_week(each(1, 2, 3))
+  var week = wandering_week(1, each(1, 2, 3))
   while week.evenings.last() is some(evening) {
     tab = resume(Diary.of(week, evening.ride, true))
     for i, remark in remarks(evening.reading) {
@@ -270,18 +270,18 @@ test "however a lane is churned, her sketch shows the order that she gives" {
   // Each lane is ridden all day long, so that it holds up to fifteen tracks, of every maker.
   (day, plan) = each(
     (
-      Day.monday,
+      Weekday.monday,
       "bakery buns home {"bakery home ".repeat(2)}bakery cake home {"bakery home ".repeat(3)}",
     ),
-    (Day.monday, "green stores rope green {"stores green ".repeat(5)}home"),
-    (Day.tuesday, "green mill planks green mill oats green {"mill green ".repeat(4)}home"),
-    (Day.thursday, "school wait wait wait drum {"green school ".repeat(4)}home"),
-    (Day.thursday, "green church trestle green {"church green ".repeat(5)}home"),
+    (Weekday.monday, "green stores rope green {"stores green ".repeat(5)}home"),
+    (Weekday.tuesday, "green mill planks green mill oats green {"mill green ".repeat(4)}home"),
+    (Weekday.thursday, "school wait wait wait drum {"green school ".repeat(4)}home"),
+    (Weekday.thursday, "green church trestle green {"church green ".repeat(5)}home"),
   )
   tab = start_on(day)
   follow(tab, plan)
   sit_down(tab)
-  reading = read_lanes(Notebook {}, left_by(day, ridden(plan).legs), none)
+  reading = read_lanes(Notebook {}, left_by(Day(1, day), ridden(plan).legs), none)
   for i, remark in remarks(reading) {
     if i > 0 { tab.click("Go on, Aunt") }
     check_lettering(tab, remark.exhibit, reading.evidence.tracks)
