@@ -1,13 +1,38 @@
-import ../rules/almanac { Day }
+import ../rules/almanac { Day, days_of }
 import ../rules/evidence { Evidence, left_by }
 import ../rules/rides { wander }
+import ../rules/timetables { week_numbers }
 
 test "whatever she rings or points at in a close-up is the track that she names" (
   day: Day,
   choices: [u8; 14],
 ) {
   set_time_limit(120s)
-  evidence = left_by(day, wander(day.week, choices).legs)
+  check_pointing(left_by(day, wander(day.week, choices).legs))
+}
+
+test "so it is among every week's traffic, wherever two of your deepest tracks lie in it" {
+  set_time_limit(120s)
+  lane = each(Lane.all.filter(it => it.surface != :cobbled))
+  var seen = Set<List<Track>>()
+  for day in week_numbers.flat_map(days_of) {
+    traffic = stack(left_by(day, []).tracks, lane)
+    if seen.has(traffic) { continue }
+    seen.add(traffic)
+
+    // Nothing lies under the sheep's track.
+    for lower in traffic.count(it => it.vehicle == :sheep)..=traffic.size {
+      for upper in lower..=traffic.size {
+        var tracks = copy traffic
+        tracks.insert(upper, Track { lane, from: lane.end, vehicle: :bicycle, depth: 7 })
+        tracks.insert(lower, Track { lane, from: lane.start, vehicle: :bicycle, depth: 7 })
+        check_pointing(Evidence { day, tracks })
+      }
+    }
+  }
+}
+
+fn check_pointing(evidence: Evidence) {
   for sighting in evidence.sightings() {
     lane = sighting.track.lane
     here = courses(stack(evidence.tracks, lane))

@@ -21,6 +21,14 @@ test "a thing can be taken only from its place, in its hours, and once" {
   expect ridden("green mill planks barn mill planks barn") fails Refusal.not_there
 }
 
+test "a thing keeps the hours of the week that's being played" {
+  // In week 3 the cake is there until 12:30, and the stale buns from 1:30.
+  expect ridden("bakery cake green", week: 3).rider.aboard == [:cake]
+  expect ridden("bakery buns green", week: 3) fails Refusal.not_there
+  expect ridden("bakery {"wait ".repeat(5)}cake green", week: 3) fails Refusal.not_there
+  expect ridden("bakery {"wait ".repeat(6)}buns green", week: 3).rider.aboard == [:buns]
+}
+
 expect ridden("barn") fails Refusal.no_lane
 expect ridden("bakery buns stores rope pip green") fails Refusal.no_room
 expect ridden("wait ".repeat(12) + "green home").rider.time == 14

@@ -58,6 +58,11 @@ test "there's no supper away from home, or for fetching what's already in the ba
   expect week.today() == Day(1, :tuesday)
 }
 
+test "there's no supper for a ride that kept another week's hours" {
+  var week = Week(1)
+  expect not week.have_supper(ridden("bakery cake home", week: 3), none)
+}
+
 test "through any week, her notebook agrees with a plain tally" (number: WeekNumber, seed: u32) {
   set_time_limit(120s)
   var noted = Set<Errand>(), fibs = 0, struck_out = Set<Theory>()

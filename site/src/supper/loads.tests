@@ -2,7 +2,7 @@
 import ../rules/evidence { kept_from }
 import ../rules/notebook { Notebook }
 import ../rules/rides { wandering_week }
-import ../rules/timetables { WeekNumber }
+import ../rules/timetables { WeekNumber, week_numbers }
 import ../rules/village { Lane }
 import ../rules/week { Evening, Week }
 import ./remark { check_crossing, layer_named }
@@ -14,6 +14,11 @@ test "through any week, all that she says of depths, times and loads is so" (
 ) {
   set_time_limit(120s)
   check_loads(wandering_week(number, seed))
+}
+
+test "so it is in each of the thirty weeks" {
+  number = each(week_numbers)
+  check_loads(wandering_week(number, u32(number)))
 }
 
 test "so it is in a week when she mistakes the big drum for something else" {

@@ -3,7 +3,7 @@ import ../rules/evidence { Sighting, left_by }
 import ../rules/notebook { Clue, Notebook, read_lanes }
 import ../rules/ride { Leg }
 import ../rules/rides { ridden, wander, wandering_week }
-import ../rules/timetables { WeekNumber }
+import ../rules/timetables { WeekNumber, week_numbers }
 import ../rules/village { lane_between }
 import ../rules/week { Week }
 import ./remark { check_crossing }
@@ -183,6 +183,18 @@ test "in week 1, she has rain on Wednesday and on Friday" {
     == ["", "", "It rained at 12:30", "", "It rained at 2:00"]
 }
 
+test "she goes by the hours and the traffic of the week that's being played" {
+  // In week 2 the trestle table isn't free until 1:30, and Monday's milk cart is in Hollow Way
+  // at 1.
+  ride = ridden("green church tent barn church green home", week: 2)
+  talk = remarks(read_lanes(Notebook {}, left_by(Day(2, :monday), ride.legs), :trestle))
+  expect words_under("The rain", talk).starts_with("It rained at 2:00,")
+  expect words_under("Your story", talk).contains(
+    "You had to wait until 1:30 for that. But in Hollow Way, leaving the church, your first track lies under the milk cart's, from 1:00."
+  )
+  expect words_under("The crossing", talk).ends_with("That is too early for the trestle table.")
+}
+
 test "she says what's wrong with a story" {
   expect said(:monday, early_buns, "Your story", told: :hay)
     .contains("no track of yours leaving the farm")
@@ -243,7 +255,16 @@ test "through any week, what she says of the day, the story and her theories is 
   seed: u32,
 ) {
   set_time_limit(120s)
-  for evening in wandering_week(number, seed).evenings {
+  check_talk(wandering_week(number, seed))
+}
+
+test "so it is in each of the thirty weeks" {
+  number = each(week_numbers)
+  check_talk(wandering_week(number, u32(number)))
+}
+
+fn check_talk(week: Week) {
+  for evening in week.evenings {
     talk = remarks(evening.reading)
     check_the_day(talk, evening.reading.evidence)
     check_the_story(talk, evening.reading)
