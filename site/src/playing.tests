@@ -4,7 +4,7 @@ import test_tabs { BrowserTab, open_blank_tab, open_tab }
 import ./rules/almanac { Weekday }
 import ./rules/diary { Diary, Entry }
 import ./rules/errands { Errand }
-import ./rules/rides { moves }
+import ./rules/ways { moves }
 
 pub fn start() -> BrowserTab {
   tab = open_tab("/")

@@ -2,27 +2,10 @@
 import random
 import ./almanac { Weekday }
 import ./errands { Errand, Theory, errands_for }
-import ./ride { Move, Ride }
+import ./ride { Ride }
 import ./timetables { WeekNumber }
-import ./village { Place }
+import ./ways { moves }
 import ./week { Week }
-
-// Reads a plan such as "bakery wait cake green". A place is ridden to, and an errand is taken on
-// for the ride that follows it.
-pub fn moves(plan: Str) -> List<Move> {
-  var found = List<Move>(), taking = List<Errand>()
-  for word in plan.split(' ') {
-    if Place.from_name(word) is some(place) {
-      found.push(:ride(place, replace(edit taking, [])))
-    } else if word == "wait" {
-      found.push(:wait)
-    } else if word != "" {
-      taking.push(Errand.from_name(word) else panic("that's no place or errand"))
-    }
-  }
-
-  found
-}
 
 pub fn ridden(plan: Str, week: WeekNumber = 1) -> Ride { Ride.of(week, moves(plan)) }
 
