@@ -38,6 +38,7 @@ ol, ul { padding: 0; list-style: none; }
 .table-top { display: grid; grid-template-columns: minmax(0, 1fr) var(--side-width); gap: 12px; }
 .outdoors { display: grid; grid-template-rows: auto 1fr; gap: 10px; min-width: 0; }
 .sheet { padding: 12px 16px; border-radius: 10px; background: var(--paper); }
+.trouble { display: flex; align-items: center; justify-content: space-between; gap: 12px; margin-bottom: 10px; padding-block: 6px; background: #f0cf72; }
 .portrait { flex: none; width: 72px; border-radius: 50%; background: #ead9ac; }
 
 @media (width < 980px) {

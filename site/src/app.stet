@@ -1,7 +1,10 @@
 import icons { Icon }
 import widgets/dialog
+import ./address
 import ./game
 import ./rules/almanac { days_of }
+import ./rules/timetables { week_count }
+import ./shelf
 import ./views/badges { vehicle_icon }
 import ./views/birthday { Birthday }
 import ./views/handlebars { Handlebars }
@@ -18,7 +21,8 @@ view Page() {
         "Start over"
       </button>
     </header>
-    <main class="table-top">
+    <Troubles/>
+    <main class="table-top" key={game.week.number}>
       if game.is_over { <Birthday week={game.week}/> } else { <Today/> }
     </main>
     <dialog.ConfirmDialog/>
@@ -26,13 +30,30 @@ view Page() {
 }
 
 fn start_over() {
+  number = game.week.number
   is_sure = await dialog.confirm(
     "Go back to Monday morning?",
     detail: "The barn will be empty, and so will her notebook.",
     accept: "Start the week again",
     is_destructive: true,
   )
-  if is_sure { game.start_over() }
+
+  // The browser's Back button may have opened another week behind the question.
+  if is_sure and game.week.number == number { game.start_over() }
+}
+
+view Troubles() {
+  if address.is_wrong {
+    <div class="sheet trouble">
+      <p role="alert">
+        "There's no such week. They go from 1 to {week_count}, and this is week {game.week.number}."
+      </p>
+      <button class="small" on.click={address.dismiss()}>"Dismiss"</button>
+    </div>
+  }
+  if shelf.has_failed {
+    <p class="sheet trouble" role="alert">"Your changes couldn't be saved on this device."</p>
+  }
 }
 
 view Days() {

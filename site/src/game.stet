@@ -1,16 +1,19 @@
 // The game's state, and all the ways in which the player can change it.
 import storage
+import ./address
 import ./rules/almanac { Day }
 import ./rules/diary { Diary }
 import ./rules/errands { Errand, room }
 import ./rules/ride { Move, Refusal, Ride }
+import ./rules/timetables { WeekNumber }
 import ./rules/village { Place }
 import ./rules/week { Week }
+import ./shelf
 import ./supper/remark { Remark }
 import ./supper/talk { remarks }
 
-pub var week = Week(1)
-pub var ride = Ride(1)
+pub var week = Week(address.week_to_open())
+pub var ride = Ride(@week.number)
 
 // What has been chosen for the next lane, and isn't yet on the bicycle.
 pub var taking: List<Errand> = []
@@ -36,22 +39,41 @@ pub live stored = @week.stored() + @ride.delivered()
 pub live load = @ride.rider.aboard + @taking
 
 live diary = Diary.of(@week, @ride, @is_supper)
-live saved = storage.slot("diary", Diary {}, on.outside_change: restore())
+live other_tabs = storage.watch("diary", on.outside_change: catch_up())
 
 pub live is_fresh = @diary == Diary {}
 
-task restore_at_start { restore() }
+task restore_at_start { restore(@week.number) }
 
-fn restore() {
-  replayed = @saved.value.replay(1)
-  @is_supper = replayed is not none and @saved.value.is_supper
-  (@week, @ride) = replayed else (Week(1), Ride(1))
+task follow_address {
+  restart on address.asked
+
+  number = address.week_to_open()
+  if number != @week.number {
+    address.dismiss()
+    restore(number)
+  }
+
+  shelf.note_opened(number)
+  address.mend(number)
+}
+
+// A move in another week mustn't cost this one its chosen load, or its place in her speech.
+fn catch_up() {
+  if shelf.diary(@week.number) != @diary { restore(@week.number) }
+}
+
+fn restore(number: WeekNumber) {
+  saved = shelf.diary(number)
+  replayed = saved.replay(number)
+  @is_supper = replayed is not none and saved.is_supper
+  (@week, @ride) = replayed else (Week(number), Ride(number))
   @step = 0
   @taking = []
   @notice = ""
 }
 
-fn save() { @saved.set(@diary) }
+fn save() { shelf.save_diary(@week.number, @diary) }
 
 // Whether it's still at the place where it starts, in or out of its hours.
 pub fn is_waiting(errand: Errand) -> Bool {

@@ -1,36 +1,42 @@
 // Steps that the page tests share.
 import json
-import test_tabs { BrowserTab, open_blank_tab, open_tab }
+import test_tabs { BrowserTab, css, open_blank_tab, open_tab }
 import ./rules/almanac { Weekday }
 import ./rules/diary { Diary, Entry }
 import ./rules/errands { Errand }
+import ./rules/timetables { WeekNumber }
 import ./rules/ways { moves }
 
-pub fn start() -> BrowserTab {
-  tab = open_tab("/")
+pub fn start(address: Str = "/") -> BrowserTab {
+  tab = open_tab(address)
   tab.set_frame_rate(4)
   tab
 }
 
 // Opens a saved game in which the child has stayed in on the earlier days, but for any plan for
 // Monday. Moves aren't animated.
-pub fn start_on(day: Weekday, monday: Str = "") -> BrowserTab {
+pub fn start_on(day: Weekday, monday: Str = "", week: WeekNumber = 1) -> BrowserTab {
   days = List.filled_by(Int(day), i => Entry {
     moves: moves(if i == 0 { monday } else { "" }),
     told: none,
   })
 
-  resume(Diary { days })
+  resume(Diary { days }, week: week)
 }
 
 // Opens a saved game.
-pub fn resume(diary: Diary) -> BrowserTab {
+pub fn resume(diary: Diary, week: WeekNumber = 1) -> BrowserTab {
   tab = open_blank_tab()
-  tab.store(:local, "diary", json.encode(diary))
+  tab.store(:local, if week == 1 { "diary" } else { "diary/{week}" }, json.encode(diary))
   tab.set_reduced_motion(true)
-  tab.visit("/")
+  tab.visit("/?week={week}")
   tab.set_frame_rate(4)
   tab
+}
+
+// The day, the time and the place, as in "Monday, 10:00 at the cottage".
+pub fn whereabouts(tab: BrowserTab) -> Text {
+  tab.texts(css("[aria-current=date], #whereabouts")).join(", ")
 }
 
 pub fn follow(tab: BrowserTab, plan: Str) {

@@ -7,7 +7,7 @@ import ./week { Week }
 
 pub data Entry { moves: List<Move>, told: Errand? }
 pub data Diary { days: List<Entry> = [], today: List<Move> = [], is_supper: Bool = false }
-pub Diary is Json
+pub Diary is Json { is_saved = true }
 
 pub fn Diary.of(week: Week, ride: Ride, is_supper: Bool) -> Diary {
   days = week.evenings.map(evening => Entry { moves: evening.ride.moves, told: evening.told })

@@ -10,6 +10,9 @@ pub type WeekNumber = Int where 1 <= it <= week_count
 
 pub const week_numbers: List<WeekNumber> = List.filled_by(week_count, i => WeekNumber(i + 1))
 
+// Reads a week's number, as an address gives it.
+pub fn week_numbered(text: Str) -> WeekNumber? { WeekNumber.of(try text.parse_digits(10)) }
+
 // An errand that's in neither list can be taken all day. Every time is in half hours since ten.
 pub data Timetable { from: List<(Errand, Int)>, until: List<(Errand, Int)>, days: List<Schedule> }
 

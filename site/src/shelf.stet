@@ -1,0 +1,39 @@
+// What's kept in the browser. Each week has keys of its own, so that two tabs on different weeks
+// never write to the same one.
+import json { Json }
+import ./rules/diary { Diary }
+import ./rules/timetables { WeekNumber, week_numbered }
+
+// What the browser refused to keep. It lasts while the page is open, through any change of week.
+var unsaved = Map<Text, Text>()
+
+pub live has_failed = not @unsaved.is_empty()
+
+// Week 1 has the key from when there was only one week.
+fn diary_key(number: WeekNumber) -> Text {
+  if number == 1 { "diary" } else { "diary/{number}" }
+}
+
+pub fn diary(number: WeekNumber) -> Diary { load<Diary>(diary_key(number)) else Diary {} }
+
+pub fn save_diary(number: WeekNumber, diary: Diary) { save(diary_key(number), diary) }
+
+pub fn last_opened() -> WeekNumber { week_numbered(Storage.get(:local, "week") else "") else 1 }
+
+// No move is lost if this fails, so the player isn't told.
+pub fn note_opened(number: WeekNumber) { _ = Storage.set(:local, "week", "{number}") }
+
+fn load<T: Json + Owned>(key: Str) -> T? {
+  if @unsaved.get(key) is some(text) { return json.try_decode<T>(text) }
+  json.try_decode<T>(try Storage.get(:local, key))
+}
+
+fn save<T: Json + Owned>(key: Str, value: T) {
+  // Text that can't be read may be another version's, so it's set aside and not written over.
+  if Storage.get(:local, key) is some(earlier) and json.try_decode<T>(earlier) is none {
+    _ = Storage.set(:local, "{key}.unread", earlier)
+  }
+
+  text = json.encode(value)
+  if Storage.set(:local, key, text) { _ = @unsaved.swap_remove(key) } else { @unsaved[key] = text }
+}
