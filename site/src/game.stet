@@ -71,9 +71,22 @@ fn restore(number: WeekNumber) {
   @step = 0
   @taking = []
   @notice = ""
+  update_record()
 }
 
-fn save() { shelf.save_diary(@week.number, @diary) }
+// The record goes first, since the ending of a saved game is looked up there.
+fn save() {
+  update_record()
+  shelf.save_diary(@week.number, @diary)
+}
+
+fn update_record() {
+  if not @is_over { return }
+  saved = shelf.record(@week.number)
+  var updated = copy saved
+  updated.add(@week)
+  if updated != saved { shelf.save_record(@week.number, updated) }
+}
 
 // Whether it's still at the place where it starts, in or out of its hours.
 pub fn is_waiting(errand: Errand) -> Bool {

@@ -1,8 +1,10 @@
 // What's kept in the browser. Each week has keys of its own, so that two tabs on different weeks
 // never write to the same one.
 import json { Json }
+import storage
 import ./rules/diary { Diary }
-import ./rules/timetables { WeekNumber, week_numbered }
+import ./rules/record { Record, Standing }
+import ./rules/timetables { WeekNumber, week_numbered, week_numbers }
 
 // What the browser refused to keep. It lasts while the page is open, through any change of week.
 var unsaved = Map<Text, Text>()
@@ -17,6 +19,23 @@ fn diary_key(number: WeekNumber) -> Text {
 pub fn diary(number: WeekNumber) -> Diary { load<Diary>(diary_key(number)) else Diary {} }
 
 pub fn save_diary(number: WeekNumber, diary: Diary) { save(diary_key(number), diary) }
+
+fn record_key(number: WeekNumber) -> Text { "record/{number}" }
+
+pub fn record(number: WeekNumber) -> Record { load<Record>(record_key(number)) else Record {} }
+
+pub fn save_record(number: WeekNumber, record: Record) { save(record_key(number), record) }
+
+// How every week stood when the view appeared, or when another tab last saved anything.
+pub helper standings() {
+  pub var all = read_standings()
+
+  live other_tabs = storage.watch("", on.outside_change: @all = read_standings())
+}
+
+fn read_standings() -> List<Standing> {
+  week_numbers.map(number => Standing.of(number, diary(number), record(number)))
+}
 
 pub fn last_opened() -> WeekNumber { week_numbered(Storage.get(:local, "week") else "") else 1 }
 

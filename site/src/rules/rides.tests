@@ -1,6 +1,7 @@
 // A short way to write rides in tests.
 import random
 import ./almanac { Weekday }
+import ./diary { Diary, Entry }
 import ./errands { Errand, Theory, errands_for }
 import ./ride { Ride }
 import ./timetables { WeekNumber }
@@ -67,3 +68,16 @@ pub const perfect_week: List<(Text, Errand?)> = [
   ("bakery wait wait wait wait wait cake stores green church barn church green home", some(:pip)),
   ("", none),
 ]
+
+// A week that leaves her on the goat, though she has clues to the party.
+pub const goat_week: List<(Text, Errand?)> = [
+  ("bakery buns green mill barn farm hay barn mill green home", none),
+  perfect_week[1],
+  ("school mill wait wait wait wait wait wait fiddler barn mill school home", some(:oats)),
+  ("bakery wait wait wait wait wait cake green mill barn mill green home", none),
+  ("green stores lanterns green mill barn mill green home", none),
+]
+
+pub fn diary_of(days: [(Text, Errand?)]) -> Diary {
+  Diary { days: days.map(((plan, told)) => Entry { moves: moves(plan), told }) }
+}

@@ -1,11 +1,15 @@
 // Saturday, when the barn is opened and the week's two versions are compared.
 import ../game
 import ../rules/errands { Errand, Theory }
+import ../rules/record { ending_of, next_to_win }
 import ../rules/week { Week }
+import ../shelf
 import ../supper/remark { named }
 import ./picture { Picture }
 
 pub view Birthday(week: Week) {
+  live standings = shelf.standings()
+
   <div class="outdoors">
     <Picture
       id="barn"
@@ -19,7 +23,7 @@ pub view Birthday(week: Week) {
     </section>
   </div>
   <aside class="sheet summing-up">
-    <h2 id="outcome" tabindex="-1" autofocus>{headline(week)}</h2>
+    <h2 id="outcome" tabindex="-1" autofocus>{ending_of(week).title}</h2>
     <p id="score">{score(week)}</p>
     <ol>
       for evening in week.evenings key evening.reading.evidence.day.weekday {
@@ -30,22 +34,17 @@ pub view Birthday(week: Week) {
         </li>
       }
     </ol>
-    <button class="primary" on.click={game.start_over()}>"Play the week again"</button>
+    <footer>
+      <button class="primary" on.click={game.start_over()}>"Play the week again"</button>
+      if next_to_win(week.number, @standings.all) is some(next) {
+        <a class="button" href="?week={next}">"Go on to week {next}"</a>
+      }
+    </footer>
   </aside>
 }
 
 fn or_nothing(errands: [Errand]) -> Text {
   if errands.is_empty() { "nothing" } else { named(errands) }
-}
-
-fn headline(week: Week) -> Str {
-  match week.outcome() {
-    :surprised(_) if week.notebook().support(:party) == 0 => "The perfect crime"
-    :surprised(_) => "Surprise!"
-    :guessed => "She knew all along"
-    :peeked => "She looked in the barn"
-    :unready => "Not quite a party"
-  }
 }
 
 fn score(week: Week) -> Text {

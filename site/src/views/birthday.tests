@@ -1,6 +1,9 @@
+import json
 import test_tabs { BrowserTab, css }
-import ../playing { play_day, start }
-import ../rules/rides { perfect_week }
+import ../playing { play_day, resume, start, whereabouts }
+import ../rules/diary { Diary }
+import ../rules/rides { diary_of, perfect_week }
+import ../rules/ways { way_to_win }
 
 with test_tabs
 
@@ -32,4 +35,24 @@ test "an idle week leaves the barn bare, and another can be played" {
   expect tab.texts(css("#outcome")) == ["Not quite a party"] and not shows_tablecloth(tab)
   tab.click("Play the week again")
   expect tab.texts(css("[aria-current=date]")) == ["Monday"]
+}
+
+test "Saturday offers the next week that hasn't been won, as other tabs win them" {
+  set_time_limit(120s)
+  tab = resume(Diary { days: way_to_win(29) }, week: 29)
+  expect tab.texts(css(".summing-up a")) == ["Go on to week 30"]
+  resume(Diary { days: way_to_win(30) }, week: 30).close()
+  expect tab.texts(css(".summing-up a")) == ["Go on to week 1"]
+
+  // Week 1 was won before there were records, and hasn't been opened since.
+  tab.store(:local, "diary", json.encode(diary_of(perfect_week)))
+  tab.click("Go on to week 2")
+  expect tab.address() == "/?week=2" and whereabouts(tab) == "Monday, 10:00 at the cottage"
+  tab.back()
+  expect tab.texts(css("#outcome")) == ["The perfect crime"]
+  for number in 2..29 {
+    tab.store(:local, "record/{number}", `{"won_with":["goat"]}`)
+  }
+
+  expect tab.count(css(".summing-up a")) == 0
 }
