@@ -46,7 +46,8 @@ ol, ul { padding: 0; list-style: none; }
   .table-top { grid-template-columns: minmax(0, 1fr); }
   .outdoors { display: contents; }
   .tally { order: 1; }
-  .masthead { justify-content: space-between; }
+  .masthead { column-gap: 6px; }
+  .masthead h1 { flex: 1; font-size: clamp(1.1rem, 5vw, 1.65rem); line-height: 1.1; }
   .days { order: 1; flex-basis: 100%; flex-wrap: wrap; font-size: 0.75rem; }
   .days li { gap: 2px; padding-inline: 5px; }
 }

@@ -11,11 +11,13 @@ import ./views/handlebars { Handlebars }
 import ./views/lists { Lists }
 import ./views/map { VillageMap }
 import ./views/supper { Deductions, Tally }
+import ./views/weeks { WeekChooser }
 
 view Page() {
   <div class="light page">
     <header class="masthead">
       <h1>"Aunt Reads the Lane"</h1>
+      <WeekChooser/>
       <Days/>
       <button class="small" disabled={game.is_fresh} on.click={await start_over()}>
         "Start over"
@@ -30,16 +32,13 @@ view Page() {
 }
 
 fn start_over() {
-  number = game.week.number
   is_sure = await dialog.confirm(
     "Go back to Monday morning?",
     detail: "The barn will be empty, and so will her notebook.",
     accept: "Start the week again",
     is_destructive: true,
   )
-
-  // The browser's Back button may have opened another week behind the question.
-  if is_sure and game.week.number == number { game.start_over() }
+  if is_sure { game.start_over() }
 }
 
 view Troubles() {

@@ -39,6 +39,19 @@ pub fn whereabouts(tab: BrowserTab) -> Text {
   tab.texts(css("[aria-current=date], #whereabouts")).join(", ")
 }
 
+pub fn choose_week(tab: BrowserTab, week: WeekNumber) {
+  tab.click(css("#week"))
+  tab.click(css(".weeks a[href='?week={week}']"))
+}
+
+// Opens the list of weeks, reads it and closes it again.
+pub fn listed_weeks(tab: BrowserTab) -> List<Text> {
+  tab.click(css("#week"))
+  rows = tab.texts(css(".weeks li"))
+  tab.click("Close")
+  rows
+}
+
 pub fn follow(tab: BrowserTab, plan: Str) {
   for move in moves(plan) {
     match move {

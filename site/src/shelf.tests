@@ -4,7 +4,7 @@ import ./playing { follow, play_day, sit_down, start, whereabouts }
 with test_tabs
 
 // The page wrote this when there was only one week.
-const old_game = `{"days":[{"moves":[{"ride":["bakery",[]]},{"ride":["green",["buns"]]},{"ride":["mill",[]]},{"ride":["barn",[]]},{"ride":["mill",[]]},{"ride":["green",[]]},{"ride":["home",[]]}]}],"today":[{"ride":["school",[]]}],"is_supper":false}`
+pub const old_game = `{"days":[{"moves":[{"ride":["bakery",[]]},{"ride":["green",["buns"]]},{"ride":["mill",[]]},{"ride":["barn",[]]},{"ride":["mill",[]]},{"ride":["green",[]]},{"ride":["home",[]]}]}],"today":[{"ride":["school",[]]}],"is_supper":false}`
 
 test "a game from before there were thirty weeks opens as week 1, where it was left" {
   tab = open_blank_tab()
