@@ -41,6 +41,13 @@ ol, ul { padding: 0; list-style: none; }
 .trouble { display: flex; align-items: center; justify-content: space-between; gap: 12px; margin-bottom: 10px; padding-block: 6px; background: #f0cf72; }
 .portrait { flex: none; width: 72px; border-radius: 50%; background: #ead9ac; }
 
+/* The way to win shares the side column. It goes above the lists, and below anything that she says. */
+.table-top:has(.way) { grid-template-rows: 1fr auto; }
+.table-top:has(.way):has(.lists) { grid-template-rows: auto 1fr; }
+.table-top:has(.way) .outdoors { grid-row: span 2; }
+.table-top:has([aria-expanded="true"]) .outdoors { position: sticky; top: 10px; align-self: start; }
+.lists { order: 1; }
+
 @media (width < 980px) {
   .page { padding-inline: 6px; }
   .table-top { grid-template-columns: minmax(0, 1fr); }

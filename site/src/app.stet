@@ -11,6 +11,7 @@ import ./views/handlebars { Handlebars }
 import ./views/lists { Lists }
 import ./views/map { VillageMap }
 import ./views/supper { Deductions, Tally }
+import ./views/way { Way }
 import ./views/weeks { WeekChooser }
 
 view Page() {
@@ -26,6 +27,7 @@ view Page() {
     <Troubles/>
     <main class="table-top" key={game.week.number}>
       if game.is_over { <Birthday week={game.week}/> } else { <Today/> }
+      if game.has_reached_saturday { <Way/> }
     </main>
     <dialog.ConfirmDialog/>
   </div>

@@ -25,6 +25,9 @@ pub var notice = ""
 pub var is_supper = false
 pub var step = 0
 
+// Whether any game of this week has, which is when it starts to offer a way to win.
+pub var has_reached_saturday = false
+
 // The map is drawn from `ride`, so at supper that has to be the ride whose tracks she read.
 tested claim if @is_supper { @week.evenings.last()?.ride == @ride }
 
@@ -60,7 +63,7 @@ task follow_address {
 
 // A move in another week mustn't cost this one its chosen load, or its place in her speech.
 fn catch_up() {
-  if shelf.diary(@week.number) != @diary { restore(@week.number) }
+  if shelf.diary(@week.number) != @diary { restore(@week.number) } else { update_record() }
 }
 
 fn restore(number: WeekNumber) {
@@ -81,11 +84,11 @@ fn save() {
 }
 
 fn update_record() {
-  if not @is_over { return }
   saved = shelf.record(@week.number)
   var updated = copy saved
-  updated.add(@week)
+  if @is_over { updated.add(@week) }
   if updated != saved { shelf.save_record(@week.number, updated) }
+  @has_reached_saturday = updated.last_ending is not none
 }
 
 // Whether it's still at the place where it starts, in or out of its hours.

@@ -4,6 +4,7 @@ import test_tabs { BrowserTab, css, open_blank_tab, open_tab }
 import ./rules/almanac { Weekday }
 import ./rules/diary { Diary, Entry }
 import ./rules/errands { Errand }
+import ./rules/ride { Move }
 import ./rules/timetables { WeekNumber }
 import ./rules/ways { moves }
 
@@ -53,13 +54,15 @@ pub fn listed_weeks(tab: BrowserTab) -> List<Text> {
 }
 
 pub fn follow(tab: BrowserTab, plan: Str) {
-  for move in moves(plan) {
-    match move {
-      :wait => tab.click("Wait")
-      :ride(to, taking) => {
-        for errand in taking { tab.click("Take {errand.phrase}") }
-        tab.click("Ride to {to.phrase}")
-      }
+  for move in moves(plan) { make(tab, move) }
+}
+
+pub fn make(tab: BrowserTab, move: Move) {
+  match move {
+    :wait => tab.click("Wait")
+    :ride(to, taking) => {
+      for errand in taking { tab.click("Take {errand.phrase}") }
+      tab.click("Ride to {to.phrase}")
     }
   }
 }
