@@ -1,4 +1,9 @@
 // The premise and the rules, as the player needs them.
+import ../game
+import ../rules/diary { Diary, Entry }
+import ../rules/errands { Theory }
+import ../rules/timetables { WeekNumber }
+import ../rules/ways { moves }
 import ./picture { Picture }
 
 pub view Guide(on.done) {
@@ -36,11 +41,22 @@ pub view Guide(on.done) {
         " she takes your word, then favours her own theory, and then suspects a party."
       </li>
     </ul>
-    <p>
-      <i>
-        "To start her on the goat, ride to the Bakery, take the stale buns to the Old Barn by the Green and the Mill, and come home by the Mill."
-      </i>
-    </p>
+    if buns_start_the_goat(game.week.number) {
+      <p>
+        <i>
+          "To start her on the goat on Monday, ride to the Bakery, take the stale buns to the Old Barn by the Green and the Mill, and come home by the Mill."
+        </i>
+      </p>
+    }
     <button class="primary" on.click={on.done()}>"Show me the errands"</button>
   </div>
+}
+
+// Tries the tip by both roads home from the mill. The week's hours, rain or sheep may spoil it.
+fn buns_start_the_goat(number: WeekNumber) -> Bool {
+  ["green", "school"].all(road => {
+    monday = Entry { moves: moves("bakery buns green mill barn mill {road} home"), told: none }
+    (week, _) = Diary { days: [monday] }.replay(number) else return false
+    week.notebook().favorite() == Theory.goat
+  })
 }
