@@ -25,10 +25,12 @@ pub fn start_on(day: Weekday, monday: Str = "", week: WeekNumber = 1) -> Browser
   resume(Diary { days }, week: week)
 }
 
+pub fn key_of(week: WeekNumber) -> Text { if week == 1 { "diary" } else { "diary/{week}" } }
+
 // Opens a saved game.
 pub fn resume(diary: Diary, week: WeekNumber = 1) -> BrowserTab {
   tab = open_blank_tab()
-  tab.store(:local, if week == 1 { "diary" } else { "diary/{week}" }, json.encode(diary))
+  tab.store(:local, key_of(week), json.encode(diary))
   tab.set_reduced_motion(true)
   tab.visit("/?week={week}")
   tab.set_frame_rate(4)

@@ -1,5 +1,7 @@
-import test_tabs { css }
-import ../playing { follow, play_day, start, start_on }
+import test_tabs { BrowserTab, css }
+import ../playing { choose_week, follow, play_day, start, start_on }
+import ../rules/almanac { days_of }
+import ../rules/timetables { week_numbers }
 
 with test_tabs
 
@@ -52,13 +54,17 @@ test "no note on the map covers another, or a sign, on any day or screen" {
   expect tab.count(css(".shunned")) == if day == :monday { 1 } else { 3 }
   for (width, height) in [(1920, 1080), (1280, 800), (1000, 600), (600, 900), (360, 740)] {
     tab.resize(width, height)
-    notes = tab.bounding_boxes(css(".note"))
-    signs = tab.bounding_boxes(css(".sign"))
-    map = tab.bounding_box(css(".map"))
-    for i, note in notes {
-      expect (notes[..i] + signs).filter(other => other.overlaps(note)) == []
-      expect map.x <= note.x and note.x + note.width <= map.x + map.width
-    }
+    check_notes(tab)
+  }
+}
+
+pub fn check_notes(tab: BrowserTab) {
+  notes = tab.bounding_boxes(css(".note"))
+  signs = tab.bounding_boxes(css(".sign"))
+  map = tab.bounding_box(css(".map"))
+  for i, note in notes {
+    expect (notes[..i] + signs).filter(other => other.overlaps(note)) == []
+    expect map.x <= note.x and note.x + note.width <= map.x + map.width
   }
 }
 
@@ -78,4 +84,48 @@ test "after starting over, the traffic list is Monday's" {
   tab.click("Start over")
   tab.click("Start the week again")
   expect tab.texts(css("#forecast")) == ["Dry all day"] and tab.count(css(".lists li")) == 9
+}
+
+test "the hours in the lists, on the signs, on the controls and at supper are the week's own" {
+  tab = start_on(:monday, week: 3)
+  tab.click("Show me the errands")
+  expect tab.texts(css(".lists .where"))[..8] == [
+    "Bakery, until 12:30", "Stores, until 11:30", "Church, from 1:30", "Station, from 1:00",
+    "Mill, until 12:00", "Bakery, from 1:30", "Mill, from 2:00", "Farm, all day",
+  ]
+
+  expect tab.count(css(".sign .shut[title='Stale buns, from 1:30']")) == 1
+  expect tab.count(css(".sign :not(.shut)[title='Cake, until 12:30']")) == 1
+  follow(tab, "bakery")
+  expect tab.texts(css(".offers small")) == ["+1, until 12:30", "+1, from 1:30"]
+  expect tab.is_enabled("Take the cake") and tab.is_disabled("Take the stale buns")
+  follow(tab, "home")
+  tab.click("Stay in for supper")
+  expect tab.texts(css(".stories small"))[0] == "+1, Bakery, from 1:30"
+}
+
+test "as each week is chosen, the header, the map and the traffic list go by its timetable" {
+  set_time_limit(300s)
+  tab = start_on(:monday)
+  for week in week_numbers {
+    choose_week(tab, week)
+    tab.click("Traffic")
+    days = days_of(week)
+    expect tab.texts(css(".due")).sorted()
+      == days[0].traffic().map(it => clock.show(it.time)).sorted()
+    for i, day in days {
+      marks =
+        ["Rain", "Sheep"].map(it => tab.count(css(".days li:nth-child({i + 1}) [title={it}]")))
+      expect (marks[0] == 1) == (day.shower() is not none)
+      expect (marks[1] == 1) == day.traffic().any(it => it.track.vehicle == :sheep)
+      tab.type("Day", day.weekday.title)
+      expect tab.texts(css("#forecast")) == [
+        if day.shower() is some(time) { "A shower at {clock.show(time)}" } else { "Dry all day" },
+      ]
+      expect tab.texts(css(".lists li"))
+        == day.traffic()
+          .sorted_by(it => Int(it.track.vehicle))
+          .map(it => "{it.track.lane.title} {clock.show(it.time)}")
+    }
+  }
 }

@@ -2,7 +2,7 @@ import test_tabs { BrowserTab, TestColor, css, wait }
 import ../drawing/courses { Course, courses, wheels }
 import ../drawing/tracks { rut_width }
 import ../playing { follow, play_day, sit_down, start, start_on }
-import ../rules/almanac { Day, Weekday }
+import ../rules/almanac { Day, Weekday, days_of }
 import ../rules/clay { Track, Vehicle }
 import ../rules/evidence { left_by }
 import ../rules/rides { ridden }
@@ -123,13 +123,13 @@ table busy_ride(day: Weekday) -> Str {
 
 test "each evening the map shows just the tracks that she finds, with the later on top" {
   set_time_limit(120s)
-  day = each(Weekday.all)
-  tab = start_on(day)
+  Day { week, weekday: day } = each(days_of(1) + [Day(12, :thursday), Day(2, :friday)])
+  tab = start_on(day, week: week)
   follow(tab, busy_ride(day))
   sit_down(tab)
   wait(1s)
   legs = ridden(busy_ride(day)).legs
-  found = courses(left_by(Day(1, day), legs).tracks)
+  found = courses(left_by(Day(week, day), legs).tracks)
   expect tab.has_text(css("#words"), "I found {found.count(it => is_mine(it))} lengths")
 
   // Look at each track, and at each of the bicycle's crossings, where no later track covers it.

@@ -1,7 +1,15 @@
+import json
 import test_tabs { BoundingBox, BrowserTab, css }
 import ../drawing/layout { Point, lane_line, lane_width, map_width }
-import ../playing { follow, sit_down, start_on }
-import ../rules/almanac { Weekday }
+import ../playing { follow, key_of, sit_down, start_on }
+import ../rules/almanac { Weekday, hours }
+import ../rules/diary { Diary }
+import ../rules/errands { Theory }
+import ../rules/ride { Ride }
+import ../rules/timetables { WeekNumber, week_numbers }
+import ../rules/ways { moves }
+import ../rules/week { Week }
+import ./lists { check_notes }
 
 with test_tabs
 
@@ -31,6 +39,7 @@ fn Plate.points(self) -> List<Point> {
 }
 
 fn Plate.has(self, point: Point) -> Bool {
+  if point.distance(@middle) > @length + @height { return false }
   (cos, sin) = (slant(@lane).cos(), slant(@lane).sin())
   (x, y) = (point.x - @middle.x, point.y - @middle.y)
   (x * cos + y * sin).abs() < @length / 2.0 and (y * cos - x * sin).abs() < @height / 2.0
@@ -124,6 +133,67 @@ test "every name can be read beside its own lane, on any day or screen" {
   follow(tab, "home")
   sit_down(tab)
   check_every_screen(tab)
+}
+
+test "so it can on every day of the other weeks, where no note covers another either" {
+  set_time_limit(120s)
+  var week = Week(each(week_numbers[1..]))
+  tab = start_on(:monday, week: week.number)
+  for _ in Weekday.all {
+    tab.store(:local, key_of(week.number), json.encode(Diary.of(week, Ride(week.number), false)))
+    expect tab.count(css(".shunned")) == theories_kept(week)
+
+    // Notes shrink with the map only so far, so the smallest maps are the most crowded.
+    for (width, height) in [(1366, 800), (1000, 600), (390, 800), (360, 740)] {
+      tab.resize(width, height)
+      check_notes(tab)
+      if width >= 1000 { expect spoiled(tab) == [] }
+    }
+
+    week = with_more_theories(week)
+  }
+
+  expect theories_kept(week) == 3
+  tab.resize(390, 800)
+  tab.click("Lane names")
+  expect plates(tab).all(name => name.height >= 10.0) and spoiled(tab) == []
+}
+
+fn theories_kept(week: Week) -> Int { Theory.all[1..].count(it => week.notebook().keeps(it)) }
+
+// Plays a day so as to give her as many false theories as it can, since each puts a note on the
+// map.
+fn with_more_theories(week: Week) -> Week {
+  var best = copy week
+  if not best.have_supper(Ride(week.number), none) { panic("there's a day left") }
+  for plan in [
+    "bakery buns green stores rope green home",
+    "green mill oats green church tent green home",
+    "school drum green mill planks green home",
+    "green stores greasepaint rope green home",
+    "green mill oats green home",
+    "green church tent green home",
+  ] {
+    if theories_kept(best) == 3 { break }
+    ride = ridden_patiently(week.number, plan) catch _ { continue }
+    var tried = copy week
+    if not tried.have_supper(ride, ride.rider.taken.first()) { panic("it ends at home") }
+    if theories_kept(tried) > theories_kept(best) { best = tried }
+  }
+
+  best
+}
+
+// Waits wherever a load isn't ready.
+fn ridden_patiently(number: WeekNumber, plan: Str) -> Ride {
+  var ride = Ride(number)
+  for move in moves(plan) {
+    :ride(_, taking) = move else continue
+    while taking.any(it => ride.rider.time < hours(number, it).opens) { ride.make(:wait) }
+    ride.make(move)
+  }
+
+  ride
 }
 
 fn check_every_screen(tab: BrowserTab) {

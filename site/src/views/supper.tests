@@ -8,6 +8,7 @@ import ../rules/diary { Diary }
 import ../rules/evidence { left_by }
 import ../rules/notebook { Notebook, read_lanes }
 import ../rules/rides { ridden, wandering_week }
+import ../rules/timetables { WeekNumber }
 import ../rules/village { Lane }
 import ../supper/remark { Exhibit, layer_named }
 import ../supper/talk { remarks }
@@ -206,9 +207,10 @@ test "the lettering on her sketches gives the depths, the lanes and who is on to
 
 test "through a week, every word and figure on her sketches agrees with the tracks" {
   set_time_limit(120s)
-  var week = wandering_week(1, each(1, 2, 3))
+  (number, seed) = each((1, 1), (1, 2), (1, 3), (12, 4), (30, 5))
+  var week = wandering_week(WeekNumber(number), u32(seed))
   while week.evenings.last() is some(evening) {
-    tab = resume(Diary.of(week, evening.ride, true))
+    tab = resume(Diary.of(week, evening.ride, true), week: week.number)
     for i, remark in remarks(evening.reading) {
       if i > 0 { tab.click("Go on, Aunt") }
       check_lettering(tab, remark.exhibit, evening.reading.evidence.tracks)
