@@ -25,7 +25,9 @@ pub fn start_on(day: Weekday, monday: Str = "", week: WeekNumber = 1) -> Browser
   resume(Diary { days }, week: week)
 }
 
-pub fn key_of(week: WeekNumber) -> Text { if week == 1 { "diary" } else { "diary/{week}" } }
+pub fn key_of(week: WeekNumber) -> Text {
+  if week == 1 { "diary" } else { "diary/{week}" }
+}
 
 // Opens a saved game.
 pub fn resume(diary: Diary, week: WeekNumber = 1) -> BrowserTab {

@@ -18,13 +18,31 @@ fn diary_key(number: WeekNumber) -> Text {
 
 pub fn diary(number: WeekNumber) -> Diary { load<Diary>(diary_key(number)) else Diary {} }
 
-pub fn save_diary(number: WeekNumber, diary: Diary) { save(diary_key(number), diary) }
+pub fn save_diary(number: WeekNumber, diary: Diary) {
+  claim before Storage.set(_, key, _) { belongs_to(key, number) }
+
+  save(diary_key(number), diary)
+}
 
 fn record_key(number: WeekNumber) -> Text { "record/{number}" }
 
 pub fn record(number: WeekNumber) -> Record { load<Record>(record_key(number)) else Record {} }
 
-pub fn save_record(number: WeekNumber, record: Record) { save(record_key(number), record) }
+pub fn save_record(number: WeekNumber, record: Record) {
+  claim before Storage.set(_, key, _) { belongs_to(key, number) }
+
+  save(record_key(number), record)
+}
+
+spec fn belongs_to(key: Str, number: WeekNumber) -> Bool {
+  (game, wins) = (diary_key(number), record_key(number))
+  key == game or key == wins or key == "{game}.unread" or key == "{wins}.unread"
+}
+
+// So saving one week's game or record never writes over another's.
+pub proof fn weeks_share_no_key(key: Str, one: WeekNumber, another: WeekNumber) {
+  claim if belongs_to(key, one) and belongs_to(key, another) { one == another }
+}
 
 // How every week stood when the view appeared, or when another tab last saved anything.
 pub helper standings() {

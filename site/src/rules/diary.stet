@@ -16,6 +16,8 @@ pub fn Diary.of(week: Week, ride: Ride, is_supper: Bool) -> Diary {
 
 // Returns none if the diary breaks the rules, as one that was written by hand might.
 pub fn Diary.replay(self, number: WeekNumber) -> (Week, Ride)? {
+  claim if result is some((week, ride)) { week.number == number and ride.rider.week == number }
+
   var week = Week(number)
   for entry in @days {
     if not week.have_supper(try ridden(number, entry.moves), entry.told) { return none }
