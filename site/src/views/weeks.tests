@@ -1,10 +1,12 @@
 import json
 import test_tabs { BrowserTab, css, open_blank_tab }
 import ../playing {
-  choose_week, follow, listed_weeks, play_day, resume, sit_down, start, start_on, whereabouts,
+  choose_week, follow, key_of, listed_weeks, play_day, resume, sit_down, start, start_on,
+  whereabouts,
 }
 import ../rules/diary { Diary }
 import ../rules/rides { diary_of, goat_week, perfect_week }
+import ../rules/timetables { week_numbers }
 import ../rules/ways { way_to_win }
 import ../shelf { old_game }
 
@@ -131,4 +133,19 @@ test "on a phone, a week is chosen without scrolling sideways, and its shower ha
 
 fn is_marked_rainy(tab: BrowserTab) -> Bool {
   tab.count(css("[aria-current=date] [title=Rain]")) == 1
+}
+
+test "when every week has been won by its way, the list says so, and there's no next one" {
+  set_time_limit(300s)
+  tab = start_on(:monday)
+  for week in week_numbers {
+    tab.store(:local, key_of(week), json.encode(Diary { days: way_to_win(week) }))
+    choose_week(tab, week)
+    expect tab.texts(css("#outcome")) == ["The perfect crime"]
+    expect tab.count(css(".summing-up a")) == if week < 30 { 1 } else { 0 }
+  }
+
+  for i, row in listed_weeks(tab) {
+    expect row.starts_with("Week {i + 1} The perfect crime Won with the ")
+  }
 }
