@@ -14,6 +14,10 @@ import ./views/supper { Deductions, Tally }
 import ./views/way { Way }
 import ./views/weeks { WeekChooser }
 
+// Whatever the player does, only the open week is saved, and only a finished game is recorded.
+claim before shelf.save_diary(number, _) { number == game.week.number }
+claim before shelf.save_record(number, _) { number == game.week.number and game.is_over }
+
 view Page() {
   <div class="light page">
     <header class="masthead">

@@ -79,15 +79,11 @@ fn restore(number: WeekNumber) {
 
 // The record goes first, since the ending of a saved game is looked up there.
 fn save() {
-  claim before shelf.save_diary(number, _) { number == @week.number }
-
   update_record()
   shelf.save_diary(@week.number, @diary)
 }
 
 fn update_record() {
-  claim before shelf.save_record(number, _) { number == @week.number and @is_over }
-
   saved = shelf.record(@week.number)
   var updated = copy saved
   if @is_over { updated.add(@week) }
