@@ -227,7 +227,7 @@ fn Lens.show(self, pen: Pen, tracks: [Track]) {
   // It paints all the lane's tracks, from the bottom up, and no others.
   spec here = in_lane(tracks, @lane)
   claim draw_track.calls.size == here.size
-  claim before draw_track(_, painted, _) { here.get(draw_track.calls.size) == painted.track }
+  claim before draw_track(_, painted, _, _) { here.get(draw_track.calls.size) == painted.track }
 
   var rng = random.new(1)
   fill(pen, whole, grass)

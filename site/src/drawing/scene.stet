@@ -14,13 +14,13 @@ import ./paint { Pen, fill, line, placed }
 import ./tracks { draw_track }
 
 // The playhead counts moments, and its fraction is how far the current one has gone.
-pub fn draw_day(pen: Pen, day: Day, legs: [Leg], playhead: F64) {
+pub fn draw_day(pen: Pen, day: Day, legs: [Leg], playhead: F64, picks_out_mine: Bool) {
   spec now = playhead.floor().to_int_clamped()
   spec marks = clay_before(day, legs, now).marks
 
   // It paints all the clay's marks from the bottom up, and then only what's being laid right now.
   claim draw_track.calls.size >= marks.size
-  claim before draw_track(_, painted, _) {
+  claim before draw_track(_, painted, _, _) {
     if marks.get(draw_track.calls.size) is some(mark) {
       painted.track == mark.track
     } else {
@@ -28,7 +28,7 @@ pub fn draw_day(pen: Pen, day: Day, legs: [Leg], playhead: F64) {
     }
   }
 
-  claim before draw_track(_, painted, _) { painted.track.lane.surface != :cobbled }
+  claim before draw_track(_, painted, _, _) { painted.track.lane.surface != :cobbled }
 
   (moment, share) = (playhead.floor().to_int_clamped(), playhead - playhead.floor())
   events: List<Event> = if share > 0.0 { events_at(day, legs, moment) } else { [] }
@@ -39,12 +39,14 @@ pub fn draw_day(pen: Pen, day: Day, legs: [Leg], playhead: F64) {
   for course in all[..laid.size] {
     is_washing = events.has(:shower) and course.track.lane.surface == :open
     pen.global_alpha = if is_washing { 1.0 - share } else { 1.0 }
-    draw_track(pen, course)
+    draw_track(pen, course, picks_out_mine: picks_out_mine)
   }
 
   pen.global_alpha = 1.0
   for course in all[laid.size..] {
-    if course.track.lane.surface != :cobbled { draw_track(pen, course, share: share) }
+    if course.track.lane.surface != :cobbled {
+      draw_track(pen, course, share: share, picks_out_mine: picks_out_mine)
+    }
   }
 
   latest = copy legs.last_where(leg => F64(leg.time * moments_per_time + 1) < playhead)

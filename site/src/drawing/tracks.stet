@@ -7,8 +7,13 @@ import ./layout { Point, angle }
 import ./paint { Pen, line }
 
 // Draws as much of a track as has been laid, when its maker has gone this share of the way.
-pub fn draw_track(pen: Pen, course: Course, share: F64 = 1.0) {
-  draw_ruts(pen, course.track.vehicle, course.track.depth, wheel => course.pressed(wheel, share))
+pub fn draw_track(pen: Pen, course: Course, share: F64 = 1.0, picks_out_mine: Bool = false) {
+  Track { vehicle, depth, .. } = course.track
+  if picks_out_mine and vehicle == :bicycle {
+    blue_rut(pen, course.pressed(0.0, share), depth)
+  } else {
+    draw_ruts(pen, vehicle, depth, wheel => course.pressed(wheel, share))
+  }
 }
 
 // `path_of` gives the points that a wheel presses, from its distance to the vehicle's middle.
@@ -63,6 +68,18 @@ fn rut(pen: Pen, points: [Point], vehicle: Vehicle, depth: Int) {
     :tractor => stamp(pen, points, slanted_bar, "#c2a17c", 2.0, size: width / 2.0, spacing: 2)
     else => {}
   }
+}
+
+// It covers just what the bicycle's plain rut does, so it hides no more of the tracks under it. Its
+// lip is blue too, since the rut alone is about a pixel wide on a phone.
+fn blue_rut(pen: Pen, points: [Point], depth: Int) {
+  width = rut_width(:bicycle, depth)
+  pen.save()
+  pen.line_cap = :butt
+  line(pen, points, "#0030e0", width + 2.0)
+  line(pen, points, "#0a78ff", width)
+  stamp(pen, points, herringbone, "#6cc0ff", 0.6, size: width / 2.0)
+  pen.restore()
 }
 
 fn trampling(pen: Pen, points: [Point]) {

@@ -32,10 +32,15 @@
 .sign span { display: flex; }
 .sign .shut { opacity: 0.35; }
 
-.names-switch { display: none; }
+/* Under a large map the row is tight, so that the controls below it stay in the window. */
+.switches { display: flex; flex-wrap: wrap; justify-content: end; gap: 8px 24px; margin-block: 4px -6px; line-height: 1; }
+.switches label { display: flex; align-items: center; gap: 8px; color: var(--paper); }
+.switches input { outline-color: var(--paper); }
+.switches .names-switch { display: none; }
 
 @container (width < 560px) {
-  .names-switch { display: flex; align-items: center; justify-content: end; gap: 8px; padding-top: 8px; color: var(--paper); }
+  .switches { margin-block: 8px 0; }
+  .switches .names-switch { display: flex; }
   .village:not(.by-name) .names, .by-name .notices { display: none; }
   .sign span { font-size: 6px; }
 }

@@ -13,10 +13,11 @@ import ./pins { Pin, Warnings }
 pub view VillageMap() {
   // A small map has room for the lanes' names or for its times and signs, and not for both.
   var shows_names = false
+  var picks_out_mine = false
 
   <div class="village" class.by-name={@shows_names}>
     <div class="map">
-      <Layers/>
+      <Layers picks_out_mine={@picks_out_mine}/>
       <div class="names">
         for lane in Lane.all { <LaneName lane={lane}/> }
       </div>
@@ -28,13 +29,18 @@ pub view VillageMap() {
         for place in Place.all { <Yard place={place}/> }
       }
     </div>
-    <label class="names-switch">
-      <input type="checkbox" role="switch" checked={edit @shows_names}/>"Lane names"
-    </label>
+    <div class="switches">
+      <label>
+        <input type="checkbox" role="switch" checked={edit @picks_out_mine}/>"My tracks"
+      </label>
+      <label class="names-switch">
+        <input type="checkbox" role="switch" checked={edit @shows_names}/>"Lane names"
+      </label>
+    </div>
   </div>
 }
 
-view Layers() {
+view Layers(picks_out_mine: Bool) {
   <Picture
     class="layer scenery"
     class.dusk={game.is_supper}
@@ -45,7 +51,7 @@ view Layers() {
   <Picture
     id="tracks"
     class="layer"
-    subject={:day(game.day, game.ride.legs, playback.playhead)}
+    subject={:day(game.day, game.ride.legs, playback.playhead, picks_out_mine)}
     aria-hidden="true"
   />
   if game.reading is some(reading) and game.remark is some(remark) and not playback.is_playing {

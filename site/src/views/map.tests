@@ -27,6 +27,9 @@ fn color_now(tab: BrowserTab, at: Point) -> TestColor {
 // The bicycle's ruts are red-brown, and the traffic's are gray-brown.
 fn is_bicycle(color: TestColor) -> Bool { color.a == 255 and color.r - color.g > 45 }
 
+// The bicycle's ruts with "My tracks" on. Nothing else on the map is nearly so bright a blue.
+pub fn is_blue(color: TestColor) -> Bool { color.b > 200 and color.b - color.r > 120 }
+
 test "where the bicycle and the van cross, the later one is drawn on top" {
   is_after_van = each(false, true)
   tab = start()
@@ -67,6 +70,7 @@ test "rain takes the same tracks from the map as from the aunt" {
 
 test "while the rain falls, a track in the open fades, and one under the trees doesn't" {
   tab = start_on(:wednesday)
+  if each(false, true) { tab.click("My tracks") }
   follow(tab, "green church barn wait")
   wait(1s)
   tab.set_reduced_motion(false)
@@ -95,6 +99,8 @@ test "an early supper doesn't save a track from the afternoon's rain" {
 test "cobbles take no track, even while they're being ridden" {
   (to, lane) = each(("green", Lane.bun_alley), ("stores", Lane.high_street))
   tab = start()
+  mine = each(Seen.bicycle, :blue)
+  if mine == :blue { tab.click("My tracks") }
   follow(tab, "bakery")
   wait(5s)
   tab.set_frame_rate(20)
@@ -108,8 +114,7 @@ test "cobbles take no track, even while they're being ridden" {
   }
 
   expect color_now(tab, path.point(0.75)).a > 0
-  behind = color_now(tab, path.point(0.25))
-  expect if lane == :high_street { behind.a == 0 } else { is_bicycle(behind) }
+  expect seen_at(tab, path.point(0.25)) == if lane == :high_street { Seen.bare } else { mine }
 }
 
 // Each ride goes both under and over the day's traffic, and loses tracks to its rain or sheep.
@@ -125,6 +130,8 @@ test "each evening the map shows just the tracks that she finds, with the later 
   set_time_limit(120s)
   Day { week, weekday: day } = each(days_of(1) + [Day(12, :thursday), Day(2, :friday)])
   tab = start_on(day, week: week)
+  mine = each(Seen.bicycle, :blue)
+  if mine == :blue { tab.click("My tracks") }
   follow(tab, busy_ride(day))
   sit_down(tab)
   wait(1s)
@@ -137,7 +144,7 @@ test "each evening the map shows just the tracks that she finds, with the later 
   for i, upper in found {
     above = found[i + 1..].filter(it => it.track.lane == upper.track.lane)
     if ruts(upper).first_where(at => is_clear(at, above)) is some(at) {
-      expect seen_at(tab, at) == if is_mine(upper) { Seen.bicycle } else { :traffic }
+      expect seen_at(tab, at) == if is_mine(upper) { mine } else { :traffic }
     }
 
     for lower in found[..i] {
@@ -145,7 +152,7 @@ test "each evening the map shows just the tracks that she finds, with the later 
       crossings = if is_mine(upper) { upper.crossings(lower) } else { lower.crossings(upper) }
       at = crossings[0]
       if not is_clear(at, above) { continue }
-      expect seen_at(tab, at) == if is_mine(upper) { Seen.bicycle } else { :traffic }
+      expect seen_at(tab, at) == if is_mine(upper) { mine } else { :traffic }
       orders.add(is_mine(upper))
     }
   }
@@ -163,13 +170,13 @@ test "each evening the map shows just the tracks that she finds, with the later 
   }
 }
 
-type Seen = bare | bicycle | traffic
+type Seen = bare | bicycle | blue | traffic
 
 fn seen_at(tab: BrowserTab, at: Point) -> Seen {
   color = color_now(tab, at)
   if color.a == 0 { return :bare }
   expect color.a == 255
-  if is_bicycle(color) { :bicycle } else { :traffic }
+  if is_blue(color) { :blue } else if is_bicycle(color) { :bicycle } else { :traffic }
 }
 
 fn is_mine(course: Course) -> Bool { course.track.vehicle == :bicycle }

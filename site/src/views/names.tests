@@ -10,6 +10,7 @@ import ../rules/timetables { WeekNumber, week_numbers }
 import ../rules/ways { moves }
 import ../rules/week { Week }
 import ./lists { check_notes }
+import ./my_tracks { blue_tracks, blue_widths }
 
 with test_tabs
 
@@ -90,6 +91,21 @@ test "on a phone, all sixteen names can be read, while riding and at supper" {
   expect plates(tab).all(name => name.height >= 10.0) and spoiled(tab) == []
 }
 
+test "on a phone, the names can be read beside the blue tracks" {
+  tab = start_on(:monday, week: 30)
+  tab.resize(390, 800)
+  tab.click("My tracks")
+  tab.click("Lane names")
+  follow(tab, "green mill oats barn mill green home")
+  expect tab.is_checked("My tracks") and not tab.overflows_horizontally(css("html"))
+  expect plates(tab).all(name => name.height >= 10.0) and spoiled(tab) == []
+  expect blue_tracks(tab) == [(:cottage_lane, 2), (:mill_lane, 2), (:withy_lane, 2)]
+
+  // Even the shallowest is nearly two pixels wide, where its plain rut is about one.
+  scale = tab.bounding_box(css(".map")).width / map_width
+  expect blue_widths(tab, :mill_lane).all(width => F64(width) * scale > 1.8)
+}
+
 test "the switch trades the times and signs for the names, and only a small map needs it" {
   tab = start_on(:tuesday)
   tab.resize(390, 800)
@@ -108,7 +124,7 @@ fn shown(tab: BrowserTab) -> (Int, Int, Int) {
 }
 
 // The first four are wide enough for the names and the times together, and the fourth only just.
-const screens = [
+pub const screens = [
   (1920, 1080), (1366, 800), (1280, 600), (1000, 600), (980, 600), (600, 900), (390, 800),
   (360, 740),
 ]

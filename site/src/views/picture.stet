@@ -16,7 +16,7 @@ import ../supper/remark { Exhibit, Remark }
 
 pub type Subject =
   | scenery
-  | day(Day, List<Leg>, F64)
+  | day(Day, List<Leg>, playhead: F64, picks_out_mine: Bool)
   | tracing(Remark, Evidence)
   | exhibit(Exhibit, Evidence)
   | aunt
@@ -32,8 +32,8 @@ fn Subject.size(self) -> (F64, F64) {
 
 fn Subject.draw(self, pen: Pen) {
   // The tracks reach the painters just as they were given.
-  claim before draw_day(_, day, legs, _) {
-    self is :day(given_day, given_legs, _) and day == given_day and legs == given_legs
+  claim before draw_day(_, day, legs, _, _) {
+    self is :day(given_day, given_legs, _, _) and day == given_day and legs == given_legs
   }
 
   claim before draw_exhibit(_, _, tracks) {
@@ -42,7 +42,7 @@ fn Subject.draw(self, pen: Pen) {
 
   match self {
     :scenery => draw_scenery(pen)
-    :day(day, legs, playhead) => draw_day(pen, day, legs, playhead)
+    :day(day, legs, playhead, picks_out_mine) => draw_day(pen, day, legs, playhead, picks_out_mine)
     :tracing(remark, evidence) => draw_tracing(pen, remark, evidence)
     :exhibit(exhibit, evidence) => draw_exhibit(pen, exhibit, evidence.tracks)
     :aunt => placed(pen, Point(40, 80), 1.0, () => draw_aunt(pen))

@@ -18,7 +18,7 @@ with test_tabs
 const early_buns = "bakery buns green mill barn mill green home"
 const late_cake = "wait wait wait wait wait bakery cake green mill barn mill green home"
 
-fn listen_until(tab: BrowserTab, heading: Str) {
+pub fn listen_until(tab: BrowserTab, heading: Str) {
   while tab.texts(css("#heading")) != [heading] { tab.click("Go on, Aunt") }
 }
 

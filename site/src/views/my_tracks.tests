@@ -1,0 +1,180 @@
+// The "My tracks" switch. map.tests checks how blue tracks are layered, laid and washed away.
+import test_tabs { BrowserTab, TestColor, css, open_tab, wait }
+import ../drawing/layout { lane_point, map_width }
+import ../playing { follow, listed_weeks, sit_down, start, start_on, whereabouts }
+import ../rules/village { Lane }
+import ./map { is_blue }
+import ./names { screens }
+import ./supper { listen_until }
+
+with test_tabs
+
+const oats_ride = "green mill oats barn mill green home"
+
+// The colors on a line across a lane, one to each unit of the map. At this point of it, none of the
+// lane's first three tracks crosses another of the bicycle's.
+fn across(tab: BrowserTab, lane: Lane, layer: Str = "#tracks") -> List<TestColor> {
+  scale = tab.bounding_box(css(layer)).width / map_width
+  List.filled_by(49, i => {
+    at = lane_point(lane, 0.6, aside: F64(i - 24))
+    tab.color_at(css(layer), at.x * scale, at.y * scale)
+  })
+}
+
+// How wide each blue track is on that line, from the lane's left to its right.
+pub fn blue_widths(tab: BrowserTab, lane: Lane) -> List<Int> {
+  var widths: List<Int> = [0]
+  for color in across(tab, lane) {
+    if is_blue(color) { widths[widths.size - 1] += 1 } else { widths.push(0) }
+  }
+
+  widths.filter(width => width > 0)
+}
+
+// The lanes that have any blue tracks, and how many.
+pub fn blue_tracks(tab: BrowserTab) -> List<(Lane, Int)> {
+  wait(1s)
+  Lane.all.map(lane => (lane, blue_widths(tab, lane).size)).filter(((_, count)) => count > 0)
+}
+
+fn every_lane(tab: BrowserTab) -> List<TestColor> {
+  wait(1s)
+  Lane.all.flat_map(lane => across(tab, lane))
+}
+
+test "it's off on a first visit, and turning it on doesn't begin the week" {
+  tab = start()
+  expect not tab.is_checked("My tracks")
+  tab.click("My tracks")
+  expect tab.is_checked("My tracks") and blue_tracks(tab) == []
+  expect whereabouts(tab) == "Monday, 10:00 at the cottage"
+  expect tab.is_disabled("Undo") and tab.is_disabled("Start over")
+  expect listed_weeks(tab)[0] == "Week 1 Not begun"
+}
+
+test "each lane of a ride has its blue tracks, and the deeper is the wider" {
+  tab = start_on(:monday, week: 30)
+  tab.click("My tracks")
+  follow(tab, oats_ride)
+  expect blue_tracks(tab) == [(:cottage_lane, 2), (:mill_lane, 2), (:withy_lane, 2)]
+
+  // The first track, which carried the oats, is on the left here.
+  widths = blue_widths(tab, :withy_lane)
+  expect widths[0] >= widths[1] + 2
+}
+
+test "turned off again, the map is as if it had never been touched" {
+  set_time_limit(120s)
+  (tab, untouched) = (start_on(:monday, week: 30), open_tab("/?week=30", browser: "another"))
+  untouched.set_reduced_motion(true)
+  tab.click("My tracks")
+  for it in [tab, untouched] { follow(it, oats_ride) }
+  (plain, picked_out) = (every_lane(untouched), every_lane(tab))
+  expect picked_out.any(is_blue) and not plain.any(is_blue)
+
+  // The blue covers no more of the clay than the plain tracks do.
+  expect picked_out.map(color => color.a) == plain.map(color => color.a)
+  tab.click("My tracks")
+  expect every_lane(tab) == plain and tab.screen() == untouched.screen()
+}
+
+test "Undo takes back a blue track, and leaves the switch on" {
+  tab = start_on(:monday, week: 30)
+  tab.click("My tracks")
+  follow(tab, "green mill")
+  tab.click("Undo")
+  expect blue_tracks(tab) == [(:cottage_lane, 1)] and tab.is_checked("My tracks")
+}
+
+test "at supper it turns just the bicycle's tracks blue, and she carries on as she was" {
+  set_time_limit(120s)
+  tab = start_on(:monday)
+  follow(tab, "wait wait wait wait green mill planks barn mill green home")
+  sit_down(tab)
+  listen_until(tab, "The crossing")
+  wait(1s)
+  tab.set_reduced_motion(false)
+  (said, drawn, plain) = (tab.texts(css(".deductions")), her_drawings(tab), traffic_only(tab))
+  expect plain.any(color => color.a == 255)
+  tab.click("My tracks")
+  expect tab.texts(css(".deductions")) == said and her_drawings(tab) == drawn
+  expect blue_tracks(tab) == [(:cottage_lane, 2), (:mill_lane, 2), (:withy_lane, 2)]
+  expect traffic_only(tab) == plain
+  tab.click("Skip to her theory")
+  expect tab.texts(css(".tally li")) == [
+    "A birthday party 0 clues",
+    "A hidden goat 0 clues",
+    "A secret raft her theory, 1 clue",
+    "Joining the circus 0 clues",
+  ]
+
+  tab.click("Go to bed")
+  expect tab.texts(css(".lists li", showing: "noted")) == ["Planks +2 noted ✓ at the barn"]
+}
+
+// The milk cart's tracks in Market Row, and the post van's in Bun Alley.
+fn traffic_only(tab: BrowserTab) -> List<TestColor> {
+  across(tab, :market_row) + across(tab, :bun_alley)
+}
+
+// A line down the middle of her sketch, and her marks on the lanes that were ridden.
+fn her_drawings(tab: BrowserTab) -> List<TestColor> {
+  box = tab.bounding_box(css("#exhibit"))
+  sketch = List.filled_by(100, i => {
+    tab.color_at(css("#exhibit"), box.width / 2.0, box.height * F64(i) / 100.0)
+  })
+
+  marks = [Lane.cottage_lane, :mill_lane, :withy_lane].flat_map(it => across(tab, it, "#tracing"))
+  expect marks.any(color => color.a > 0)
+  sketch + marks
+}
+
+test "it takes effect at once, with no time spent and no chosen load put back" {
+  tab = start()
+  follow(tab, "school")
+  wait(5s)
+  tab.click("Take the big drum")
+  tab.click("My tracks")
+  expect blue_widths(tab, :school_lane).size == 1 and blue_tracks(tab) == [(:school_lane, 1)]
+  expect whereabouts(tab) == "Monday, 10:30 at the school"
+  expect tab.has_text(css("#load"), "Carrying the big drum.")
+}
+
+test "it works from the keyboard, and keeps the focus" {
+  tab = start_on(:monday)
+  follow(tab, "school")
+  if each(false, true) {
+    follow(tab, "home")
+    sit_down(tab)
+    tab.click("Skip to her theory")
+  }
+
+  tab.focus("Start over")
+  for _ in 0..5 {
+    if not tab.is_focused("My tracks") { tab.press("tab") }
+  }
+
+  for is_on in [true, false] {
+    tab.press("space")
+    expect tab.is_focused("My tracks") and tab.is_checked("My tracks") == is_on
+    expect across(tab, :school_lane).any(is_blue) == is_on
+  }
+}
+
+test "on any screen it's just under the map, clear of the other controls" {
+  tab = start_on(:monday)
+  if each(false, true) { sit_down(tab) }
+  for (width, height) in screens {
+    tab.resize(width, height)
+    (map, switch) =
+      (tab.bounding_box(css(".map")), tab.bounding_box(css("label", text: "My tracks")))
+    expect tab.is_visible("My tracks") and 0.0 < switch.y - (map.y + map.height) < 12.0
+    expect map.x <= switch.x and switch.x + switch.width <= map.x + map.width + 0.5
+    below = tab.bounding_boxes(css(".handlebars, .tally"))
+    expect below.all(box => box.y > switch.y + switch.height)
+    expect not tab.overflows_horizontally(css("html"))
+
+    // A window that's tall enough for the map still has room for the controls.
+    if width > 980 and height >= 800 { expect below.all(box => box.y + box.height <= F64(height)) }
+  }
+}
