@@ -60,6 +60,13 @@ pub fn last_opened() -> WeekNumber { week_numbered(Storage.get(:local, "week") e
 // No move is lost if this fails, so the player isn't told.
 pub fn note_opened(number: WeekNumber) { _ = Storage.set(:local, "week", "{number}") }
 
+// The "My tracks" switch belongs to no week. No move is lost if it can't be saved, either.
+live my_tracks = storage.slot("my-tracks", false, shows_notice: false)
+
+pub live picks_out_mine = @my_tracks.value
+
+pub fn pick_out_mine(is_on: Bool) { @my_tracks.set(is_on) }
+
 fn load<T: Json + Owned>(key: Str) -> T? {
   if @unsaved.get(key) is some(text) { return json.try_decode<T>(text) }
   json.try_decode<T>(try Storage.get(:local, key))

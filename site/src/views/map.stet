@@ -5,6 +5,7 @@ import ../playback
 import ../rules/almanac
 import ../rules/errands { Errand }
 import ../rules/village { Lane, Place }
+import ../shelf
 import ./badges { Token, hours }
 import ./names { LaneName }
 import ./picture { Picture }
@@ -13,11 +14,10 @@ import ./pins { Pin, Warnings }
 pub view VillageMap() {
   // A small map has room for the lanes' names or for its times and signs, and not for both.
   var shows_names = false
-  var picks_out_mine = false
 
   <div class="village" class.by-name={@shows_names}>
     <div class="map">
-      <Layers picks_out_mine={@picks_out_mine}/>
+      <Layers/>
       <div class="names">
         for lane in Lane.all { <LaneName lane={lane}/> }
       </div>
@@ -31,7 +31,13 @@ pub view VillageMap() {
     </div>
     <div class="switches">
       <label>
-        <input type="checkbox" role="switch" checked={edit @picks_out_mine}/>"My tracks"
+        <input
+          type="checkbox"
+          role="switch"
+          checked={shelf.picks_out_mine}
+          on.change={shelf.pick_out_mine(checked)}
+        />
+        "My tracks"
       </label>
       <label class="names-switch">
         <input type="checkbox" role="switch" checked={edit @shows_names}/>"Lane names"
@@ -40,7 +46,7 @@ pub view VillageMap() {
   </div>
 }
 
-view Layers(picks_out_mine: Bool) {
+view Layers() {
   <Picture
     class="layer scenery"
     class.dusk={game.is_supper}
@@ -51,7 +57,7 @@ view Layers(picks_out_mine: Bool) {
   <Picture
     id="tracks"
     class="layer"
-    subject={:day(game.day, game.ride.legs, playback.playhead, picks_out_mine)}
+    subject={:day(game.day, game.ride.legs, playback.playhead, shelf.picks_out_mine)}
     aria-hidden="true"
   />
   if game.reading is some(reading) and game.remark is some(remark) and not playback.is_playing {

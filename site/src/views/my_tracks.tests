@@ -1,8 +1,11 @@
 // The "My tracks" switch. map.tests checks how blue tracks are layered, laid and washed away.
-import test_tabs { BrowserTab, TestColor, css, open_tab, wait }
+import test_tabs { BrowserTab, TestColor, css, open_blank_tab, open_tab, role, wait }
 import ../drawing/layout { lane_point, map_width }
-import ../playing { follow, listed_weeks, sit_down, start, start_on, whereabouts }
+import ../playing {
+  choose_week, follow, listed_weeks, make, play_day, sit_down, start, start_on, whereabouts,
+}
 import ../rules/village { Lane }
+import ../rules/ways { way_to_win }
 import ./map { is_blue }
 import ./names { screens }
 import ./supper { listen_until }
@@ -176,5 +179,96 @@ test "on any screen it's just under the map, clear of the other controls" {
 
     // A window that's tall enough for the map still has room for the controls.
     if width > 980 and height >= 800 { expect below.all(box => box.y + box.height <= F64(height)) }
+  }
+}
+
+test "it stays as it was set through another week, a reload and starting over" {
+  tab = start()
+  tab.click("My tracks")
+  choose_week(tab, 17)
+  tab.reload()
+  expect tab.address() == "/?week=17" and tab.is_checked("My tracks")
+  follow(tab, "wait")
+  tab.click("Start over")
+  tab.click("Start the week again")
+  expect tab.is_checked("My tracks")
+  tab.click("My tracks")
+  choose_week(tab, 1)
+  expect not tab.is_checked("My tracks")
+  tab.reload()
+  expect not tab.is_checked("My tracks")
+}
+
+test "it stays on through a day that's tried again and a new day, and a reload paints blue" {
+  tab = start_on(:monday)
+  tab.click("My tracks")
+  sit_down(tab)
+  tab.click("Skip to her theory")
+  tab.click("Try Monday again")
+  expect tab.is_checked("My tracks")
+  play_day(tab, "")
+  follow(tab, "green")
+  expect tab.is_checked("My tracks")
+  tab.reload()
+  expect blue_tracks(tab) == [(:cottage_lane, 1)]
+}
+
+test "other tabs follow it, and keep their chosen load and their place in her speech" {
+  (riding, dining, other) = (start(), start(address: "/?week=12"), start())
+  follow(riding, "school")
+  riding.click("Take the big drum")
+  sit_down(dining)
+  dining.click("Skip to her theory")
+  other.click("My tracks")
+  expect riding.is_checked("My tracks") and riding.has_text(css("#load"), "Carrying the big drum.")
+  expect dining.is_checked("My tracks") and dining.is_visible("Go to bed")
+  dining.click("My tracks")
+  expect not riding.is_checked("My tracks") and not other.is_checked("My tracks")
+}
+
+test "it still works when the browser won't save it" {
+  tab = start_on(:monday)
+  follow(tab, "school")
+  tab.set_storage_full(true)
+  tab.click("My tracks")
+  expect across(tab, :school_lane).any(is_blue) and tab.count(role(:alert)) == 0
+  choose_week(tab, 2)
+  expect tab.is_checked("My tracks")
+}
+
+test "a saved setting that can't be read counts as off" {
+  tab = open_blank_tab()
+  tab.store(:local, "my-tracks", "rubbish")
+  tab.visit("/")
+  expect not tab.is_checked("My tracks")
+  tab.click("My tracks")
+  tab.reload()
+  expect tab.is_checked("My tracks")
+}
+
+test "a week has the same suppers, ending and record, however the switch is set" {
+  set_time_limit(120s)
+  (tab, untouched) = (start_on(:monday, week: 30), open_tab("/?week=30", browser: "another"))
+  untouched.set_reduced_motion(true)
+  for entry in way_to_win(30) {
+    for move in entry.moves {
+      tab.click("My tracks")
+      for it in [tab, untouched] { make(it, move) }
+    }
+
+    for it in [tab, untouched] { sit_down(it, told: entry.told) }
+    loop {
+      tab.click("My tracks")
+      expect tab.texts(css(".deductions, .tally")) == untouched.texts(css(".deductions, .tally"))
+      if tab.is_visible("Go to bed") { break }
+      for it in [tab, untouched] { it.click("Go on, Aunt") }
+    }
+
+    for it in [tab, untouched] { it.click("Go to bed") }
+  }
+
+  expect tab.texts(css("#outcome")) == ["The perfect crime"] and tab.screen() == untouched.screen()
+  for key in ["diary/30", "record/30"] {
+    expect tab.stored(:local, key) is some(saved) and untouched.stored(:local, key) == saved
   }
 }
