@@ -41,6 +41,11 @@ pub view Guide(on.done) {
         " she takes your word, then favours her own theory, and then suspects a party."
       </li>
     </ul>
+    <p>
+      "To see where you've been, turn on "
+      <b>"My tracks"</b>
+      ", under the map. It picks them out in blue, and changes nothing that she sees."
+    </p>
     if buns_start_the_goat(game.week.number) {
       <p>
         <i>

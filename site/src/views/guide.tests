@@ -21,6 +21,11 @@ test "it's left out where Monday's rain would take the tracks, or the buns aren'
   expect not tab.has_text(css(".guide"), "To start her on the goat")
 }
 
+test "it says what the My tracks switch does" {
+  tab = start_on(:monday)
+  expect tab.has_text(css(".guide"), "turn on My tracks, under the map. It picks them out in blue")
+}
+
 test "in every week, the stale buns and the cake keep different hours" {
   for week in week_numbers {
     (buns, cake) = (hours(week, :buns), hours(week, :cake))
