@@ -65,7 +65,13 @@ live my_tracks = storage.slot("my-tracks", false, shows_notice: false)
 
 pub live picks_out_mine = @my_tracks.value
 
-pub fn pick_out_mine(is_on: Bool) { @my_tracks.set(is_on) }
+pub fn pick_out_mine(is_on: Bool) {
+  claim before Storage.set(_, key, _) {
+    every number: WeekNumber { not belongs_to(key, number) }
+  }
+
+  @my_tracks.set(is_on)
+}
 
 fn load<T: Json + Owned>(key: Str) -> T? {
   if @unsaved.get(key) is some(text) { return json.try_decode<T>(text) }

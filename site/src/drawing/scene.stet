@@ -30,6 +30,9 @@ pub fn draw_day(pen: Pen, day: Day, legs: [Leg], playhead: F64, picks_out_mine: 
 
   claim before draw_track(_, painted, _, _) { painted.track.lane.surface != :cobbled }
 
+  // The switch goes for every one of them, finished or not.
+  claim before draw_track(_, _, _, picks_out) { picks_out == picks_out_mine }
+
   (moment, share) = (playhead.floor().to_int_clamped(), playhead - playhead.floor())
   events: List<Event> = if share > 0.0 { events_at(day, legs, moment) } else { [] }
   laid = clay_before(day, legs, moment).marks.map(mark => mark.track)

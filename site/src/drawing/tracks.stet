@@ -8,6 +8,14 @@ import ./paint { Pen, line }
 
 // Draws as much of a track as has been laid, when its maker has gone this share of the way.
 pub fn draw_track(pen: Pen, course: Course, share: F64 = 1.0, picks_out_mine: Bool = false) {
+  // A track is painted once, as its own maker and depth, and in blue only if it's one to pick out.
+  spec is_blue = picks_out_mine and course.track.vehicle == :bicycle
+  claim blue_rut.calls.size + draw_ruts.calls.size == 1
+  claim before blue_rut(_, _, painted) { is_blue and painted == course.track.depth }
+  claim before draw_ruts(_, maker, painted, _) {
+    not is_blue and maker == course.track.vehicle and painted == course.track.depth
+  }
+
   Track { vehicle, depth, .. } = course.track
   if picks_out_mine and vehicle == :bicycle {
     blue_rut(pen, course.pressed(0.0, share), depth)
@@ -72,7 +80,7 @@ fn rut(pen: Pen, points: [Point], vehicle: Vehicle, depth: Int) {
 
 // It covers just what the bicycle's plain rut does, so it hides no more of the tracks under it. Its
 // lip is blue too, since the rut alone is about a pixel wide on a phone.
-fn blue_rut(pen: Pen, points: [Point], depth: Int) {
+pub fn blue_rut(pen: Pen, points: [Point], depth: Int) {
   width = rut_width(:bicycle, depth)
   pen.save()
   pen.line_cap = :butt

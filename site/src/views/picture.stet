@@ -8,6 +8,7 @@ import ../drawing/scene { draw_day }
 import ../drawing/scenery { draw_scenery }
 import ../drawing/sketches { draw_aunt }
 import ../drawing/tracing { draw_tracing }
+import ../drawing/tracks { blue_rut }
 import ../rules/almanac { Day }
 import ../rules/errands { Errand }
 import ../rules/evidence { Evidence }
@@ -39,6 +40,13 @@ fn Subject.draw(self, pen: Pen) {
   claim before draw_exhibit(_, _, tracks) {
     self is :exhibit(_, evidence) and tracks == evidence.tracks
   }
+
+  // Only the map's tracks are ever picked out, and only when the switch is on.
+  claim before draw_day(_, _, _, _, picks_out) {
+    self is :day(_, _, _, is_on) and picks_out == is_on
+  }
+
+  claim if self is not :day(_, _, _, true) { blue_rut never called }
 
   match self {
     :scenery => draw_scenery(pen)
