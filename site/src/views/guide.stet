@@ -42,9 +42,9 @@ pub view Guide(on.done) {
       </li>
     </ul>
     <p>
-      "To see where you've been, turn on "
+      "Turn on "
       <b>"My tracks"</b>
-      ", under the map. It picks them out in blue, and changes nothing that she sees."
+      ", under the map, to see your ride in blue. It changes nothing that she sees."
     </p>
     if buns_start_the_goat(game.week.number) {
       <p>

@@ -23,7 +23,7 @@ test "it's left out where Monday's rain would take the tracks, or the buns aren'
 
 test "it says what the My tracks switch does" {
   tab = start_on(:monday)
-  expect tab.has_text(css(".guide"), "turn on My tracks, under the map. It picks them out in blue")
+  expect tab.has_text(css(".guide"), "Turn on My tracks, under the map, to see your ride in blue.")
 }
 
 test "in every week, the stale buns and the cake keep different hours" {
