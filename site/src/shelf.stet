@@ -60,17 +60,24 @@ pub fn last_opened() -> WeekNumber { week_numbered(Storage.get(:local, "week") e
 // No move is lost if this fails, so the player isn't told.
 pub fn note_opened(number: WeekNumber) { _ = Storage.set(:local, "week", "{number}") }
 
-// The "My tracks" switch belongs to no week. No move is lost if it can't be saved, either.
-live my_tracks = storage.slot("my-tracks", false, shows_notice: false)
+// The "My tracks" switch, which belongs to no week.
+const my_tracks_key = "my-tracks"
 
-pub live picks_out_mine = @my_tracks.value
+pub var picks_out_mine = saved_switch()
 
+live switched_elsewhere =
+  storage.watch(my_tracks_key, on.outside_change: @picks_out_mine = saved_switch())
+
+fn saved_switch() -> Bool { Storage.get(:local, my_tracks_key) == "true" }
+
+// No move is lost if it can't be saved, so the player isn't told.
 pub fn pick_out_mine(is_on: Bool) {
   claim before Storage.set(_, key, _) {
     every number: WeekNumber { not belongs_to(key, number) }
   }
 
-  @my_tracks.set(is_on)
+  @picks_out_mine = is_on
+  _ = Storage.set(:local, my_tracks_key, "{is_on}")
 }
 
 fn load<T: Json + Owned>(key: Str) -> T? {
