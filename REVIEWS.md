@@ -44,3 +44,56 @@ Rides are written as in TICKET.md. Earlier days are spent at home, with no story
    ending has. The page shows both correctly today.
 6. **She lists each fib separately.** In week 1, stay in and say that you took the oats on each of
    the first three days. On Wednesday she says "Consider a fib and a fib."
+
+## 2027-01-09, a second review, at 714f1fc
+
+One bug was found, which loses no move. This review looked where the one above didn't.
+
+### The bug
+
+**The village vanishes if the browser restarts its graphics, and playing on doesn't bring it back.**
+
+- Input: in Chromium with its canvases on the GPU, open week 1 and ride: bakery, buns, green. Then
+  restart the GPU process, as happens when a graphics driver resets or a phone reclaims memory. I
+  caused it by the DevTools command `Browser.crashGpuProcess`, and didn't see it happen by itself.
+  The flags were `--enable-gpu --use-gl=angle --use-angle=swiftshader --enable-unsafe-swiftshader
+  --enable-gpu-rasterization --ignore-gpu-blocklist`.
+- Right answer: the map as it was. The browser gives the page its canvases back within seconds, the
+  game carries on, and it's played by looking at the lanes and their tracks.
+- What it did: the lanes, buildings, tracks, bicycle and her portrait all went, which left the signs
+  and rings on a dark background, with no message. The next move brought back the tracks and the
+  bicycle. The lanes and buildings were still missing after supper and on Tuesday. A reload or
+  another week brings them back.
+
+### What else was tried
+
+- 14,796 suppers after rides such as a player would make, with one errand by a shortest road, over
+  all 150 days. None panicked, and none flatly ruled out the load that was really carried.
+- A search for the slowest supper, on the 25 days with the latest showers.
+- Three tabs on two weeks, with 2,100 random presses, reloads and Backs. At every twelfth step, each
+  tab's day, place, ending and painted tracks matched those of a tab that was opened afresh.
+- Riding, supper, Saturday and the list by the keyboard alone, with Enter held down on "Wait". Also
+  dark mode, high contrast, a phone held sideways, storage that's really full, and repeated presses
+  on "Sit down" while she thinks.
+
+### For the owner to decide
+
+Rides are written as in TICKET.md.
+
+1. **She can suspect a party ahead of her own theory, though "How to play" says the reverse.** In
+   week 6 on Monday, ride: school, drum, green, church, barn, church, green, home. Say that you took
+   the drum, and she believes in the circus. Stay in on Tuesday. On Wednesday, ride: green, stores,
+   greasepaint, green, church, barn, mill, school, home. Say nothing. She says "The same tracks
+   would do for the greasepaint or Pip, but I have a suspicious mind", notes the cake, and turns to
+   the party. The cake's ride is a lane shorter, so README.md's "simplest ride" holds, but the page
+   never tells the player that this comes first. It happened in 7 of the 14,796 suppers.
+2. **A win that the browser refused isn't saved once there's room again.** Fill the site's storage,
+   and go to bed on Friday with a won week. Free the storage, press "Play the week again" and ride.
+   The new moves are saved, and the list shows the win, but after a reload the win is gone. The page
+   says "Your changes couldn't be saved" all that time, so it isn't lost without warning.
+3. **A slow supper freezes the page, with no sign that she's thinking.** In week 15, stay in on
+   Monday. On Tuesday, ride: school, green, church, green, church, trestle, barn, wait, farm, hay,
+   station, barrels, stores, green, stores, green, home. "Sit down" takes 2 seconds, or 11 with the
+   processor slowed four times to stand for a phone. A reload at that supper takes about as long.
+4. **In dark high-contrast mode, the ringed places are hard to pick out.** Their rings turn white on
+   the pale gravel, and lose their glow.
