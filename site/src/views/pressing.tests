@@ -1,6 +1,10 @@
 // Presses that come to a spot on the screen, whatever is there by then.
 import test_tabs { BoundingBox, BrowserTab, css, wait }
-import ../playing { follow, sit_down, start_on, whereabouts }
+import ../playing { follow, resume, sit_down, start_on, whereabouts }
+import ../rules/diary { Diary }
+import ../rules/rides { wandering_week }
+import ../rules/timetables { WeekNumber }
+import ./names { screens }
 
 with test_tabs
 
@@ -52,4 +56,40 @@ test "on a tablet, pressing on through her speech doesn't end the day" {
   expect is_at_mondays_theory(tab)
   tab.click("Go to bed")
   expect whereabouts(tab) == "Tuesday, 10:00 at the cottage"
+}
+
+// As well as the usual screens, there are tablets, phones held sideways and the narrowest windows.
+const more_screens = [(1024, 768), (768, 1024), (844, 390), (568, 320), (320, 568), (240, 320)]
+
+// One of these may come or go as her remarks change in length, and move the buttons sideways.
+const scrollbar_width = 17.0
+
+test "on any screen, however it's scrolled, what ends supper is never where she was told to go on" {
+  set_time_limit(180s)
+  (number, days) = each((1, 1), (8, 3), (23, 5))
+  var week = wandering_week(WeekNumber(number), u32(number))
+  while week.evenings.size > days { week.take_back_supper() }
+  evening = copy week.evenings[days - 1]
+  tab = resume(Diary.of(week, evening.ride, true), week: week.number)
+  for (width, height) in screens[..] + more_screens[..] {
+    tab.resize(width, height)
+    var spots = List<BoundingBox>()
+    while tab.is_enabled("Go on, Aunt") {
+      spots += ["Skip to her theory", "Go on, Aunt"].map(button => tab.bounding_box(button))
+      tab.press_in("Go on, Aunt", "enter")
+    }
+
+    // Scrolling can bring a button to any height, so it has to be off to one side of every spot.
+    for button in ["Try {evening.reading.evidence.day.weekday.title} again", "Go to bed"] {
+      box = tab.bounding_box(button)
+      expect spots.filter(spot => gap_between(spot, box) < scrollbar_width) == []
+    }
+
+    expect not spots.is_empty() and not tab.overflows_horizontally(css(".deductions"))
+    while tab.is_enabled("Back") { tab.press_in("Back", "enter") }
+  }
+}
+
+fn gap_between(one: BoundingBox, other: BoundingBox) -> F64 {
+  max(one.x - (other.x + other.width), other.x - (one.x + one.width))
 }
