@@ -63,8 +63,17 @@ pub view Deductions(reading: Reading, remark: Remark) {
   <aside class="sheet deductions" aria-label="Supper">
     <header class="speaker">
       <Picture class="portrait" subject={:aunt} aria-hidden="true"/>
-      <div>
-        <small>"{game.day.weekday.title}'s supper, {game.step + 1} of {game.talk.size}"</small>
+      <div class="topic">
+        <small>
+          "{game.day.weekday.title}'s supper, "<span>"{game.step + 1} of {game.talk.size}"</span>
+        </small>
+        <button
+          class="small ghost onward"
+          disabled={game.is_verdict}
+          on.click={game.turn_to(game.talk.size - 1)}
+        >
+          "Skip to her theory"
+        </button>
         <h2 id="heading">{remark.heading}</h2>
       </div>
     </header>
@@ -80,7 +89,7 @@ pub view Deductions(reading: Reading, remark: Remark) {
       "“{remark.words}”"
     </p>
     if game.is_verdict {
-      <div class="buttons">
+      <div class="endings">
         <button on.click={game.try_again()}>
           <Icon name={icons.undo_2}/>"Try {game.day.weekday.title} again"
         </button>
@@ -91,11 +100,8 @@ pub view Deductions(reading: Reading, remark: Remark) {
     }
     <footer class="buttons">
       <button disabled={game.step == 0} on.click={game.turn_to(game.step - 1)}>"Back"</button>
-      <button class="ghost" disabled={game.is_verdict} on.click={game.turn_to(game.talk.size - 1)}>
-        "Skip to her theory"
-      </button>
       <button
-        class="primary"
+        class="primary onward"
         autofocus
         disabled={game.is_verdict}
         on.click={game.turn_to(game.step + 1)}
