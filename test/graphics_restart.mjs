@@ -1,6 +1,6 @@
 #!/usr/bin/env node
 // Restarts Chromium's graphics under the built page, which wipes its canvases, and expects each
-// picture to come back by itself. A page test has no step for that.
+// picture on each screen to come back by itself. A page test has no step for that.
 import assert from "node:assert/strict";
 import { spawn } from "node:child_process";
 import { createHash } from "node:crypto";
@@ -109,6 +109,7 @@ async function survives_restart(words) {
   const before = await settle(words);
   await restart_graphics();
   await eventually(async () => assert.deepEqual(await look(), before));
+  return before;
 }
 
 try {
@@ -119,9 +120,34 @@ try {
   await press("Take the stale buns");
   await ride("green");
   await survives_restart("11:00 at the green");
-  await ride("mill", "barn", "mill", "green", "cottage");
-  await press("Stay in for supper", "Sit down", "Go on, Aunt");
-  await survives_restart("The depth");
+  await ride("mill");
+  await press("Take the planks");
+  await survives_restart("Carrying the stale buns and the planks");
+  await press("Take the planks");
+  await ride("barn", "mill", "green", "cottage");
+  await press("Stay in for supper");
+  await survives_restart("what did you carry today?");
+
+  await press("Sit down");
+  for (const heading of ["The treads", "The depth", "The crossing", "So: the stale buns"]) {
+    await survives_restart(heading);
+    await press("Go on, Aunt");
+  }
+
+  // Whatever is painted while the browser can't draw has to appear once it can.
+  const theory = await survives_restart("My theory");
+  await press("Back");
+  await settle("So: the stale buns");
+  await restart_graphics();
+  await press("Go on, Aunt");
+  await eventually(async () => assert.deepEqual(await look(), theory));
+
+  await press("Go to bed");
+  for (let day = 1; day < 5; day++) {
+    await press("Stay in for supper", "Sit down", "Skip to her theory", "Go to bed");
+  }
+
+  await survives_restart("Not quite a party");
 } finally {
   chromium.kill();
   await once(chromium, "close");
