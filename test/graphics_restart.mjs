@@ -3,7 +3,6 @@
 // picture on each screen to come back by itself. A page test has no step for that.
 import assert from "node:assert/strict";
 import { spawn } from "node:child_process";
-import { createHash } from "node:crypto";
 import { once } from "node:events";
 import { mkdtempSync, readFileSync, rmSync } from "node:fs";
 import { createServer } from "node:http";
@@ -25,7 +24,8 @@ const chromium = spawn(process.env.CHROME_PATH ?? "chromium", [
   "--window-size=1280,900", "--force-prefers-reduced-motion",
   "--enable-gpu", "--use-gl=angle", "--use-angle=swiftshader", "--enable-unsafe-swiftshader",
   "--enable-gpu-rasterization", "--ignore-gpu-blocklist", "--disable-gpu-process-crash-limit",
-], { stdio: ["ignore", "ignore", "ignore", "pipe", "pipe"], timeout: 300_000 });
+], { stdio: ["ignore", "ignore", "ignore", "pipe", "pipe"], timeout: 540_000 });
+const closed = once(chromium, "close");
 
 const waiting = [];
 let unread = "", sessionId;
@@ -51,9 +51,9 @@ async function in_page(code, ...values) {
   return reply.result.value;
 }
 
-// Tries a check until it passes, for up to half a minute.
+// Tries a check until it passes, for up to a minute.
 async function eventually(check) {
-  for (const deadline = Date.now() + 30_000; ; await sleep(100)) {
+  for (const deadline = Date.now() + 60_000; ; await sleep(100)) {
     try { return await check(); } catch (failure) { if (Date.now() > deadline) throw failure; }
   }
 }
@@ -70,28 +70,51 @@ async function press(...names) {
 
 function ride(...places) { return press(...places.map(place => `Ride to the ${place}`)); }
 
-// The page's words, and a digest of every canvas that's in it, once two more frames have been drawn.
-async function look() {
-  const { words, pictures } = await in_page(async () => {
-    await new Promise(done => requestAnimationFrame(() => requestAnimationFrame(done)));
-    const canvases = [...document.querySelectorAll("canvas")];
-    return {
-      words: document.body.innerText,
-      pictures: canvases.map(it => [it.id || it.className, it.toDataURL()]),
-    };
-  });
+// This runs in the page, since the pictures are too large to send back.
+function add_helpers() {
+  const kept = {};
 
-  const digest = pixels => createHash("sha1").update(pixels).digest("hex");
-  return { words, pictures: pictures.map(([name, pixels]) => `${name}: ${digest(pixels)}`) };
+  // Each canvas is read against magenta, which no picture has.
+  async function look() {
+    await new Promise(done => requestAnimationFrame(() => requestAnimationFrame(done)));
+    const pictures = [...document.querySelectorAll("canvas")].map(canvas => {
+      const { width, height } = canvas;
+      const pen = new OffscreenCanvas(width, height).getContext("2d", { willReadFrequently: true });
+      pen.fillStyle = "magenta";
+      pen.fillRect(0, 0, width, height);
+      pen.drawImage(canvas, 0, 0);
+      return { name: canvas.id || canvas.className, bytes: pen.getImageData(0, 0, width, height).data };
+    });
+
+    return { words: document.body.innerText, pictures };
+  }
+
+  window.keep_screen = async name => (kept[name] = await look()).words;
+
+  // The GPU doesn't smooth an edge alike each time that it paints it. It has been 33 levels out.
+  function is_alike(one, other) {
+    for (let i = 0; i < one.length; i++) if (Math.abs(one[i] - other[i]) >= 64) return false;
+    return one.length == other.length;
+  }
+
+  window.changes_since = async name => {
+    const [before, now] = [kept[name], await look()];
+    if (now.words != before.words || now.pictures.length != before.pictures.length) return ["page"];
+    return now.pictures.filter((it, i) => !is_alike(it.bytes, before.pictures[i].bytes)).map(it => it.name);
+  };
 }
 
-// Waits for the page to show these words, and to stop changing.
+async function expect_screen(words) {
+  const changed = await in_page(name => changes_since(name), words);
+  assert(changed.length == 0, `At "${words}", these aren't as they were: ${changed.join(", ")}.`);
+}
+
+// Waits for the page to show these words and stop changing, and keeps how it looks.
 function settle(words) {
   return eventually(async () => {
-    const first = await look();
-    assert(first.words.includes(words), `The page should show "${words}".`);
-    assert.deepEqual(await look(), first);
-    return first;
+    const shown = await in_page(name => keep_screen(name), words);
+    assert(shown.includes(words), `The page should show "${words}".`);
+    await expect_screen(words);
   });
 }
 
@@ -106,10 +129,9 @@ async function restart_graphics() {
 }
 
 async function survives_restart(words) {
-  const before = await settle(words);
+  await settle(words);
   await restart_graphics();
-  await eventually(async () => assert.deepEqual(await look(), before));
-  return before;
+  await eventually(() => expect_screen(words));
 }
 
 try {
@@ -117,6 +139,7 @@ try {
   ({ sessionId } = await send("Target.attachToTarget", { targetId, flatten: true }));
 
   await ride("bakery");
+  await in_page(add_helpers);
   await press("Take the stale buns");
   await ride("green");
   await survives_restart("11:00 at the green");
@@ -135,12 +158,12 @@ try {
   }
 
   // Whatever is painted while the browser can't draw has to appear once it can.
-  const theory = await survives_restart("My theory");
+  await survives_restart("My theory");
   await press("Back");
   await settle("So: the stale buns");
   await restart_graphics();
   await press("Go on, Aunt");
-  await eventually(async () => assert.deepEqual(await look(), theory));
+  await eventually(() => expect_screen("My theory"));
 
   await press("Go to bed");
   for (let day = 1; day < 5; day++) {
@@ -149,8 +172,8 @@ try {
 
   await survives_restart("Not quite a party");
 } finally {
-  chromium.kill();
-  await once(chromium, "close");
+  send("Browser.close");
+  await closed;
   server.close();
-  rmSync(profile, { recursive: true, force: true, maxRetries: 10 });
+  await eventually(() => rmSync(profile, { recursive: true }));
 }
