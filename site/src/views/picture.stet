@@ -1,4 +1,5 @@
-// A canvas for any of the game's pictures, which is painted again whenever its subject changes.
+// A canvas for any of the game's pictures, which is painted again whenever its subject changes or
+// the browser has wiped it.
 import browser
 import ../drawing/birthday { draw_birthday }
 import ../drawing/exhibits { draw_exhibit, exhibit_width, full_height }
@@ -61,10 +62,13 @@ fn Subject.draw(self, pen: Pen) {
 pub view Picture(subject: Subject, ...canvas) {
   var mounted: HTMLCanvasElement? = none
 
+  // When the browser restarts its graphics, it hands the canvas back blank.
+  var times_wiped = 0
+
   live size = subject.size()
 
   task paint {
-    restart on subject, @mounted is none
+    restart on subject, @mounted is none, @times_wiped
 
     canvas = @mounted else return
 
@@ -77,7 +81,10 @@ pub view Picture(subject: Subject, ...canvas) {
   <canvas
     width={@size.0 * sharpness}
     height={@size.1 * sharpness}
-    on.mount={@mounted = element}
+    on.mount={
+      @mounted = element
+      element.on_contextrestored(_ => @times_wiped += 1)
+    }
     ...
   ></canvas>
 }
