@@ -1,5 +1,7 @@
 import test_tabs { css, open_blank_tab, role }
-import ./playing { follow, play_day, sit_down, start, whereabouts }
+import ./playing { follow, listed_weeks, play_day, resume, sit_down, start, whereabouts }
+import ./rules/diary { Entry }
+import ./rules/ways { way_to_win }
 
 with test_tabs
 
@@ -56,4 +58,24 @@ test "a saved game that can't be read is set aside at the next move" {
   tab.visit("/")
   follow(tab, "green mill")
   expect tab.stored(:local, "diary.unread") == "rubbish"
+}
+
+// A game that has only to go to bed on Friday.
+fn last_supper(days: [Entry]) -> Diary { Diary { days, today: days[4].moves, is_supper: true } }
+
+test "a win that the browser refused is saved by the next move, once there's room" {
+  set_time_limit(120s)
+  tab = resume(last_supper(way_to_win(1)))
+  tab.click("Skip to her theory")
+  tab.set_storage_full(true)
+  tab.click("Go to bed")
+  expect tab.texts(css("#outcome")) == ["The perfect crime"]
+  expect tab.texts(role(:alert)) == ["Your changes couldn't be saved on this device."]
+  tab.set_storage_full(false)
+  tab.click("Play the week again")
+  follow(tab, "green")
+  expect tab.count(role(:alert)) == 0
+  tab.reload()
+  expect whereabouts(tab) == "Monday, 10:30 at the green"
+  expect listed_weeks(tab)[0] == "Week 1 Monday Won with the raft Perfect crime"
 }
