@@ -1,6 +1,12 @@
-import test_tabs { css, open_blank_tab, role }
-import ./playing { follow, listed_weeks, play_day, resume, sit_down, start, whereabouts }
+import random
+import test_tabs { BrowserTab, css, open_blank_tab, role }
+import ./playing {
+  choose_week, follow, key_of, listed_weeks, play_day, resume, sit_down, start, start_on,
+  whereabouts,
+}
 import ./rules/diary { Entry }
+import ./rules/errands { Theory }
+import ./rules/rides { diary_of, goat_week, perfect_week }
 import ./rules/ways { way_to_win }
 
 with test_tabs
@@ -78,4 +84,80 @@ test "a win that the browser refused is saved by the next move, once there's roo
   tab.reload()
   expect whereabouts(tab) == "Monday, 10:30 at the green"
   expect listed_weeks(tab)[0] == "Week 1 Monday Won with the raft Perfect crime"
+}
+
+type Deed = win | play_on | change_week | fill_or_free
+data Win { week: WeekNumber, theory: Theory, is_perfect: Bool }
+
+const winning_games = [
+  (Win { week: 1, theory: :raft, is_perfect: true }, diary_of(perfect_week).days),
+  (Win { week: 1, theory: :goat, is_perfect: false }, diary_of(goat_week).days),
+  (Win { week: 2, theory: :circus, is_perfect: true }, way_to_win(2)),
+]
+
+// One of two tabs, with the wins and the weeks that the browser has refused it.
+type Player { tab: BrowserTab, week: WeekNumber = 1, wins: List<Win> = [], unsaved: List<Int> = [] }
+
+test "whatever two tabs do, a win is safe once there's room and its week has been played on" {
+  set_time_limit(180s)
+  var rng = random.new(each(1..=6))
+  var players = [Player { tab: start_on(:monday) }, Player { tab: start_on(:monday) }]
+  var is_full = true, safe = List<Win>()
+  players[0].tab.set_storage_full(is_full)
+  for step in 0..30 {
+    at = rng.below(2)
+    tab = players[at].tab
+    deeds: List<Deed> = [:win, :play_on, :play_on, :play_on, :change_week, :fill_or_free]
+    deed = if step < 2 { :win } else { rng.choice(deeds) else panic("there are some") }
+    match deed {
+      :win => {
+        (win, days) = winning_games[rng.below(winning_games.size)]
+        tab.store(:local, key_of(win.week), json.encode(last_supper(days)))
+        tab.visit("/?week={win.week}")
+        tab.click("Skip to her theory")
+        tab.click("Go to bed")
+        players[at] = Player { tab, week: win.week, wins: [win] }
+      }
+      :play_on => play_on(tab)
+      :change_week => {
+        players[at].week = if players[at].week == 1 { 2 } else { 1 }
+        choose_week(tab, players[at].week)
+      }
+      :fill_or_free => {
+        is_full = not is_full
+        tab.set_storage_full(is_full)
+      }
+    }
+
+    week = players[at].week
+    if deed is :win | :play_on {
+      players[at].unsaved.retain(it => it != week)
+      if is_full {
+        players[at].unsaved.push(week)
+      } else {
+        for player in players { safe += player.wins.filter(win => win.week == week) }
+      }
+    }
+
+    for win in safe {
+      saved = json.decode<Record>(tab.stored(:local, "record/{win.week}") else "\{}")
+      expect saved.won_with.has(win.theory) and (saved.has_perfect_crime or not win.is_perfect)
+    }
+
+    for player in players {
+      expect (player.tab.count(role(:alert)) == 0) == player.unsaved.is_empty()
+    }
+  }
+}
+
+// Makes whichever move comes next, short of winning.
+fn play_on(tab: BrowserTab) {
+  if tab.count(css("#outcome")) == 1 {
+    tab.click("Play the week again")
+  } else if tab.count(css("#heading")) == 1 {
+    tab.click("Skip to her theory")
+    tab.click("Try Friday again")
+  } else {
+    tab.click(if tab.is_enabled("Undo") { "Undo" } else { "Wait" })
+  }
 }
