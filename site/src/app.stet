@@ -14,7 +14,7 @@ import ./views/supper { Deductions, Tally }
 import ./views/way { Way }
 import ./views/weeks { WeekChooser }
 
-// Whatever the player does, only the open week is saved, and only a finished game is recorded.
+// Whatever the player does in a tab, it saves only the open week, and records only a finished game.
 claim before shelf.save_diary(number, _) { number == game.week.number }
 claim before shelf.save_record(number, _) { number == game.week.number and game.is_over }
 

@@ -3,7 +3,7 @@
 import json { Json }
 import storage
 import ./rules/diary { Diary }
-import ./rules/record { Record, Standing }
+import ./rules/record { Record, Standing, merged }
 import ./rules/timetables { WeekNumber, week_numbered, week_numbers }
 
 // What the browser refused to keep. It lasts while the page is open, through any change of week.
@@ -16,22 +16,51 @@ fn diary_key(number: WeekNumber) -> Text {
   if number == 1 { "diary" } else { "diary/{number}" }
 }
 
-pub fn diary(number: WeekNumber) -> Diary { load<Diary>(diary_key(number)) else Diary {} }
+pub fn diary(number: WeekNumber) -> Diary {
+  key = diary_key(number)
+  refused<Diary>(key) else (stored<Diary>(key) else Diary {})
+}
 
 pub fn save_diary(number: WeekNumber, diary: Diary) {
   claim before Storage.set(_, key, _) { belongs_to(key, number) }
 
+  // A refused record goes first, since wins matter most. A shorter diary may then make room for it.
+  retry_record(number)
   save(diary_key(number), diary)
+  retry_record(number)
 }
 
 fn record_key(number: WeekNumber) -> Text { "record/{number}" }
 
-pub fn record(number: WeekNumber) -> Record { load<Record>(record_key(number)) else Record {} }
+// Another tab may have saved a win since this one's was refused.
+pub fn record(number: WeekNumber) -> Record {
+  key = record_key(number)
+  merged(stored<Record>(key) else Record {}, refused<Record>(key) else Record {})
+}
 
 pub fn save_record(number: WeekNumber, record: Record) {
   claim before Storage.set(_, key, _) { belongs_to(key, number) }
 
   save(record_key(number), record)
+}
+
+fn retry_record(number: WeekNumber) {
+  if @unsaved.has(record_key(number)) { save(record_key(number), record(number)) }
+}
+
+// Another tab may play on in a week without knowing of a win that only this one has.
+live played_elsewhere =
+  storage.watch("diary", on.outside_change: for number in week_numbers { share_wins(number) })
+
+fn share_wins(number: WeekNumber) {
+  claim before Storage.set(_, key, _) { belongs_to(key, number) }
+
+  if not @unsaved.has(diary_key(number)) { return retry_record(number) }
+
+  // The game that's in the browser isn't this tab's, so it keeps its own ending.
+  key = record_key(number)
+  mine = refused<Record>(key) else return
+  _ = write(key, merged(mine, stored<Record>(key) else Record {}))
 }
 
 spec fn belongs_to(key: Str, number: WeekNumber) -> Bool {
@@ -80,17 +109,20 @@ pub fn pick_out_mine(is_on: Bool) {
   _ = Storage.set(:local, my_tracks_key, "{is_on}")
 }
 
-fn load<T: Json + Owned>(key: Str) -> T? {
-  if @unsaved.get(key) is some(text) { return json.try_decode<T>(text) }
-  json.try_decode<T>(try Storage.get(:local, key))
-}
+fn stored<T: Json + Owned>(key: Str) -> T? { json.try_decode<T>(try Storage.get(:local, key)) }
+
+fn refused<T: Json + Owned>(key: Str) -> T? { json.try_decode<T>(try @unsaved.get(key)) }
 
 fn save<T: Json + Owned>(key: Str, value: T) {
+  if write(key, value) { _ = @unsaved.swap_remove(key) } else { @unsaved[key] = json.encode(value) }
+}
+
+// Returns false if the browser refuses.
+fn write<T: Json + Owned>(key: Str, value: T) -> Bool {
   // Text that can't be read may be another version's, so it's set aside and not written over.
   if Storage.get(:local, key) is some(earlier) and json.try_decode<T>(earlier) is none {
     _ = Storage.set(:local, "{key}.unread", earlier)
   }
 
-  text = json.encode(value)
-  if Storage.set(:local, key, text) { _ = @unsaved.swap_remove(key) } else { @unsaved[key] = text }
+  Storage.set(:local, key, json.encode(value))
 }

@@ -161,3 +161,64 @@ fn play_on(tab: BrowserTab) {
     tab.click(if tab.is_enabled("Undo") { "Undo" } else { "Wait" })
   }
 }
+
+// Wins week 1 with the raft, while the browser has no room.
+fn refused_win() -> BrowserTab {
+  tab = resume(last_supper(diary_of(perfect_week).days))
+  tab.click("Skip to her theory")
+  tab.set_storage_full(true)
+  tab.click("Go to bed")
+  tab.set_storage_full(false)
+  tab
+}
+
+test "the warning stays while another week has something unsaved" {
+  set_time_limit(120s)
+  tab = refused_win()
+  choose_week(tab, 2)
+  follow(tab, "green")
+  expect tab.count(role(:alert)) == 1 and tab.stored(:local, "record/1") is none
+  choose_week(tab, 1)
+  tab.click("Play the week again")
+  expect tab.count(role(:alert)) == 0
+}
+
+test "a refused win joins one that another tab has saved, though this tab didn't hear of it" {
+  set_time_limit(120s)
+  tab = refused_win()
+  goat = Record { won_with: [:goat], last_ending: :surprise }
+  tab.store(:local, "record/1", json.encode(goat), is_heard: false)
+  both = "Won with the goat and the raft Perfect crime"
+  expect listed_weeks(tab)[0] == "Week 1 The perfect crime {both}"
+  tab.click("Play the week again")
+  tab.reload()
+  expect listed_weeks(tab)[0] == "Week 1 Not begun {both}"
+}
+
+test "a refused win is saved when another tab plays on, whose game keeps its own ending" {
+  set_time_limit(120s)
+  first = refused_win()
+  if each(false, true) { choose_week(first, 2) }
+  second = resume(last_supper(diary_of(goat_week).days))
+  second.click("Skip to her theory")
+  second.click("Go to bed")
+  first.close()
+  expect listed_weeks(second)[0] == "Week 1 Surprise! Won with the goat and the raft Perfect crime"
+}
+
+// Chromium keeps this many characters for a site, counting the keys.
+const quota = 5 * 1024 * 1024
+
+test "in a browser that's really full, a refused win takes the room that starting again makes" {
+  set_time_limit(120s)
+  tab = resume(diary_of(goat_week))
+  tab.store(:local, "record/1", none, is_heard: false)
+  used = tab.stored_keys(:local).sum(key => key.size + (tab.stored(:local, key)?.size else 0))
+  tab.store(:local, "x", "x".repeat(quota - used - 1), is_heard: false)
+  tab.reload()
+  expect tab.count(role(:alert)) == 1
+  tab.click("Play the week again")
+  expect tab.count(role(:alert)) == 0
+  tab.reload()
+  expect listed_weeks(tab)[0] == "Week 1 Not begun Won with the goat"
+}

@@ -53,6 +53,21 @@ pub fn Record.add(edit self, week: Week) {
   @last_ending = ending_of(week)
 }
 
+// Two tabs' records of one week, as one. It ends as the later does, if that has an ending.
+pub fn merged(earlier: Record, later: Record) -> Record {
+  claim every theory: Theory {
+    result.won_with.has(theory) == (earlier.won_with.has(theory) or later.won_with.has(theory))
+  }
+
+  claim result.has_perfect_crime == (earlier.has_perfect_crime or later.has_perfect_crime)
+
+  Record {
+    won_with: earlier.won_with + later.won_with.filter(theory => not earlier.won_with.has(theory)),
+    has_perfect_crime: earlier.has_perfect_crime or later.has_perfect_crime,
+    last_ending: later.last_ending else earlier.last_ending,
+  }
+}
+
 pub type Progress = not_begun | reached(Weekday) | ended(Ending)
 
 pub data Standing { progress: Progress, record: Record }
