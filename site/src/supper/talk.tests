@@ -2,7 +2,7 @@ import ../rules/almanac { Day, Weekday }
 import ../rules/evidence { Sighting, left_by }
 import ../rules/notebook { Clue, Notebook, read_lanes }
 import ../rules/ride { Leg }
-import ../rules/rides { ridden, wander, wandering_week }
+import ../rules/rides { diary_of, ridden, wander, wandering_week }
 import ../rules/timetables { WeekNumber, week_numbers }
 import ../rules/village { lane_between }
 import ../rules/week { Week }
@@ -412,4 +412,42 @@ fn check_theories(talk: [Remark], reading: Reading) {
 
   fibs = if after.favorite() == Theory.party { after.clues.count(it => it == :fib) } else { 0 }
   expect grounds.split_text("a fib").list().size == fibs + 1
+}
+
+// The last supper of a week that has these plans and stories.
+fn supper_after(number: WeekNumber, days: [(Text, Errand?)]) -> Reading {
+  (week, _) = diary_of(days).replay(number) else panic("it keeps the rules")
+  week.evenings[days.size - 1].reading
+}
+
+test "she doesn't deny that a track bears a true story, when her account just doesn't use it" {
+  wednesday = "green stores pip green school wait wait mill planks school home"
+  reading = supper_after(8, [("", none), ("", none), (wednesday, :planks)])
+  expect words_under("Your story", remarks(reading))
+    == "You say you took the planks, and no track says otherwise. But my own account of the day has the planks going where no track survives, and hearsay doesn't go in my notebook."
+  expect reading.after.clues == [:errand(:fiddler)] and reading.after.favorite() == Theory.party
+}
+
+test "she says when it's a simpler ride that has outweighed her own theory" {
+  reading = supper_after(6, [
+    ("school drum green church barn church green home", :drum),
+    ("", none),
+    ("green stores greasepaint green church barn mill school home", none),
+  ])
+  expect reading.before.favorite() == Theory.circus
+  expect words_under("So: the cake", remarks(reading)).starts_with(
+    "The same tracks would do for the greasepaint or Pip, but the cake makes the simpler ride. I say"
+  )
+  expect reading.after.clues == [:errand(:drum), :errand(:cake)]
+  expect reading.after.favorite() == Theory.party
+}
+
+const barrels_by_the_church = "green church station barrels church barn church green home"
+
+test "with no theory yet, she still has a suspicious mind" {
+  words =
+    words_under("So: the gramophone", remarks(supper_after(1, [(barrels_by_the_church, :dot)])))
+  expect words.starts_with(
+    "The same tracks would do for the barrels, but I have a suspicious mind."
+  )
 }

@@ -32,3 +32,12 @@ test "in every week, the stale buns and the cake keep different hours" {
     expect buns.closes < cake.opens or cake.closes < buns.opens
   }
 }
+
+test "it says that the simplest ride can outweigh her theory" {
+  tab = start_on(:monday)
+  expect tab.has_text(
+    css(".guide"),
+    "the simplest ride, with few loads and few lanes that she can't see",
+  )
+  expect tab.has_text(css(".guide"), "can outweigh her theory")
+}
