@@ -1,5 +1,5 @@
 import ./almanac { Day, Weekday }
-import ./notebook { Notebook }
+import ./notebook { Notebook, Reading }
 import ./rides { ridden, wander, wandering_week }
 import ./week { Evening }
 
@@ -73,14 +73,41 @@ test "whatever is in her notebook, her account is no more doubtful than the trut
   for Evening { ride, reading, .. } in wandering_week(number, seed).evenings {
     // A false story that she believes may well be more doubtful.
     if reading.story is :believed(errand) and not ride.rider.taken.has(errand) { continue }
-    leaning = Leaning {
-      favorite: Notebook { ..reading.before, struck_out: reading.after.struck_out }.favorite(),
-      noted: Errand.all.filter(errand => reading.before.clues.has(:errand(errand))),
-    }
-
+    leaning = leaning_at(reading)
     day = reading.evidence.day
     expect total_doubt(day, reading.account, leaning: leaning)
       <= total_doubt(day, ride, leaning: leaning)
+  }
+}
+
+pub fn leaning_at(reading: Reading) -> Leaning {
+  Leaning {
+    favorite: Notebook { ..reading.before, struck_out: reading.after.struck_out }.favorite(),
+    noted: Errand.all.filter(errand => reading.before.clues.has(:errand(errand))),
+  }
+}
+
+// How much more there is of each thing in another ride than in her account.
+pub data Excess { intricacy: Int, fetched_twice: Int, doubt: Int }
+
+// Compares her account with the one that she'd have given if she had to make a swap. It's none if
+// there's no such ride that keeps to the story that she believed.
+pub fn cost_of(swap: Swap, reading: Reading) -> Excess? {
+  (leaning, day) = (leaning_at(reading), reading.evidence.day)
+  told: Errand? = if reading.story is :believed(errand) { errand } else { none }
+  inquiry = Inquiry(reading.evidence, leaning: leaning, told: told, swap: swap)
+  [hers, other] = [reading.account, try inquiry.account(reading.evidence)].map(ride => Excess {
+    intricacy: 5 * ride.rider.taken.size
+      + 3 * ride.rider.aboard.size
+      + ride.legs.count(leg => leg.time < kept_from(day, leg.lane)),
+    fetched_twice: ride.rider.taken.count(errand => leaning.noted.has(errand)),
+    doubt: total_doubt(day, ride, leaning: leaning),
+  }) else panic("there are two")
+
+  Excess {
+    intricacy: other.intricacy - hers.intricacy,
+    fetched_twice: other.fetched_twice - hers.fetched_twice,
+    doubt: other.doubt - hers.doubt,
   }
 }
 

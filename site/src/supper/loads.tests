@@ -1,6 +1,6 @@
 // Reads the figures back out of her words, and checks them against the tracks and the timetable.
 import ../rules/evidence { kept_from }
-import ../rules/notebook { Notebook }
+import ../rules/reconstruction { cost_of, leaning_at }
 import ../rules/rides { wandering_week }
 import ../rules/timetables { WeekNumber, week_numbers }
 import ../rules/village { Lane }
@@ -188,7 +188,46 @@ fn check_conclusion(remark: Remark, errand: Errand, reading: Reading) {
   expect words.contains("Again!") == reading.before.clues.has(:errand(errand))
   expect (words.contains("your story") or words.contains("your word"))
     == (reading.story == :believed(errand))
-  if words.contains("would do for ") { check_reason(words, errand, reading) }
+  if not words.contains("would do for ") { return }
+  rivals = Errand.all.filter(it => between(words, "would do for ", ", but").contains(it.phrase))
+  own = rivals.filter(it => it.theory is not none and it.theory == leaning_at(reading).favorite)
+  if own.is_empty() or reading.story == :believed(errand) {
+    check_reason(words, errand, rivals, reading)
+    return
+  }
+
+  // For each load of her own theory that she passes over, she says what really told against it.
+  var explained = List<Errand>()
+  for reason in between(words, ", but ", ". I say").split_text(". And ") {
+    if reason == "I have my theory to go on" {
+      check_reason(reason, errand, rivals, reading)
+      continue
+    }
+
+    singled_out = rivals.filter(it => reason.contains(it.phrase))
+    for rival in if singled_out.is_empty() { rivals } else { singled_out } {
+      expect is_why_it_lost(reason, Swap { sighting, rival, errand }, reading)
+      explained.push(rival)
+    }
+  }
+
+  expect own.all(rival => explained.has(rival))
+}
+
+fn is_why_it_lost(reason: Str, swap: Swap, reading: Reading) -> Bool {
+  cost = cost_of(swap, reading) else return reason.ends_with("square with what you have told me")
+  noted = leaning_at(reading).noted
+  if reason.contains("simpler ride") {
+    reason.starts_with("{swap.errand.phrase} makes ") and cost.intricacy > 0
+  } else if reason.ends_with("on an earlier day, and I doubt that you'd do so twice") {
+    cost.fetched_twice > 0 and noted.has(swap.rival) and not noted.has(swap.errand)
+  } else if reason.contains("you had fetched before") {
+    cost.fetched_twice > 0
+  } else if reason.contains("suit my suspicions less") {
+    cost.doubt > 0 and cost.intricacy <= 0 and cost.fetched_twice <= 0
+  } else {
+    reason.ends_with("one has to choose") and cost.doubt == 0
+  }
 }
 
 // Reads a list such as "Bun Alley and Mill Lane (twice)", in which no lane may follow itself.
@@ -214,12 +253,10 @@ fn lanes_named(list: Str) -> List<Lane> {
 }
 
 // A reason for picking a load is true of that load, and tells it from one that she passes over.
-fn check_reason(words: Str, errand: Errand, reading: Reading) {
-  names = between(words, "would do for ", ", but")
-  rivals = Errand.all.filter(it => names.contains(it.phrase))
+fn check_reason(words: Str, errand: Errand, rivals: [Errand], reading: Reading) {
   is_set_apart = rivals.any(rival => rival.theory != errand.theory)
   if words.contains("my theory") {
-    held = Notebook { ..reading.before, struck_out: reading.after.struck_out }.favorite()
+    held = leaning_at(reading).favorite
     expect held is not none and errand.theory == held and is_set_apart
   }
 

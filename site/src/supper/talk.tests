@@ -311,6 +311,14 @@ fn check_the_story(talk: [Remark], reading: Reading) {
     :believed(errand) => {
       is_borne_out = talk.any(it => it.heading == "So: {errand.phrase}")
       expect if is_borne_out { words.is_empty() } else { words.contains("hearsay") }
+
+      // Some track may well bear it, so she can speak only for her own account.
+      if not is_borne_out {
+        route = reading.account.legs.filter(leg => leg.carried.has(errand))
+        expect not route.is_empty() and left_by(reading.evidence.day, route).sightings().is_empty()
+        expect words.contains("my own account of the day has {errand.phrase} going where no track")
+        expect not words.contains("I find")
+      }
     }
     :disproved(errand) => {
       expect words.starts_with("You say you took {errand.phrase}.") and words.contains("A fib")
