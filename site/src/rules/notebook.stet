@@ -3,7 +3,7 @@ import ./almanac { Day }
 import ./clay { Track }
 import ./errands { Errand, Theory }
 import ./evidence { Evidence, five_o_clock, kept_from, lasts }
-import ./reconstruction { Leaning, explains, reconstruct, shows_all_that_lasts }
+import ./reconstruction { Leaning, Objection, Swap, explains, objection_to, reconstruct, shows_all_that_lasts }
 import ./ride { Ride }
 
 // A child who's caught fibbing in the week before a birthday is presumed to be planning a party.
@@ -117,6 +117,12 @@ pub fn Reading.notebook(self, has_concluded: Bool) -> Notebook {
   var notebook = if has_concluded { @after } else { @before }
   notebook.strike_out(@evidence.tracks)
   notebook
+}
+
+// Why her account doesn't make this swap.
+pub fn Reading.objection(self, swap: Swap) -> Objection {
+  told: Errand? = if @story is :believed(errand) { errand } else { none }
+  objection_to(swap, @account, @evidence, @notebook(has_concluded: false).leaning(), told)
 }
 
 pub fn read_lanes(before: Notebook, evidence: Evidence, told: Errand?) -> Reading {

@@ -7,6 +7,7 @@ import ./ride { Leg, Move, Ride, Rider }
 import ./timetables { WeekNumber }
 import ./village { Lane, Place }
 
+const load_doubt = 100
 const unseen_lane_doubt = 20
 const brought_home_doubt = 60
 const fetched_twice_doubt = 120
@@ -19,7 +20,7 @@ fn Leaning.doubt_of(self, errand: Errand) -> Int {
   doubt = match errand.theory {
     some(theory) if theory == @favorite => 85
     some(:party) => 95
-    else => 100
+    else => load_doubt
   }
 
   if @noted.has(errand) { doubt + fetched_twice_doubt } else { doubt }
@@ -85,6 +86,50 @@ pub fn reconstruct_with(evidence: Evidence, swap: Swap) -> Ride? {
 
 fn Swap.is_made_on(self, leg: Leg) -> Bool {
   leg.carried.has(@rival) and not leg.carried.has(@errand)
+}
+
+// What tells against the likeliest ride that makes a swap, beside the account that she gave.
+pub type Objection =
+  | against_story
+  | fetched_before
+  | more_fetched_before
+  | less_simple
+  | less_suspicious
+  | just_as_likely
+
+// The leaning and the story have to be those that led her to the account.
+pub fn objection_to(
+  swap: Swap,
+  account: Ride,
+  evidence: Evidence,
+  leaning: Leaning,
+  told: Errand?,
+) -> Objection {
+  other = Inquiry(evidence, leaning: leaning, told: told, swap: swap).account(evidence)
+    else return :against_story
+  (hers, its) = (doubts_of(account, evidence, leaning), doubts_of(other, evidence, leaning))
+  if its.repeats > hers.repeats {
+    is_the_rival = leaning.noted.has(swap.rival) and not leaning.noted.has(swap.errand)
+    return if is_the_rival { :fetched_before } else { :more_fetched_before }
+  }
+
+  if its.intricacy > hers.intricacy { return :less_simple }
+  if its.total > hers.total { :less_suspicious } else { :just_as_likely }
+}
+
+// A ride's intricacy is the doubt that she'd have with no leaning. It repeats the loads in her
+// notes.
+type Doubts { total: Int, intricacy: Int, repeats: Int }
+
+fn doubts_of(ride: Ride, evidence: Evidence, leaning: Leaning) -> Doubts {
+  taken = ride.rider.taken
+  unseen = ride.legs.count(leg => leg.time < kept_from(evidence.day, leg.lane))
+  of_route = unseen * unseen_lane_doubt + ride.rider.aboard.size * brought_home_doubt
+  Doubts {
+    total: of_route + taken.sum(errand => leaning.doubt_of(errand)),
+    intricacy: of_route + taken.size * load_doubt,
+    repeats: taken.count(errand => leaning.noted.has(errand)),
+  }
 }
 
 type Inquiry {

@@ -25,6 +25,21 @@ test "so it is in a week when she mistakes the big drum for something else" {
   check_loads(wandering_week(1, 1151414853))
 }
 
+test "so it is whatever tells against a load of her own theory" {
+  (seed, reason) = each(
+    (0, "the planks, but the rope makes the simpler ride."),
+    (22, "Pip, but I have my theory to go on. And the lanterns make a simpler ride than the cake."),
+    (13, "buns, but I have you fetching the lanterns on an earlier day, and I doubt"),
+    (171, "buns, but with the cake, the day would take in more that you had fetched before."),
+    (24, "but the trestle table wouldn't square with what you have told me."),
+    (812, "Pip, but with the stale buns, the rest of the day would suit my suspicions less."),
+    (1209, "Pip, but between the stale buns and the lanterns, one has to choose."),
+  )
+  week = wandering_week(WeekNumber(seed % 30 + 1), u32(seed))
+  check_loads(week)
+  expect week.evenings.any(evening => remarks(evening.reading).any(it => it.words.contains(reason)))
+}
+
 fn check_loads(week: Week) {
   for evening in week.evenings {
     reading = evening.reading
@@ -218,7 +233,7 @@ fn is_why_it_lost(reason: Str, swap: Swap, reading: Reading) -> Bool {
   cost = cost_of(swap, reading) else return reason.ends_with("square with what you have told me")
   noted = leaning_at(reading).noted
   if reason.contains("simpler ride") {
-    reason.starts_with("{swap.errand.phrase} makes ") and cost.intricacy > 0
+    reason.starts_with("{swap.errand.phrase} make") and cost.intricacy > 0
   } else if reason.ends_with("on an earlier day, and I doubt that you'd do so twice") {
     cost.fetched_twice > 0 and noted.has(swap.rival) and not noted.has(swap.errand)
   } else if reason.contains("you had fetched before") {

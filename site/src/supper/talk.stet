@@ -66,7 +66,7 @@ fn about_story(reading: Reading) -> Remark? {
     }
     :believed(errand) if not shows_in_clay(errand, reading.account, reading.evidence) => {
       route = reading.account.legs.filter(leg => leg.carried.has(errand))
-      words = "You say you took {errand.phrase}, and no track says otherwise. But I find none that bears the weight, and hearsay doesn't go in my notebook."
+      words = "You say you took {errand.phrase}, and no track says otherwise. But my own account of the day has {errand.phrase} going where no track survives, and hearsay doesn't go in my notebook."
       Remark { heading: "Your story", words, exhibit: :lane(route[0].lane), route }
     }
     else => none

@@ -38,7 +38,7 @@ pub view Guide(on.done) {
       </li>
       <li>
         <b>"In doubt,"</b>
-        " she takes your word, then favours her own theory, and then suspects a party."
+        " she takes your word, and looks for the simplest ride, with few loads and few lanes that she can't see. That can outweigh her theory. All else being equal, she favours her theory, and then a party."
       </li>
     </ul>
     <p>
