@@ -459,3 +459,18 @@ test "with no theory yet, she still has a suspicious mind" {
     "The same tracks would do for the barrels, but I have a suspicious mind."
   )
 }
+
+test "she counts her fibs together, where the first of them comes" {
+  days: List<(Text, Errand?)> = [(barrels_by_the_church, :dot), ("", :oats)]
+  expect words_under("My theory", remarks(supper_after(1, days[..1])))
+    .starts_with("Consider a fib and the gramophone.")
+  tuesday = supper_after(1, days)
+  expect words_under("My theory", remarks(tuesday))
+    .starts_with("Consider two fibs and the gramophone.")
+  expect tuesday.after.support(:party) == 3
+}
+
+test "she can count a fib for every day of the week" {
+  reading = supper_after(1, List.filled(5, ("", some(Errand.hay))))
+  expect words_under("My theory", remarks(reading)).starts_with("Consider five fibs.")
+}
