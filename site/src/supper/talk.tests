@@ -418,8 +418,19 @@ fn check_theories(talk: [Remark], reading: Reading) {
       == (after.clues.has(:errand(errand)) and errand.theory == after.favorite())
   }
 
-  fibs = if after.favorite() == Theory.party { after.clues.count(it => it == :fib) } else { 0 }
-  expect grounds.split_text("a fib").list().size == fibs + 1
+  // Read back, they come to just those clues, with none named twice, in the order she found them.
+  if after.favorite() is none { return }
+  list = grounds.strip_prefix("Consider ") else panic("she gives her grounds")
+  items = list.replace(" and ", ", ").split_text(", ").list().map(item => clues_named(item))
+  clues = after.clues.filter(clue => clue.theory() == after.favorite())
+  expect items.map(item => item[0]) == Set.of(clues).keys()
+  for item in items { expect item == clues.filter(clue => clue == item[0]) }
+}
+
+fn clues_named(words: Str) -> List<Clue> {
+  if Errand.all.first_where(it => it.phrase == words) is some(errand) { return [:errand(errand)] }
+  counts = ["a fib", "two fibs", "three fibs", "four fibs", "five fibs"]
+  List.filled(1 + (counts.find_where(it => it == words) else panic("it's a clue")), Clue.fib)
 }
 
 // The last supper of a week that has these plans and stories.
@@ -471,6 +482,6 @@ test "she counts her fibs together, where the first of them comes" {
 }
 
 test "she can count a fib for every day of the week" {
-  reading = supper_after(1, List.filled(5, ("", some(Errand.hay))))
+  reading = supper_after(1, List.filled(5, ("", some(Errand.tent))))
   expect words_under("My theory", remarks(reading)).starts_with("Consider five fibs.")
 }
