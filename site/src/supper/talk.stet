@@ -147,12 +147,19 @@ table prediction(theory: Theory) -> Str {
   :party  => "A child who was planning a party might ride anywhere."
 }
 
+// There's one story to a supper, and so five at most.
+const fibs: List<Text> = ["a fib", "two fibs", "three fibs", "four fibs", "five fibs"]
+
 fn verdict(reading: Reading) -> Remark {
   favorite = reading.after.favorite()
   var words = "{belief(favorite)}"
   if favorite is some(theory) {
     clues = reading.after.clues.filter(clue => clue.theory() == theory)
-    grounds = clues.map(clue => if clue is :errand(errand) { "{errand.phrase}" } else { "a fib" })
+    grounds = Set.of(clues).keys().map(clue => match clue {
+      :errand(errand) => "{errand.phrase}"
+      :fib => fibs[clues.count(it => it == :fib) - 1]
+    })
+
     words = "Consider {listed(grounds)}. {words}"
   }
 
