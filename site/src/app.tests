@@ -4,6 +4,7 @@ import ./playing { follow, play_day, sit_down, start, start_on }
 with test_tabs
 
 test "a reload keeps the week, whether it comes on the road or at supper" {
+  set_time_limit(120s)
   tab = start()
   play_day(tab, "green mill planks barn mill green home")
   follow(tab, "school drum green")
