@@ -3,7 +3,9 @@ import ./almanac { Day }
 import ./clay { Track }
 import ./errands { Errand, Theory }
 import ./evidence { Evidence, five_o_clock, kept_from, lasts }
-import ./reconstruction { Leaning, Objection, Swap, explains, objection_to, reconstruct, shows_all_that_lasts }
+import ./reconstruction {
+  Leaning, Objection, Swap, explains, objection_to, reconstruct, shows_all_that_lasts,
+}
 import ./ride { Ride }
 
 // A child who's caught fibbing in the week before a birthday is presumed to be planning a party.

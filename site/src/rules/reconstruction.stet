@@ -117,8 +117,7 @@ pub fn objection_to(
   if its.total > hers.total { :less_suspicious } else { :just_as_likely }
 }
 
-// A ride's intricacy is the doubt that she'd have with no leaning. It repeats the loads in her
-// notes.
+// Intricacy is the doubt that she'd have with no leaning. Repeats are loads that she has noted.
 type Doubts { total: Int, intricacy: Int, repeats: Int }
 
 fn doubts_of(ride: Ride, evidence: Evidence, leaning: Leaning) -> Doubts {
