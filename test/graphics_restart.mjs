@@ -11,11 +11,12 @@ import { join } from "node:path";
 import { setTimeout as sleep } from "node:timers/promises";
 
 const server = createServer((request, response) => {
-  const path = new URL(request.url, process.env.URL).pathname;
+  const path = request.url;
   const is_script = path.endsWith(".js");
   response.setHeader("content-type", is_script ? "text/javascript" : "text/html");
   response.end(readFileSync(join(process.env.SITE, is_script ? path : "index.html")));
-}).listen(process.env.PORT, "127.0.0.1");
+}).listen(0, "127.0.0.1");
+await once(server, "listening");
 
 // Only canvases on a GPU can be lost, so Chromium is given one that's drawn in software.
 const profile = mkdtempSync(join(tmpdir(), "graphics-restart-"));
@@ -135,7 +136,8 @@ async function survives_restart(words) {
 }
 
 try {
-  const { targetId } = await send("Target.createTarget", { url: `${process.env.URL}/?week=1` });
+  const url = `http://127.0.0.1:${server.address().port}/?week=1`;
+  const { targetId } = await send("Target.createTarget", { url });
   ({ sessionId } = await send("Target.attachToTarget", { targetId, flatten: true }));
 
   await ride("bakery");
