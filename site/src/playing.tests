@@ -78,8 +78,14 @@ pub fn sit_down(tab: BrowserTab, told: Errand? = none) {
 }
 
 pub fn play_day(tab: BrowserTab, plan: Str, told: Errand? = none) {
-  follow(tab, plan)
-  sit_down(tab, told: told)
-  tab.click("Skip to her theory")
-  tab.click("Go to bed")
+  play_days(tab, [Entry { moves: moves(plan), told }])
+}
+
+pub fn play_days(tab: BrowserTab, days: [Entry]) {
+  for day in days {
+    for move in day.moves { make(tab, move) }
+    sit_down(tab, told: day.told)
+    tab.click("Skip to her theory")
+    tab.click("Go to bed")
+  }
 }

@@ -1,7 +1,7 @@
 import json
 import test_tabs { BrowserTab, css }
-import ../playing { play_day, resume, start, whereabouts }
-import ../rules/diary { Diary }
+import ../playing { listed_weeks, play_day, play_days, resume, start, start_on, whereabouts }
+import ../rules/diary { Diary, Entry }
 import ../rules/rides { diary_of, perfect_week }
 import ../rules/ways { way_to_win }
 
@@ -35,6 +35,42 @@ test "an idle week leaves the barn bare, and another can be played" {
   expect tab.texts(css("#outcome")) == ["Not quite a party"] and not shows_tablecloth(tab)
   tab.click("Play the week again")
   expect tab.texts(css("[aria-current=date]")) == ["Monday"]
+}
+
+test "if she believes in the party, she knew all along, and the week isn't won" {
+  set_time_limit(120s)
+  tab = start_on(:monday)
+  play_days(tab, way_to_win(1).map(day => Entry { ..day, told: none }))
+  expect tab.texts(css("#outcome")) == ["She knew all along"]
+  expect tab.texts(css("#score"))
+    == ["You fetched 5 of the 5 things, and she found 2 clues to the party."]
+  expect tab.has_text(css("#last-words"), "“Good heavens, a party!")
+  expect tab.texts(css(".summing-up li"))[2]
+    == "Wednesday You carried the fiddler. She read the fiddler."
+  expect listed_weeks(tab)[0] == "Week 1 She knew all along"
+}
+
+test "if she has no theory, she looks in the barn, and the week isn't won" {
+  set_time_limit(120s)
+  tab = start_on(:monday)
+  play_day(tab, "green stores lanterns green mill barn mill green home", told: :pip)
+  play_days(tab, way_to_win(1)[1..])
+  expect tab.texts(css("#outcome")) == ["She looked in the barn"]
+  expect tab.texts(css("#score"))
+    == ["You fetched 5 of the 5 things, and she found 0 clues to the party."]
+  expect tab.has_text(css("#last-words"), "“I confess that I came and looked last night.")
+  expect listed_weeks(tab)[0] == "Week 1 She looked in the barn"
+}
+
+test "if the party isn't ready, she says what it lacks" {
+  set_time_limit(120s)
+  tab = start_on(:monday)
+  play_days(tab, way_to_win(1)[..2])
+  for _ in 0..3 { play_day(tab, "") }
+  expect tab.texts(css("#outcome")) == ["Not quite a party"]
+  expect tab.texts(css("#score"))
+    == ["You fetched 3 of the 5 things, and she found 0 clues to the party."]
+  expect tab.has_text(css("#last-words"), "It lacks only the cake and the fiddler.")
 }
 
 test "Saturday offers the next week that hasn't been won, as other tabs win them" {

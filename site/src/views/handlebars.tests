@@ -1,5 +1,5 @@
 import test_tabs { css, role }
-import ../playing { follow, start }
+import ../playing { follow, play_day, start }
 
 with test_tabs
 
@@ -55,4 +55,30 @@ test "it asks for a ringed place just when there is one, at every time of day" {
     if tab.is_disabled("Wait") { break }
     tab.click("Wait")
   }
+}
+
+test "a thing and a passenger are set down together, and only the passenger is back next day" {
+  tab = start()
+  follow(tab, "green stores lanterns pip green mill barn")
+  expect tab.texts(role(:status)) == ["You set down the lanterns and Pip."]
+  follow(tab, "mill green home")
+  tab.click("Stay in for supper")
+  expect tab.texts(css("#truth")) == ["Between ourselves, it was the lanterns and Pip."]
+  expect tab.count(css("#undelivered")) == 0
+  tab.click("Not yet")
+  play_day(tab, "")
+  follow(tab, "green stores")
+  expect tab.is_enabled("Take Pip") and not tab.is_visible("Take the lanterns")
+}
+
+test "a day of waiting runs out at five, with nothing to own up to" {
+  tab = start()
+  follow(tab, "wait ".repeat(13))
+  expect tab.texts(css("#whereabouts")) == ["4:30 at the cottage"]
+  expect tab.texts(css(".offers p")) == ["There's no time to go out again before five."]
+  tab.click("Wait")
+  expect tab.texts(css("#whereabouts")) == ["5:00 at the cottage"] and tab.is_disabled("Wait")
+  expect tab.texts(css(".offers p")) == ["It's five o'clock, and she's putting on her boots."]
+  tab.click("Stay in for supper")
+  expect tab.is_visible("Sit down") and not tab.has_text(css(".story"), "Between ourselves")
 }

@@ -36,6 +36,21 @@ test "the traffic list has the whole day, and the map has what's still to come" 
   expect tab.count(css(".lists li:not(.struck)")) == 11
 }
 
+test "the traffic list says what each of the day's vehicles leaves, and has no others" {
+  tab = start()
+  play_day(tab, "")
+  tab.click("Traffic")
+  expect tab.texts(css("#forecast")) == ["Dry all day"]
+  expect tab.texts(css(".lists .group h3, .lists .group p")) == [
+    "The post van",
+    "Leaves square blocks.",
+    "The tractor",
+    "Leaves slanted bars.",
+    "The sheep",
+    "They trample out every earlier track.",
+  ]
+}
+
 test "the warning about Muck Lane doesn't hide when the sheep are due there" {
   tab = start_on(:tuesday)
   follow(tab, "green mill planks green")

@@ -344,6 +344,18 @@ test "a story that's chosen and then walked away from isn't told" {
   expect tab.texts(css(".standing"))[0] == "0 clues"
 }
 
+test "when the goat and the raft tie, she believes in the goat, though the raft came first" {
+  tab = start()
+  play_day(tab, "green mill planks barn mill green home")
+  expect tab.texts(css(".standing"))[2] == "her theory, 1 clue"
+  follow(tab, early_buns)
+  sit_down(tab)
+  tab.click("Skip to her theory")
+  expect tab.texts(css(".tally li"))[1..3]
+    == ["A hidden goat her theory, 1 clue", "A secret raft 1 clue"]
+  expect tab.has_text(css("#words"), "“Consider the stale buns.")
+}
+
 test "she gives up the goat when she finds a track in its lane" {
   tab = start()
   play_day(tab, early_buns)
