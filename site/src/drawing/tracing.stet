@@ -1,7 +1,7 @@
 // The aunt's pencil marks on the map. Her line is broken where she has no track to go on.
 import browser
 import ../rules/clock { day_length }
-import ../rules/evidence { Evidence, five_o_clock, kept_from, lasts }
+import ../rules/evidence { Evidence, five_o_clock, lasts, track_survives }
 import ../rules/ride { Leg }
 import ../supper/remark { Remark }
 import ./exhibits { spot }
@@ -15,10 +15,7 @@ pub fn draw_tracing(pen: Pen, remark: Remark, evidence: Evidence) {
     }
   }
 
-  for leg in remark.route {
-    arrow(pen, leg, leg.time >= kept_from(evidence.day, leg.lane))
-  }
-
+  for leg in remark.route { arrow(pen, leg, track_survives(evidence.day, leg)) }
   if spot(remark.exhibit, evidence.tracks) is some(at) {
     placed(pen, at, 1.0, () => magnifier(pen))
   }

@@ -186,6 +186,15 @@ spec fn is_sighted(track: Track, sightings: [Sighting]) -> Bool {
   any sighting in sightings { sighting.track == track }
 }
 
+// Whether a leg left a track that's still there at five o'clock.
+pub fn track_survives(day: Day, leg: Leg) -> Bool {
+  claim if 0 <= leg.time < day_length {
+    result == lasts(day, leg.lane, 3 * leg.time + 1, five_o_clock)
+  }
+
+  leg.time >= kept_from(day, leg.lane)
+}
+
 // The first time at which a track can be laid in this lane and still be there in the evening.
 pub fn kept_from(day: Day, lane: Lane) -> Int {
   claim result >= 0

@@ -2,7 +2,7 @@
 import ./almanac { Day }
 import ./clay { Track }
 import ./errands { Errand, Theory }
-import ./evidence { Evidence, five_o_clock, kept_from, lasts }
+import ./evidence { Evidence, five_o_clock, lasts, track_survives }
 import ./reconstruction {
   Leaning, Objection, Swap, explains, objection_to, reconstruct, shows_all_that_lasts,
 }
@@ -236,5 +236,5 @@ fn weigh_story(evidence: Evidence, leaning: Leaning, told: Errand?) -> (Story, R
 pub fn shows_in_clay(errand: Errand, account: Ride, evidence: Evidence) -> Bool {
   claim result == is_borne(errand, account, evidence.day)
 
-  account.legs.any(leg => leg.carried.has(errand) and leg.time >= kept_from(evidence.day, leg.lane))
+  account.legs.any(leg => leg.carried.has(errand) and track_survives(evidence.day, leg))
 }

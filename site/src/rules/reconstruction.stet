@@ -2,7 +2,7 @@
 // tracks that she found, where each thing that she has to suppose adds to her doubt.
 import ./clock { day_length }
 import ./errands { Errand, Theory, room }
-import ./evidence { Evidence, Sighting, five_o_clock, kept_from, lasts, left_by }
+import ./evidence { Evidence, Sighting, five_o_clock, kept_from, lasts, left_by, track_survives }
 import ./ride { Leg, Move, Ride, Rider }
 import ./timetables { WeekNumber }
 import ./village { Lane, Place }
@@ -76,7 +76,7 @@ pub fn reconstruct_with(evidence: Evidence, swap: Swap) -> Ride? {
   }
 
   account = try Inquiry(evidence, swap: swap).account(evidence)
-  seen = account.legs.filter(leg => leg.time >= kept_from(evidence.day, leg.lane))
+  seen = account.legs.filter(leg => track_survives(evidence.day, leg))
   if not seen.any(leg => leg.track() == swap.sighting.track and swap.is_made_on(leg)) {
     panic("the search makes the swap")
   }
@@ -122,7 +122,7 @@ type Doubts { total: Int, intricacy: Int, repeats: Int }
 
 fn doubts_of(ride: Ride, evidence: Evidence, leaning: Leaning) -> Doubts {
   taken = ride.rider.taken
-  unseen = ride.legs.count(leg => leg.time < kept_from(evidence.day, leg.lane))
+  unseen = ride.legs.count(leg => not track_survives(evidence.day, leg))
   of_route = unseen * unseen_lane_doubt + ride.rider.aboard.size * brought_home_doubt
   Doubts {
     total: of_route + taken.sum(errand => leaning.doubt_of(errand)),

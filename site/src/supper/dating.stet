@@ -1,7 +1,7 @@
 // Finds the crossings that say when a leg of the aunt's account was ridden.
 import ../rules/almanac { Hours, Passing }
 import ../rules/clock { day_length }
-import ../rules/evidence { Sighting, kept_from }
+import ../rules/evidence { Sighting, track_survives }
 import ../rules/notebook { Reading }
 import ../rules/ride { Leg }
 
@@ -11,7 +11,7 @@ pub data SeenLeg { index: Int, leg: Leg, sighting: Sighting }
 pub fn seen_legs(reading: Reading) -> List<SeenLeg> {
   var unmatched = reading.evidence.sightings(), found = List<SeenLeg>()
   for index, leg in reading.account.legs {
-    if leg.time < kept_from(reading.evidence.day, leg.lane) { continue }
+    if not track_survives(reading.evidence.day, leg) { continue }
     lowest = unmatched.find_where(it => it.track.lane == leg.lane) else panic("her account fits")
     found.push(SeenLeg { index, leg, sighting: unmatched.remove(lowest) })
   }
