@@ -11,7 +11,7 @@ test "a reload keeps the week, whether it comes on the road or at supper" {
   tab.reload()
   expect tab.texts(css("#whereabouts")) == ["11:00 at the green"]
   expect tab.has_text(css("#load"), "Carrying the big drum.")
-  expect tab.texts(css(".standing"))[2] == "her theory, 1 clue"
+  expect tab.texts(css(".theory-status"))[2] == "her theory, 1 clue"
   follow(tab, "home")
   sit_down(tab, told: :barrels)
   tab.reload()

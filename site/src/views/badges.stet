@@ -1,7 +1,7 @@
 // The small pictures that stand for errands and traffic, wherever they're mentioned.
 import icons { Icon }
 import ../game
-import ../rules/almanac { Hours }
+import ../rules/almanac { Hours, hours }
 import ../rules/clay { Vehicle }
 import ../rules/clock { day_length }
 import ../rules/errands { Errand, Theory }
@@ -47,9 +47,9 @@ pub view Token(errand: Errand) {
   </span>
 }
 
-// An errand's hours in the week that's being played.
-pub fn hours(errand: Errand) -> Text {
-  Hours { opens, closes } = almanac.hours(game.week.number, errand)
+// An errand's hours in the week that's being played, such as "until 12:00".
+pub fn hours_in_words(errand: Errand) -> Text {
+  Hours { opens, closes } = hours(game.week.number, errand)
   if opens > 0 { return "from {clock.show(opens)}" }
   if closes < day_length - 1 { "until {clock.show(closes)}" } else { "all day" }
 }

@@ -4,7 +4,7 @@ import ../game
 import ../rules/clock { day_length }
 import ../rules/errands { Errand, room }
 import ../rules/ride { depth_with }
-import ./badges { Token, hours }
+import ./badges { Token, hours_in_words }
 import ./supper { StoryDialog }
 
 pub view Handlebars() {
@@ -72,7 +72,7 @@ view Offer(errand: Errand) {
   >
     <Token errand={errand}/>
     "Take {errand.phrase}"
-    <small>"+{errand.weight}, {hours(errand)}"</small>
+    <small>"+{errand.weight}, {hours_in_words(errand)}"</small>
   </button>
 }
 

@@ -6,7 +6,7 @@ header { display: flex; align-items: baseline; justify-content: space-between; }
 h3 { font-size: 1.02rem; }
 p { color: #6b5d4b; font-size: 0.85rem; font-style: italic; }
 .footnote { margin-top: 12px; }
-.standing { font-size: 0.85rem; font-weight: bold; }
+.theory-status { font-size: 0.85rem; font-weight: bold; }
 .struck { text-decoration: line-through; opacity: 0.6; }
 
 li { display: flex; align-items: center; gap: 6px; margin: 2px 0 0; }

@@ -7,7 +7,7 @@ import ../rules/clay { Vehicle }
 import ../rules/clock
 import ../rules/errands { Errand, Theory, errands_for }
 import ../rules/notebook { Notebook }
-import ./badges { Token, hours, tint, vehicle_icon }
+import ./badges { Token, hours_in_words, tint, vehicle_icon }
 import ./guide { Guide }
 
 table Leaf | title: Str {
@@ -50,7 +50,7 @@ view Group(theory: Theory?, notebook: Notebook) {
         <h3 style.color={tint(theory)} class.struck={notebook.struck_out.has(it)}>
           if it == :party { "Your surprise party" } else { {it.title} }
         </h3>
-        <span class="standing">{standing(notebook, it)}</span>
+        <span class="theory-status">{theory_status(notebook, it)}</span>
       </header>
       if it.shunned is some(lane) {
         <p>"From the day of its first clue, leave no track in {lane.title}."</p>
@@ -68,7 +68,7 @@ view Group(theory: Theory?, notebook: Notebook) {
   </section>
 }
 
-pub fn standing(notebook: Notebook, theory: Theory) -> Text {
+pub fn theory_status(notebook: Notebook, theory: Theory) -> Text {
   if notebook.struck_out.has(theory) { return "struck out" }
   clues = notebook.support(theory).with_noun("clue", "clues")
   if notebook.favorite() == theory { "her theory, {clues}" } else { clues }
@@ -86,9 +86,9 @@ view Row(errand: Errand, is_noted: Bool) {
       } else if game.stored.has(errand) {
         <b>"✓ at {errand.destination.phrase}"</b>
       } else if errand.theory is none {
-        "{errand.source.title} to {errand.destination.title}, {hours(errand)}"
+        "{errand.source.title} to {errand.destination.title}, {hours_in_words(errand)}"
       } else {
-        "{errand.source.title}, {hours(errand)}"
+        "{errand.source.title}, {hours_in_words(errand)}"
       }
     </small>
   </li>

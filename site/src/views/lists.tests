@@ -90,7 +90,7 @@ test "the errands warn that a track counts against a theory on the very day of i
   tab.click("Show me the errands")
   expect tab.is_visible("From the day of its first clue, leave no track in Hollow Way.")
   play_day(tab, "green church barn farm hay barn mill green home")
-  expect tab.texts(css(".standing"))[1] == "struck out"
+  expect tab.texts(css(".theory-status"))[1] == "struck out"
 }
 
 test "after starting over, the traffic list is Monday's" {

@@ -2,11 +2,11 @@
 import ../drawing/layout { Point, map_height, map_width, yard }
 import ../game
 import ../playback
-import ../rules/almanac
+import ../rules/almanac { hours }
 import ../rules/errands { Errand }
 import ../rules/village { Lane, Place }
 import ../shelf
-import ./badges { Token, hours }
+import ./badges { Token, hours_in_words }
 import ./names { LaneName }
 import ./picture { Picture }
 import ./pins { Pin, Warnings }
@@ -105,8 +105,8 @@ view Sign(place: Place) {
       for errand in Errand.all {
         if errand.source == place and game.is_waiting(errand) and not game.is_supper {
           <span
-            class.shut={not almanac.hours(game.week.number, errand).has(game.ride.rider.time)}
-            title="{errand.title}, {hours(errand)}"
+            class.shut={not hours(game.week.number, errand).has(game.ride.rider.time)}
+            title="{errand.title}, {hours_in_words(errand)}"
           >
             <Token errand={errand}/>
           </span>

@@ -5,8 +5,8 @@ import ../game
 import ../rules/errands { Errand, Theory }
 import ../rules/notebook { Notebook, Reading }
 import ../supper/remark { Remark, named }
-import ./badges { Token, hours, tint }
-import ./lists { standing }
+import ./badges { Token, hours_in_words, tint }
+import ./lists { theory_status }
 import ./picture { Picture }
 
 pub view StoryDialog(on.close) {
@@ -47,7 +47,8 @@ pub view StoryDialog(on.close) {
           />
           <Token errand={errand}/>
           <span>
-            {errand.title}<small>"+{errand.weight}, {errand.source.title}, {hours(errand)}"</small>
+            {errand.title}
+            <small>"+{errand.weight}, {errand.source.title}, {hours_in_words(errand)}"</small>
           </span>
         </label>
       }
@@ -120,7 +121,7 @@ pub view Tally(reading: Reading) {
       for theory in Theory.all {
         <li style.border-color={tint(theory)} class.favorite={@notebook.favorite() == theory}>
           <b style.color={tint(theory)}>"{theory.title} "</b>
-          {standing(@notebook, theory)}
+          {theory_status(@notebook, theory)}
         </li>
       }
     </ul>

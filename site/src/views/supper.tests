@@ -316,7 +316,7 @@ test "a fib that's caught counts toward the party, and trying again forgets it" 
   expect tab.has_text(css("#words"), "Consider a fib and the cake.")
   tab.click("Try Monday again")
   tab.click("Errands")
-  expect tab.texts(css(".standing")) == ["0 clues", "0 clues", "0 clues", "0 clues"]
+  expect tab.texts(css(".theory-status")) == ["0 clues", "0 clues", "0 clues", "0 clues"]
   expect tab.texts(css(".lists li", showing: "Cake")) == ["Cake +1 Bakery, from 1:00"]
 }
 
@@ -341,13 +341,13 @@ test "a story that's chosen and then walked away from isn't told" {
   tab.click("I took the hay")
   tab.click("Not yet")
   play_day(tab, "green home")
-  expect tab.texts(css(".standing"))[0] == "0 clues"
+  expect tab.texts(css(".theory-status"))[0] == "0 clues"
 }
 
 test "when the goat and the raft tie, she believes in the goat, though the raft came first" {
   tab = start()
   play_day(tab, "green mill planks barn mill green home")
-  expect tab.texts(css(".standing"))[2] == "her theory, 1 clue"
+  expect tab.texts(css(".theory-status"))[2] == "her theory, 1 clue"
   follow(tab, early_buns)
   sit_down(tab)
   tab.click("Skip to her theory")
