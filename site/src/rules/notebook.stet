@@ -1,11 +1,11 @@
 // The aunt's notebook, and how she adds an evening to it. Nothing here can see the child's ride.
 import ./almanac { Day }
 import ./clay { Track }
+import ./doubt { Leaning }
 import ./errands { Errand, Theory }
 import ./evidence { Evidence, five_o_clock, lasts, track_survives }
-import ./reconstruction {
-  Leaning, Objection, Swap, explains, objection_to, reconstruct, shows_all_that_lasts,
-}
+import ./objection { Objection, objection_to }
+import ./reconstruction { Swap, explains, reconstruct, shows_all_that_lasts }
 import ./ride { Ride }
 
 // A child who's caught fibbing in the week before a birthday is presumed to be planning a party.

@@ -1,30 +1,12 @@
 // How the aunt reconstructs a day. She searches for the simplest ride that would leave exactly the
 // tracks that she found, where each thing that she has to suppose adds to her doubt.
 import ./clock { day_length }
-import ./errands { Errand, Theory, room }
+import ./doubt { Leaning, doubt_of_homecoming }
+import ./errands { Errand, room }
 import ./evidence { Evidence, Sighting, five_o_clock, kept_from, lasts, left_by, track_survives }
 import ./ride { Leg, Move, Ride, Rider }
 import ./timetables { WeekNumber }
 import ./village { Lane, Place }
-
-const load_doubt = 100
-const unseen_lane_doubt = 20
-const brought_home_doubt = 60
-const fetched_twice_doubt = 120
-
-// What she brings from earlier evenings. It only chooses among rides that fit the tracks.
-pub data Leaning { favorite: Theory? = none, noted: List<Errand> = [] }
-
-// Other things being equal, she prefers her own theory, and after that she suspects a party.
-fn Leaning.doubt_of(self, errand: Errand) -> Int {
-  doubt = match errand.theory {
-    some(theory) if theory == @favorite => 85
-    some(:party) => 95
-    else => load_doubt
-  }
-
-  if @noted.has(errand) { doubt + fetched_twice_doubt } else { doubt }
-}
 
 pub fn explains(ride: Ride, evidence: Evidence) -> Bool {
   claim result
@@ -88,49 +70,12 @@ fn Swap.is_made_on(self, leg: Leg) -> Bool {
   leg.carried.has(@rival) and not leg.carried.has(@errand)
 }
 
-// What tells against the likeliest ride that makes a swap, beside the account that she gave.
-pub type Objection =
-  | against_story
-  | fetched_before
-  | more_fetched_before
-  | less_simple
-  | less_suspicious
-  | just_as_likely
-
-// The leaning and the story have to be those that led her to the account.
-pub fn objection_to(
-  swap: Swap,
-  account: Ride,
-  evidence: Evidence,
-  leaning: Leaning,
-  told: Errand?,
-) -> Objection {
-  other = Inquiry(evidence, leaning: leaning, told: told, swap: swap).account(evidence)
-    else return :against_story
-  (hers, its) = (doubts_of(account, evidence, leaning), doubts_of(other, evidence, leaning))
-  if its.repeats > hers.repeats {
-    is_the_rival = leaning.noted.has(swap.rival) and not leaning.noted.has(swap.errand)
-    return if is_the_rival { :fetched_before } else { :more_fetched_before }
-  }
-
-  if its.intricacy > hers.intricacy { return :less_simple }
-  if its.total > hers.total { :less_suspicious } else { :just_as_likely }
+// The account that she'd give if she had to make a swap, or none if no such ride fits the story.
+pub fn likeliest_with(evidence: Evidence, swap: Swap, leaning: Leaning, told: Errand?) -> Ride? {
+  Inquiry(evidence, leaning: leaning, told: told, swap: swap).account(evidence)
 }
 
-// Intricacy is the doubt that she'd have with no leaning. Repeats are loads that she has noted.
-type Doubts { total: Int, intricacy: Int, repeats: Int }
-
-fn doubts_of(ride: Ride, evidence: Evidence, leaning: Leaning) -> Doubts {
-  taken = ride.rider.taken
-  unseen = ride.legs.count(leg => not track_survives(evidence.day, leg))
-  of_route = unseen * unseen_lane_doubt + ride.rider.aboard.size * brought_home_doubt
-  Doubts {
-    total: of_route + taken.sum(errand => leaning.doubt_of(errand)),
-    intricacy: of_route + taken.size * load_doubt,
-    repeats: taken.count(errand => leaning.noted.has(errand)),
-  }
-}
-
+// It looks up each lane's `kept_from` once, since `track_survives` is too slow to ask at each step.
 type Inquiry {
   week: WeekNumber,
   sightings: List<Sighting>,
@@ -159,7 +104,8 @@ fn Inquiry.new(
 fn Inquiry.account(self, evidence: Evidence) -> Ride? {
   claim if result is some(ride) { explains(ride, evidence) }
 
-  account = Ride.of(@week, try @search()) catch _ { panic("the search keeps the rules of riding") }
+  best = try @search()
+  account = Ride.of(@week, best.moves) catch _ { panic("the search keeps the rules of riding") }
   if not explains(account, evidence) { panic("the search matches every track") }
   account
 }
@@ -170,13 +116,13 @@ type Guess { rider: Rider, moves: List<Move> = [], explained: u32 = 0, doubt: In
 fn is_likelier(a: Guess, b: Guess) -> Bool { a.doubt < b.doubt }
 
 // Follows the least doubtful guess each time, so the first to finish is the simplest.
-fn Inquiry.search(self) -> List<Move>? {
+fn Inquiry.search(self) -> Guess? {
   var guesses = Heap<Guess>(), tried = Tried {}
   guesses.push(Guess { rider: Rider(@week) }, is_likelier)
   while guesses.pop(is_likelier) is some(guess) {
     is_as_told = if @told is some(errand) { guess.rider.taken.has(errand) } else { true }
     if not tried.add(guess, is_as_told) { continue }
-    if guess.rider.time == day_length and is_as_told { return guess.moves }
+    if guess.rider.time == day_length and is_as_told { return guess }
     for move in options(guess.rider) {
       if @extend(guess, move) is some(next) { guesses.push(next, is_likelier) }
     }
@@ -189,12 +135,9 @@ fn Inquiry.extend(self, guess: Guess, move: Move) -> Guess? {
   var rider = guess.rider, explained = guess.explained, doubt = guess.doubt
   ridden = rider.make(move) catch _ { return none }
   if ridden is some(leg) {
-    doubt += leg.taken.sum(errand => @leaning.doubt_of(errand))
-    if leg.time < @kept_from[Int(leg.lane)] {
-      doubt += unseen_lane_doubt
-    } else {
-      explained |= bit(try @sighting_of(leg, explained))
-    }
+    is_seen = leg.time >= @kept_from[Int(leg.lane)]
+    if is_seen { explained |= bit(try @sighting_of(leg, explained)) }
+    doubt += @leaning.doubt_of_leg(leg, is_seen)
   }
 
   // A guess is hopeless once it's too late to lay a track that it hasn't explained.
@@ -202,7 +145,7 @@ fn Inquiry.extend(self, guess: Guess, move: Move) -> Guess? {
     if explained & bit(i) == 0 and sighting.latest() < rider.time { return none }
   }
 
-  if rider.time == day_length { doubt += rider.aboard.size * brought_home_doubt }
+  if rider.time == day_length { doubt += doubt_of_homecoming(rider) }
   Guess { rider, moves: guess.moves + [move], explained, doubt }
 }
 

@@ -1,4 +1,5 @@
 import ./almanac { Day, Weekday }
+import ./doubt { doubts_of, total_doubt }
 import ./notebook { Notebook, Reading }
 import ./rides { ridden, wander, wandering_week }
 import ./week { Evening }
@@ -80,6 +81,19 @@ test "whatever is in her notebook, her account is no more doubtful than the trut
   }
 }
 
+test "her search comes to the same doubt of a ride as her objections go by" (
+  day: Day,
+  choices: [u8; 14],
+  leaning: Leaning,
+) {
+  set_time_limit(120s)
+  evidence = left_by(day, wander(day.week, choices).legs)
+  best = Inquiry(evidence, leaning: leaning).search() else panic("the truth is one explanation")
+  ride = Ride.of(day.week, best.moves)
+  expect best.doubt == total_doubt(day, ride, leaning: leaning)
+  expect best.doubt == doubts_of(ride, day, leaning).total
+}
+
 pub fn leaning_at(reading: Reading) -> Leaning {
   Leaning {
     favorite: Notebook { ..reading.before, struck_out: reading.after.struck_out }.favorite(),
@@ -109,10 +123,4 @@ pub fn cost_of(swap: Swap, reading: Reading) -> Excess? {
     fetched_twice: other.fetched_twice - hers.fetched_twice,
     doubt: other.doubt - hers.doubt,
   }
-}
-
-fn total_doubt(day: Day, ride: Ride, leaning: Leaning = Leaning {}) -> Int {
-  ride.rider.taken.sum(errand => leaning.doubt_of(errand))
-    + ride.legs.count(leg => leg.time < kept_from(day, leg.lane)) * unseen_lane_doubt
-    + ride.rider.aboard.size * brought_home_doubt
 }

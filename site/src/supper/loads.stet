@@ -3,7 +3,8 @@ import ../rules/almanac { hours }
 import ../rules/clock
 import ../rules/errands { Errand, Theory }
 import ../rules/notebook { Reading }
-import ../rules/reconstruction { Objection, Swap, reconstruct_with }
+import ../rules/objection { Objection }
+import ../rules/reconstruction { Swap, reconstruct_with }
 import ../rules/ride { Leg }
 import ./dating { SeenLeg, bounds, seen_legs }
 import ./remark { Exhibit, Remark, lanes_of, listed, named, notches, your_track }
