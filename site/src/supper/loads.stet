@@ -1,12 +1,12 @@
 // What the aunt says about each load: how heavy it was, when it was fetched, and so what it was.
 import ../rules/almanac { hours }
 import ../rules/clock
-import ../rules/errands { Errand, Theory }
+import ../rules/errands { Errand }
 import ../rules/notebook { Reading }
-import ../rules/objection { Objection }
 import ../rules/reconstruction { Swap, reconstruct_with }
 import ../rules/ride { Leg }
 import ./dating { SeenLeg, bounds, seen_legs }
+import ./reasons { Choice }
 import ./remark { Exhibit, Remark, lanes_of, listed, named, notches, your_track }
 
 // She's given the remarks that she has made earlier in the supper, so as not to repeat them.
@@ -136,96 +136,16 @@ fn conclusion(reading: Reading, witness: SeenLeg, errand: Errand) -> Remark {
 // Why she settles on this errand, among any others that would have left the very same tracks.
 fn grounds(reading: Reading, witness: SeenLeg, errand: Errand) -> Text {
   rivals = lookalikes(errand).filter(rival => could_replace(reading, witness, rival, errand))
-  is_told = reading.story == :believed(errand)
   if rivals.is_empty() {
-    return if is_told {
+    return if reading.story == :believed(errand) {
       "The clay bears out your story."
     } else {
       "Of all that weighs so much, one answer fits best."
     }
   }
 
-  // A reason is no reason if it's just as true of every rival.
-  notebook = reading.notebook(has_concluded: false)
-  favorite = notebook.favorite()
-  is_set_apart = rivals.any(rival => rival.theory != errand.theory)
-  reason = if is_told {
-    "I have your word, and no track is against it"
-  } else if favorite is not none and rivals.any(rival => rival.theory == favorite) {
-    against_her_theory(reading, witness, errand, rivals, favorite)
-  } else if rivals.all(rival => notebook.clues.has(:errand(rival)))
-      and not notebook.clues.has(:errand(errand)) {
-    objecting_to_all(:fetched_before, errand, rivals)
-  } else if is_set_apart and errand.theory is some(theory) and theory == favorite {
-    "I have my theory to go on"
-  } else if is_set_apart and errand.theory == Theory.party {
-    "I have a suspicious mind"
-  } else {
-    "one has to choose"
-  }
-
-  "The same tracks would do for {named(rivals, last: "or")}, but {reason}."
-}
-
-// She'd rather have picked a load of her own theory, so she says what told against each of those.
-fn against_her_theory(
-  reading: Reading,
-  witness: SeenLeg,
-  errand: Errand,
-  rivals: [Errand],
-  favorite: Theory?,
-) -> Text {
-  sighting = witness.sighting
-  own = rivals.filter(rival => rival.theory == favorite)
-  others = rivals.filter(rival => rival.theory != favorite)
-  objections = own.map(rival => (rival, reading.objection(Swap { sighting, rival, errand })))
-  var reasons = List<Text>()
-  if errand.theory == favorite and not others.is_empty() {
-    reasons.push("I have my theory to go on")
-  }
-
-  for objection in Objection.all {
-    beaten = objections.filter(it => it.1 == objection).map(it => it.0)
-    if beaten.is_empty() { continue }
-    is_of_all = beaten == own
-      and others.all(rival => reading.objection(Swap { sighting, rival, errand }) == objection)
-    if is_of_all { return objecting_to_all(objection, errand, rivals) }
-    reasons.push(objecting_to(beaten, objection, errand))
-  }
-
-  reasons.join(". And ")
-}
-
-// She has just named the rivals, so there's no need to say again whom she means.
-fn objecting_to_all(objection: Objection, errand: Errand, rivals: [Errand]) -> Text {
-  match objection {
-    :fetched_before => fetched_before(if rivals.size == 1 { "that" } else { "each of those" })
-    :less_simple => "{makes(errand)} the simpler ride"
-    :just_as_likely => "one has to choose"
-    else => objecting_to(rivals, objection, errand)
-  }
-}
-
-fn objecting_to(rivals: [Errand], objection: Objection, errand: Errand) -> Text {
-  either = named(rivals, last: "or")
-  match objection {
-    :against_story => "{either} wouldn't square with what you have told me"
-    :fetched_before => fetched_before(named(rivals))
-    :more_fetched_before => "with {either}, the day would take in more that you had fetched before"
-    :less_simple => "{makes(errand)} a simpler ride than {either}"
-    :less_suspicious => "with {either}, the rest of the day would suit my suspicions less"
-    :just_as_likely => "between {named([errand] + rivals)}, one has to choose"
-  }
-}
-
-fn makes(errand: Errand) -> Text {
-  "{errand.phrase} {if errand.phrase.ends_with("s") { "make" } else { "makes" }}"
-}
-
-expect [Errand.oats, :hay].map(makes) == ["the oats make", "the hay makes"]
-
-fn fetched_before(loads: Str) -> Text {
-  "I have you fetching {loads} on an earlier day, and I doubt that you'd do so twice"
+  reasons = Choice { sighting: witness.sighting, errand, rivals }.explained(reading)
+  "The same tracks would do for {named(rivals, last: "or")}, but {reasons}."
 }
 
 // Whether the witness's track could have borne the rival in place of the errand. A rival that she

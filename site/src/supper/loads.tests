@@ -1,4 +1,5 @@
 // Reads the figures back out of her words, and checks them against the tracks and the timetable.
+import ../rules/errands { Theory }
 import ../rules/evidence { kept_from }
 import ../rules/reconstruction { cost_of, leaning_at }
 import ../rules/rides { wandering_week }
