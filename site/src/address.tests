@@ -1,5 +1,6 @@
 import test_tabs { BrowserTab, css, open_tab, role }
 import ./playing { follow, sit_down, start, whereabouts }
+import ./testing/games { early_buns }
 
 with test_tabs
 
@@ -11,7 +12,7 @@ test "a first visit opens week 1, which is read as it always was" {
   tab = start()
   expect tab.address() == "/?week=1" and whereabouts(tab) == "Monday, 10:00 at the cottage"
   expect tab.count(role(:alert)) == 0
-  follow(tab, "bakery buns green mill barn mill green home")
+  follow(tab, early_buns)
   sit_down(tab)
   while tab.texts(css("#heading")) != ["The crossing"] { tab.click("Go on, Aunt") }
   expect tab.has_text(

@@ -1,12 +1,13 @@
 import test_tabs { css, open_blank_tab }
 import ./playing { follow, play_day, sit_down, start, start_on }
+import ./testing/games { planks_ride }
 
 with test_tabs
 
 test "a reload keeps the week, whether it comes on the road or at supper" {
   set_time_limit(120s)
   tab = start()
-  play_day(tab, "green mill planks barn mill green home")
+  play_day(tab, planks_ride)
   follow(tab, "school drum green")
   tab.reload()
   expect tab.texts(css("#whereabouts")) == ["11:00 at the green"]

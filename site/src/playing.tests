@@ -7,6 +7,7 @@ import ./rules/errands { Errand }
 import ./rules/ride { Move }
 import ./rules/timetables { WeekNumber }
 import ./rules/ways { moves }
+import ./testing/games { entry }
 
 pub fn start(address: Str = "/") -> BrowserTab {
   tab = open_tab(address)
@@ -17,11 +18,7 @@ pub fn start(address: Str = "/") -> BrowserTab {
 // Opens a saved game in which the child has stayed in on the earlier days, but for any plan for
 // Monday. Moves aren't animated.
 pub fn start_on(day: Weekday, monday: Str = "", week: WeekNumber = 1) -> BrowserTab {
-  days = List.filled_by(Int(day), i => Entry {
-    moves: moves(if i == 0 { monday } else { "" }),
-    told: none,
-  })
-
+  days = List.filled_by(Int(day), i => entry(if i == 0 { monday } else { "" }))
   resume(Diary { days }, week: week)
 }
 
@@ -78,7 +75,7 @@ pub fn sit_down(tab: BrowserTab, told: Errand? = none) {
 }
 
 pub fn play_day(tab: BrowserTab, plan: Str, told: Errand? = none) {
-  play_days(tab, [Entry { moves: moves(plan), told }])
+  play_days(tab, [entry(plan, told: told)])
 }
 
 pub fn play_days(tab: BrowserTab, days: [Entry]) {

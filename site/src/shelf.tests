@@ -4,15 +4,11 @@ import ./playing {
   choose_week, follow, key_of, listed_weeks, play_day, resume, sit_down, start, start_on,
   whereabouts,
 }
-import ./rules/diary { Entry }
 import ./rules/errands { Theory }
-import ./rules/rides { diary_of, goat_week, perfect_week }
 import ./rules/ways { way_to_win }
+import ./testing/games { at_fridays_supper, goat_week, old_game }
 
 with test_tabs
-
-// The page wrote this when there was only one week.
-pub const old_game = `{"days":[{"moves":[{"ride":["bakery",[]]},{"ride":["green",["buns"]]},{"ride":["mill",[]]},{"ride":["barn",[]]},{"ride":["mill",[]]},{"ride":["green",[]]},{"ride":["home",[]]}]}],"today":[{"ride":["school",[]]}],"is_supper":false}`
 
 test "a game from before there were thirty weeks opens as week 1, where it was left" {
   tab = open_blank_tab()
@@ -66,12 +62,9 @@ test "a saved game that can't be read is set aside at the next move" {
   expect tab.stored(:local, "diary.unread") == "rubbish"
 }
 
-// A game that has only to go to bed on Friday.
-fn last_supper(days: [Entry]) -> Diary { Diary { days, today: days[4].moves, is_supper: true } }
-
 test "a win that the browser refused is saved by the next move, once there's room" {
   set_time_limit(120s)
-  tab = resume(last_supper(way_to_win(1)))
+  tab = resume(at_fridays_supper(way_to_win(1)))
   tab.click("Skip to her theory")
   tab.set_storage_full(true)
   tab.click("Go to bed")
@@ -90,8 +83,8 @@ type Deed = win | play_on | change_week | fill_or_free
 data Win { week: WeekNumber, theory: Theory, is_perfect: Bool }
 
 const winning_games = [
-  (Win { week: 1, theory: :raft, is_perfect: true }, diary_of(perfect_week).days),
-  (Win { week: 1, theory: :goat, is_perfect: false }, diary_of(goat_week).days),
+  (Win { week: 1, theory: :raft, is_perfect: true }, way_to_win(1)),
+  (Win { week: 1, theory: :goat, is_perfect: false }, goat_week),
   (Win { week: 2, theory: :circus, is_perfect: true }, way_to_win(2)),
 ]
 
@@ -112,7 +105,7 @@ test "whatever two tabs do, a win is safe once there's room and its week has bee
     match deed {
       :win => {
         (win, days) = winning_games[rng.below(winning_games.size)]
-        tab.store(:local, key_of(win.week), json.encode(last_supper(days)))
+        tab.store(:local, key_of(win.week), json.encode(at_fridays_supper(days)))
         tab.visit("/?week={win.week}")
         tab.click("Skip to her theory")
         tab.click("Go to bed")
@@ -164,7 +157,7 @@ fn play_on(tab: BrowserTab) {
 
 // Wins week 1 with the raft, while the browser has no room.
 fn refused_win() -> BrowserTab {
-  tab = resume(last_supper(diary_of(perfect_week).days))
+  tab = resume(at_fridays_supper(way_to_win(1)))
   tab.click("Skip to her theory")
   tab.set_storage_full(true)
   tab.click("Go to bed")
@@ -199,7 +192,7 @@ test "a refused win is saved when another tab plays on, whose game keeps its own
   set_time_limit(120s)
   first = refused_win()
   if each(false, true) { choose_week(first, 2) }
-  second = resume(last_supper(diary_of(goat_week).days))
+  second = resume(at_fridays_supper(goat_week))
   second.click("Skip to her theory")
   second.click("Go to bed")
   first.close()
@@ -211,7 +204,7 @@ const quota = 5 * 1024 * 1024
 
 test "in a browser that's really full, a refused win takes the room that starting again makes" {
   set_time_limit(120s)
-  tab = resume(diary_of(goat_week))
+  tab = resume(Diary { days: goat_week })
   tab.store(:local, "record/1", none, is_heard: false)
   used = tab.stored_keys(:local).sum(key => key.size + (tab.stored(:local, key)?.size else 0))
   tab.store(:local, "x", "x".repeat(quota - used - 1), is_heard: false)

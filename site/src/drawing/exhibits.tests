@@ -1,7 +1,7 @@
 import ../rules/almanac { Day, days_of }
 import ../rules/evidence { Evidence, left_by }
-import ../rules/rides { wander }
 import ../rules/timetables { week_numbers }
+import ../testing/wandering { wander }
 
 test "whatever she rings or points at in a close-up is the track that she names" (
   day: Day,

@@ -1,5 +1,5 @@
 import json
-import ./rides { wandering_week }
+import ../testing/wandering { wandering_week }
 
 fn reloaded(week: Week, ride: Ride, is_supper: Bool) -> (Week, Ride)? {
   json.decode<Diary>(json.encode(Diary.of(week, ride, is_supper))).replay(week.number)

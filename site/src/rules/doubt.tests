@@ -1,5 +1,5 @@
+import ../testing/games { ridden }
 import ./evidence { kept_from }
-import ./rides { ridden }
 
 test "a ride is doubted for its loads, the lanes that she can't see and what's brought home" {
   // High Street is cobbled, the buns and the lanterns reach the barn, and the planks don't.

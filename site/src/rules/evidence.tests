@@ -1,4 +1,5 @@
-import ./rides { ridden, wander }
+import ../testing/games { hollow_way_ride, ridden }
+import ../testing/wandering { wander }
 
 test "a track that's laid in the same half hour as the van's lies on top of it" {
   // On Monday the van takes Bun Alley at noon.
@@ -9,7 +10,7 @@ test "a track that's laid in the same half hour as the van's lies on top of it" 
 }
 
 test "Wednesday's shower takes the morning's tracks, except under the trees" {
-  evidence = left_by(Day(1, :wednesday), ridden("green church barn mill green home").legs)
+  evidence = left_by(Day(1, :wednesday), ridden(hollow_way_ride).legs)
   expect evidence.sightings().map(it => (it.track.lane, it.track.from))
     == [(:cottage_lane, :green), (:yew_walk, :green), (:hollow_way, :church)]
 }

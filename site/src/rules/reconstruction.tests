@@ -1,7 +1,8 @@
+import ../testing/games { late_cake, oats_ride, planks_ride, tracks_on }
+import ../testing/wandering { wander, wandering_week }
 import ./almanac { Day, Weekday }
 import ./doubt { doubts_of, total_doubt }
 import ./notebook { Notebook, Reading }
-import ./rides { ridden, wander, wandering_week }
 import ./week { Evening }
 
 fn read_as(
@@ -10,10 +11,8 @@ fn read_as(
   leaning: Leaning = Leaning {},
   told: Errand? = none,
 ) -> List<Errand>? {
-  reconstruct(left_by(Day(1, day), ridden(plan).legs), leaning, told)?.rider.taken
+  reconstruct(tracks_on(day, plan), leaning, told)?.rider.taken
 }
-
-const cake_in_the_open = "wait wait wait wait wait bakery cake green mill barn mill green home"
 
 const cake_by_the_cobbles =
   "bakery wait wait wait wait wait cake stores green mill barn mill green home"
@@ -27,13 +26,13 @@ test "a day at home needs no explaining" {
 }
 
 test "depth tells the planks from the oats" {
-  expect read_as(:monday, "green mill planks barn mill green home") == [:planks]
-  expect read_as(:monday, "green mill oats barn mill green home", told: :planks) is none
+  expect read_as(:monday, planks_ride) == [:planks]
+  expect read_as(:monday, oats_ride, told: :planks) is none
 }
 
 test "a track on top of the noon van's is too late for stale buns, whatever she'd like to think" {
-  expect read_as(:monday, cake_in_the_open, leaning: Leaning { favorite: :goat }) == [:cake]
-  expect read_as(:monday, cake_in_the_open, told: :buns) is none
+  expect read_as(:monday, late_cake, leaning: Leaning { favorite: :goat }) == [:cake]
+  expect read_as(:monday, late_cake, told: :buns) is none
   expect read_as(:monday, cake_by_the_cobbles, told: :buns) == [:buns]
 }
 
@@ -51,8 +50,7 @@ test "Pip and the lanterns weigh as much as the rope, but she won't believe in t
 }
 
 test "she knows nothing of an errand that the rain washed away" {
-  plan = "green mill planks barn mill green home"
-  expect read_as(:friday, plan) == []
+  expect read_as(:friday, planks_ride) == []
 }
 
 test "she can explain any day, and never calls a true story a fib" (day: Day, choices: [u8; 14]) {

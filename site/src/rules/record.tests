@@ -1,19 +1,17 @@
+import ../testing/games { entry, goat_week, played }
 import ./diary { Entry }
-import ./rides { goat_week, perfect_week, diary_of }
+import ./ways { way_to_win }
 
-const idle_week = List.filled(5, Entry { moves: [], told: none })
+const idle_week = List.filled(5, entry(""))
 
-fn after(games: [Diary]) -> Record {
+fn after(games: [List<Entry>]) -> Record {
   var record = Record {}
-  for diary in games {
-    record.add((diary.replay(1) else panic("it keeps the rules")).0)
-  }
-
+  for days in games { record.add(played(days)) }
   record
 }
 
 test "a record keeps each theory once, and the perfect crime, through any later game" {
-  (raft, goat, idle) = (diary_of(perfect_week), diary_of(goat_week), Diary { days: idle_week })
+  (raft, goat, idle) = (way_to_win(1), goat_week, idle_week)
   expect after([idle]) == Record { last_ending: :unready }
   expect after([goat]) == Record { won_with: [:goat], last_ending: :surprise }
   expect after([raft, goat, goat, idle])
@@ -37,8 +35,8 @@ test "a diary with too many days, or a supper on none, is a game that's not begu
 }
 
 test "a game that was won before there were records is on the record, unless it's still at supper" {
-  won = diary_of(perfect_week)
-  expect Standing.of(1, won, Record {}).record == after([won])
+  won = Diary { days: way_to_win(1) }
+  expect Standing.of(1, won, Record {}).record == after([won.days])
   expect Standing.of(1, Diary { ..won, is_supper: true }, Record {}).record == Record {}
 }
 

@@ -1,4 +1,5 @@
-import ./rides { ridden, wander }
+import ../testing/games { ridden }
+import ../testing/wandering { wander }
 
 test "a track is deeper by all that's carried, until it's delivered" {
   ride = ridden("green church trestle dot barn farm station")

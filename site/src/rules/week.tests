@@ -1,60 +1,54 @@
-import ./rides { perfect_week, ridden, wandering_week }
-
-fn played(days: [(Text, Errand?)]) -> Week {
-  var week = Week(1)
-  for (plan, told) in days { expect week.have_supper(ridden(plan), told) }
-  week
-}
+import ../testing/games { entry, goat_week, lanterns_ride, played, ridden }
+import ../testing/wandering { wandering_week }
+import ./diary { Entry }
+import ./ways { way_to_win }
 
 test "the whole party can be fetched without giving her a clue" {
-  week = played(perfect_week)
+  week = played(way_to_win(1))
   expect week.outcome() == :surprised(:raft) and week.notebook().support(:party) == 0
   expect week.today() is none
 }
 
-test "she can be led to the goat" {
-  week = played([
-    ("bakery buns green mill barn farm hay barn mill green home", none),
-    perfect_week[1],
-    ("school mill wait wait wait wait wait wait fiddler barn mill school home", some(:oats)),
-    ("bakery wait wait wait wait wait cake stores green mill barn mill green home", some(:pip)),
-    ("green stores lanterns green mill barn mill green home", none),
-  ])
-  expect week.outcome() == :surprised(:goat)
+test "she can be led to the goat, whether the cake goes in the open or by the cobbles as Pip" {
+  var days = copy goat_week
+  by_the_cobbles = "bakery wait wait wait wait wait cake stores green mill barn mill green home"
+  if each(false, true) { days[3] = entry(by_the_cobbles, told: :pip) }
+  expect played(days).outcome() == :surprised(:goat)
 }
 
 test "she can be led to the circus" {
   week = played([
-    ("school drum green church barn church wait tent barn church green home", some(:tent)),
-    perfect_week[1],
-    ("bakery wait wait wait wait wait cake stores green church barn church green home", none),
-    ("school mill wait wait wait wait wait wait fiddler green church barn church green home", none),
-    ("green stores lanterns green mill barn mill green home", none),
+    entry("school drum green church barn church wait tent barn church green home", told: :tent),
+    way_to_win(1)[1],
+    entry("bakery wait wait wait wait wait cake stores green church barn church green home"),
+    entry("school mill wait wait wait wait wait wait fiddler green church barn church green home"),
+    entry(lanterns_ride),
   ])
   expect week.outcome() == :surprised(:circus)
 }
 
-test "without the stories, the same rides give the party away" {
-  expect played(perfect_week.map(((plan, _)) => (plan, none))).outcome() == :guessed
+test "without the stories, week 1's way gives the party away" {
+  expect played(way_to_win(1).map(day => Entry { ..day, told: none })).outcome() == :guessed
 }
 
 test "an aunt with no theory looks in the barn" {
-  var days = copy perfect_week
-  days[0] = ("green stores lanterns green mill barn mill green home", some(:pip))
+  var days = way_to_win(1)
+  days[0] = entry(lanterns_ride, told: :pip)
   expect played(days).outcome() == :peeked
 }
 
 test "a party with no cake isn't ready" {
-  var days = copy perfect_week
-  days[3] = ("bakery wait wait wait wait wait cake home", none)
+  var days = way_to_win(1)
+  days[3] = entry("bakery wait wait wait wait wait cake home")
   week = played(days)
   expect week.missing() == [:cake] and week.outcome() == :unready
 }
 
 test "there's no supper away from home, or for fetching what's already in the barn" {
-  var week = played(perfect_week[..1])
+  monday = way_to_win(1)[0]
+  var week = played([monday])
   expect not week.have_supper(ridden("green"), none)
-  expect not week.have_supper(ridden(perfect_week[0].0), none)
+  expect not week.have_supper(Ride.of(1, monday.moves), none)
   expect week.today() == Day(1, :tuesday)
 }
 
@@ -118,14 +112,13 @@ test "generated weeks hold, strike out and outlive every false theory, and have 
 }
 
 test "a fib that's caught on Monday is still a clue on Friday, beside Tuesday's" {
-  week = played([
-    ("green home", some(:hay)), ("green home", some(:rope)), ("", none), ("", none), ("", none),
-  ])
+  fibbing = [Errand.hay, :rope].map(story => entry("green home", told: story))
+  week = played(fibbing[..] + List.filled(3, entry("")))
   expect week.notebook().clues == [:fib, :fib]
 }
 
 test "taking back a supper leaves the week as it was that morning" {
-  var week = played(perfect_week[..3])
+  var week = played(way_to_win(1)[..3])
   week.take_back_supper()
-  expect week == played(perfect_week[..2])
+  expect week == played(way_to_win(1)[..2])
 }

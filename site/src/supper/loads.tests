@@ -2,10 +2,10 @@
 import ../rules/errands { Theory }
 import ../rules/evidence { kept_from }
 import ../rules/reconstruction { cost_of, leaning_at }
-import ../rules/rides { wandering_week }
 import ../rules/timetables { WeekNumber, week_numbers }
 import ../rules/village { Lane }
 import ../rules/week { Evening, Week }
+import ../testing/wandering { wandering_week }
 import ./remark { check_crossing, layer_named }
 import ./talk { remarks }
 

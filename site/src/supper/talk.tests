@@ -2,85 +2,77 @@ import ../rules/almanac { Day, Weekday }
 import ../rules/evidence { Sighting, left_by }
 import ../rules/notebook { Clue, Notebook, read_lanes }
 import ../rules/ride { Leg }
-import ../rules/rides { diary_of, ridden, wander, wandering_week }
 import ../rules/timetables { WeekNumber, week_numbers }
 import ../rules/village { lane_between }
 import ../rules/week { Week }
+import ../testing/games {
+  early_buns, entry, hollow_way_ride, late_cake, oats_ride, played, supper_on,
+}
+import ../testing/wandering { wander, wandering_week }
 import ./remark { check_crossing }
 
-fn said(day: Weekday, plan: Str, heading: Str, told: Errand? = none, noted: [Errand] = []) -> Text {
-  notebook = Notebook { clues: noted.map(errand => Clue.errand(errand)) }
-  reading = read_lanes(notebook, left_by(Day(1, day), ridden(plan).legs), told)
-  remarks(reading)
-    .filter(remark => remark.heading == heading)
-    .map(remark => remark.words)
-    .join("\n")
-}
+fn said(heading: Str, reading: Reading) -> Text { words_under(heading, remarks(reading)) }
 
-const late_cake = "wait wait wait wait wait bakery cake green mill barn mill green home"
-const early_buns = "bakery buns green mill barn mill green home"
 const two_from_the_stores = "wait green stores rope pip green church barn church green home"
 const to_and_fro = "bakery stores rope bakery home bakery stores bakery cake home bakery home"
 
 test "she dates a load by a crossing, and counts the lanes in between" {
-  words = said(:monday, late_cake, "The crossing")
+  words = said("The crossing", supper_on(:monday, late_cake))
   expect words.contains("In Bun Alley your track lies on top of the post van's")
   expect words.ends_with("no earlier than 12:00. That is too late for the stale buns.")
-  expect said(:monday, early_buns, "The crossing")
+  expect said("The crossing", supper_on(:monday, early_buns))
     .ends_with("no later than 11:30. That is too early for the cake.")
 
   // The milk cart takes Cottage Lane at 11:30, and the mill is left two lanes later.
-  expect said(:monday, "wait wait wait green mill planks barn mill green home", "The crossing")
-    .ends_with("leaving the mill no earlier than 12:30.")
+  expect said(
+    "The crossing",
+    supper_on(:monday, "wait wait wait green mill planks barn mill green home"),
+  ).ends_with("leaving the mill no earlier than 12:30.")
 }
 
 test "she counts back from a crossing that comes later in the ride" {
   // The van takes Yew Walk at 11:30, so the child was in it by 11:00, and in Conker Lane before
   // that.
-  expect said(:monday, "school drum green church barn church green home", "The crossing")
+  expect said("The crossing", supper_on(:monday, "school drum green church barn church green home"))
     == "In Yew Walk your first track lies under the post van's, and the post van went by at 11:30. At half an hour a lane, I have you leaving the school no later than 10:30."
 }
 
 test "where several of your tracks survive, she says which one is at the crossing" {
   // Pudding Lane holds three of the child's tracks, then the van's, and then three more.
-  crossings = said(:tuesday, to_and_fro, "The crossing").lines()
+  crossings = said("The crossing", supper_on(:tuesday, to_and_fro)).lines()
   expect crossings[0].starts_with("In Pudding Lane your second track lies under the post van's")
   expect crossings[1].starts_with("In Pudding Lane your fourth track lies on top of the post van's")
 }
 
 test "she says which track it is that gives a story away" {
-  expect said(:monday, "wait wait wait wait wait bakery cake home", "Your story", told: :buns)
-    .contains(
-      "in Pudding Lane, leaving the bakery, your second track lies on top of the post van's"
-    )
-  expect said(:monday, "bakery buns home", "Your story", told: :cake)
+  expect said(
+    "Your story",
+    supper_on(:monday, "wait wait wait wait wait bakery cake home", told: :buns),
+  ).contains("in Pudding Lane, leaving the bakery, your second track lies on top of the post van's")
+  expect said("Your story", supper_on(:monday, "bakery buns home", told: :cake))
     .contains("in Pudding Lane, leaving the bakery, your second track lies under the post van's")
 }
 
 test "she doesn't count a track that the rain has taken" {
   // Pudding Lane is ridden before Wednesday's shower, and again after the van.
-  expect said(:wednesday, "bakery {"wait ".repeat(8)}cake home", "The crossing")
+  expect said("The crossing", supper_on(:wednesday, "bakery {"wait ".repeat(8)}cake home"))
     .starts_with("In Pudding Lane your track lies on top of the post van's")
 }
 
 test "she gives a crossing once, though it dates two loads" {
-  expect said(:monday, two_from_the_stores, "The crossing")
+  expect said("The crossing", supper_on(:monday, two_from_the_stores))
     == "In Market Row your second track lies on top of the milk cart's, and the milk cart went by at 11:00. At half an hour a lane, I have you leaving the stores no earlier than 11:00."
-  expect noted_after(:monday, two_from_the_stores) == [:errand(:lanterns), :errand(:rope)]
+  expect supper_on(:monday, two_from_the_stores).after.clues == [:errand(:lanterns), :errand(:rope)]
 
   plan = "school drum mill planks barn mill school home"
-  expect said(:monday, plan, "The crossing")
+  expect said("The crossing", supper_on(:monday, plan))
     == "In School Lane your second track lies under the post van's, and the post van went by at 1:00. At half an hour a lane, I have you leaving the mill no later than 11:00. That is too early for the fiddler."
-  expect noted_after(:monday, plan) == [:errand(:oats), :errand(:planks)]
-}
-
-fn noted_after(day: Weekday, plan: Str) -> List<Clue> {
-  read_lanes(Notebook {}, left_by(Day(1, day), ridden(plan).legs), none).after.clues
+  expect supper_on(:monday, plan).after.clues == [:errand(:oats), :errand(:planks)]
 }
 
 test "she goes back to a crossing for what it rules out of a later load" {
   plan = "wait wait wait wait wait green stores rope greasepaint green home"
-  expect said(:wednesday, plan, "The crossing").lines() == [
+  expect said("The crossing", supper_on(:wednesday, plan)).lines() == [
     "In Market Row your second track lies on top of the post van's, and the post van went by at 1:00. At half an hour a lane, I have you leaving the stores no earlier than 1:00.",
     "Look again at where your second track crosses the post van's in Market Row. That has you leaving the stores too late for the lanterns.",
   ]
@@ -88,18 +80,18 @@ test "she goes back to a crossing for what it rules out of a later load" {
 
 test "she goes back to a crossing to date a load from another place, or after a story" {
   plan = "bakery wait buns green church trestle station stores bakery home"
-  expect said(:wednesday, plan, "The crossing").lines() == [
+  expect said("The crossing", supper_on(:wednesday, plan)).lines() == [
     "In Pudding Lane your track lies under the post van's, and the post van went by at 2:00. At half an hour a lane, I have you leaving the bakery no later than 11:00. That is too early for the cake.",
     "Look again at where your track crosses the post van's in Pudding Lane. At half an hour a lane, I have you leaving the church no later than 12:00. That is too early for the tent.",
   ]
 
-  expect said(:monday, late_cake, "The crossing", told: :buns)
+  expect said("The crossing", supper_on(:monday, late_cake, told: :buns))
     == "Look again at where your track crosses the post van's in Bun Alley. At half an hour a lane, I have you leaving the bakery no earlier than 12:00. That is too late for the stale buns."
 }
 
 test "two trips that left the same tracks don't get the same remark" {
   plan = "{early_buns} bakery cake green mill barn mill green home"
-  depths = said(:monday, plan, "The depth").lines()
+  depths = said("The depth", supper_on(:monday, plan)).lines()
   expect depths[0].contains("In Bun Alley, leaving the bakery, your track is 2 notches deep.")
   expect depths[1].contains(
     "In Bun Alley, leaving the bakery, your second track is 2 notches deep."
@@ -107,29 +99,30 @@ test "two trips that left the same tracks don't get the same remark" {
 }
 
 test "a lane that's ridden several times running is named once" {
-  expect said(:tuesday, to_and_fro, "So: the rope")
+  expect said("So: the rope", supper_on(:tuesday, to_and_fro))
     .contains("all the way home, by High Street and Pudding Lane (five times).")
-  expect said(:monday, "school drum green mill green school home", "So: the big drum")
+  expect said("So: the big drum", supper_on(:monday, "school drum green mill green school home"))
     .contains("by Conker Lane, Mill Lane (twice), Conker Lane and School Lane.")
 }
 
 test "she names the place once for two loads that come from it" {
-  expect said(:monday, two_from_the_stores, "The depth")
+  expect said("The depth", supper_on(:monday, two_from_the_stores))
     .ends_with("I make it two loads from the stores, weighing 1 and 2.")
 }
 
 test "she says why it counts that a load is in her notebook" {
-  var week = Week(1)
-  expect week.have_supper(ridden("school drum green mill barn mill green home"), none)
-  expect week.have_supper(ridden("school mill oats barn mill school home"), none)
-  expect words_under("So: the oats", remarks(week.evenings[1].reading)).starts_with(
+  week = played([
+    entry("school drum green mill barn mill green home"),
+    entry("school mill oats barn mill school home"),
+  ])
+  expect said("So: the oats", week.evenings[1].reading).starts_with(
     "The same tracks would do for the big drum, but I have you fetching that on an earlier day, and I doubt that you'd do so twice. I say you took the oats to the barn"
   )
 }
 
 test "she gives each lane its own depth, and shares out the load" {
   plan = "school drum green church dot barn farm barn mill green home"
-  expect said(:monday, plan, "The depth").lines() == [
+  expect said("The depth", supper_on(:monday, plan)).lines() == [
     "In School Lane, going to the school, my knitting needle sinks 1 notch. In Conker Lane, leaving the school, your track is 4 notches deep. You and the bicycle account for 1. The rest is load, and I make it 3 from the school.",
     "In Yew Walk, going to the church, my knitting needle sinks 4 notches. In Hollow Way, leaving the church, your track is 5 notches deep. You and the bicycle account for 1. The rest is load, and I make it 3 from the school and 1 from the church.",
   ]
@@ -137,57 +130,61 @@ test "she gives each lane its own depth, and shares out the load" {
 
 test "she doesn't rule out by a crossing what a washed-out detour would allow" {
   plan = "green church wait wait wait wait tent barn church green home"
-  expect said(:friday, plan, "The crossing", told: :tent)
+  expect said("The crossing", supper_on(:friday, plan, told: :tent))
     .ends_with("too late for the trestle table, unless you went some way that I can't see.")
 }
 
 test "she owns up to a guess, and only to a guess" {
-  plan = "green mill oats barn mill green home"
-  expect said(:monday, plan, "So: the fiddler").starts_with(
+  expect said("So: the fiddler", supper_on(:monday, oats_ride)).starts_with(
     "The same tracks would do for the oats or the big drum, but I have a suspicious mind."
   )
-  expect said(:monday, "green church barn farm hay barn mill green home", "So: the hay")
+  expect said("So: the hay", supper_on(:monday, "green church barn farm hay barn mill green home"))
     .starts_with("Of all that weighs so much, one answer fits best.")
 }
 
 test "she doesn't pass a load over for being in her notebook, and then pick one that's there too" {
   plan = "green church trestle barn mill green home"
-  expect said(:monday, plan, "So: the trestle table", noted: [:tent]).starts_with(
+  one = Notebook { clues: [:errand(:tent)] }
+  expect said("So: the trestle table", supper_on(:monday, plan, notebook: one)).starts_with(
     "The same tracks would do for the tent, but I have you fetching that on an earlier day, "
   )
-  expect said(:monday, plan, "So: the trestle table", noted: [:trestle, :tent])
+
+  both = Notebook { clues: [:errand(:trestle), :errand(:tent)] }
+  expect said("So: the trestle table", supper_on(:monday, plan, notebook: both))
     .starts_with("The same tracks would do for the tent, but I have my theory to go on.")
 }
 
 test "she offers no other load for a track unless that very track could have borne it" {
   // The hay could have gone to the barn under Tuesday's sheep, but never along Yew Walk.
-  expect said(:tuesday, "wait wait green church trestle green home", "So: the trestle table")
-    .starts_with("The same tracks would do for the tent, but ")
+  expect said(
+    "So: the trestle table",
+    supper_on(:tuesday, "wait wait green church trestle green home"),
+  ).starts_with("The same tracks would do for the tent, but ")
 }
 
 test "she doesn't flatly rule out the real load because she has it on another trip too" {
   plan = "bakery buns green mill oats green bakery home school mill barn church dot tent barn church green home"
-  expect said(:friday, plan, "The crossing", told: :oats)
+  expect said("The crossing", supper_on(:friday, plan, told: :oats))
     .contains("too late for the oats, unless you went some way that I can't see.")
 }
 
 test "she does flatly rule a load out of one trip, though the child fetched it on another" {
   plan = "green stores pip green home bakery stores greasepaint green home bakery green bakery stores bakery home"
-  expect said(:tuesday, plan, "The crossing")
+  expect said("The crossing", supper_on(:tuesday, plan))
     .lines()[0]
     .ends_with("no later than 11:00. That is too early for the greasepaint.")
 }
 
 test "in week 1, she has rain on Wednesday and on Friday" {
-  expect Weekday.all.map(day => "{said(day, "", "The rain").cut(',').0}")
+  expect Weekday.all.map(day => "{said("The rain", supper_on(day, "")).cut(',').0}")
     == ["", "", "It rained at 12:30", "", "It rained at 2:00"]
 }
 
 test "she goes by the hours and the traffic of the week that's being played" {
   // In week 2 the trestle table isn't free until 1:30, and Monday's milk cart is in Hollow Way
   // at 1.
-  ride = ridden("green church tent barn church green home", week: 2)
-  talk = remarks(read_lanes(Notebook {}, left_by(Day(2, :monday), ride.legs), :trestle))
+  plan = "green church tent barn church green home"
+  talk = remarks(supper_on(:monday, plan, told: :trestle, week: 2))
   expect words_under("The rain", talk).starts_with("It rained at 2:00,")
   expect words_under("Your story", talk).contains(
     "You had to wait until 1:30 for that. But in Hollow Way, leaving the church, your first track lies under the milk cart's, from 1:00."
@@ -196,25 +193,26 @@ test "she goes by the hours and the traffic of the week that's being played" {
 }
 
 test "she says what's wrong with a story" {
-  expect said(:monday, early_buns, "Your story", told: :hay)
+  expect said("Your story", supper_on(:monday, early_buns, told: :hay))
     .contains("no track of yours leaving the farm")
-  expect said(:monday, early_buns, "Your story", told: :planks)
+  expect said("Your story", supper_on(:monday, early_buns, told: :planks))
     .contains("3 notches deep, and none of yours leaves the mill deeper than 2")
-  expect said(:monday, late_cake, "Your story", told: :buns)
+  expect said("Your story", supper_on(:monday, late_cake, told: :buns))
     .contains("on top of the post van's, from 12:00")
 }
 
 test "she doesn't call a story a fib by one track's hour, when another was laid in good time" {
   // The child leaves the bakery at 11:30, under the van, and again at 1:30, on top of it.
   plan = "school drum home bakery home bakery stores rope bakery home"
-  expect said(:monday, plan, "Your story", told: :buns).contains("is deep enough. But I have tried")
+  expect said("Your story", supper_on(:monday, plan, told: :buns))
+    .contains("is deep enough. But I have tried")
 }
 
 test "a shallow track doesn't settle a story by itself, if the load could have left unseen" {
   // The mill can be left by the cobbles, and the church can't.
-  plan = "green church barn mill green home"
-  expect said(:monday, plan, "Your story", told: :planks).contains("Nor is there a gap in your day")
-  expect not said(:monday, plan, "Your story", told: :tent).contains("gap")
+  expect said("Your story", supper_on(:monday, hollow_way_ride, told: :planks))
+    .contains("Nor is there a gap in your day")
+  expect not said("Your story", supper_on(:monday, hollow_way_ride, told: :tent)).contains("gap")
 }
 
 test "whatever the story, a crossing that she cites against it is one that a player can find" (
@@ -433,28 +431,25 @@ fn clues_named(words: Str) -> List<Clue> {
   List.filled(1 + (counts.find_where(it => it == words) else panic("it's a clue")), Clue.fib)
 }
 
-// The last supper of a week that has these plans and stories.
-fn supper_after(number: WeekNumber, days: [(Text, Errand?)]) -> Reading {
-  (week, _) = diary_of(days).replay(number) else panic("it keeps the rules")
-  week.evenings[days.size - 1].reading
-}
-
 test "she doesn't deny that a track bears a true story, when her account just doesn't use it" {
   wednesday = "green stores pip green school wait wait mill planks school home"
-  reading = supper_after(8, [("", none), ("", none), (wednesday, :planks)])
-  expect words_under("Your story", remarks(reading))
+  week = played([entry(""), entry(""), entry(wednesday, told: :planks)], week: 8)
+  reading = week.evenings[2].reading
+  expect said("Your story", reading)
     == "You say you took the planks, and no track says otherwise. But my own account of the day has the planks going where no track survives, and hearsay doesn't go in my notebook."
   expect reading.after.clues == [:errand(:fiddler)] and reading.after.favorite() == Theory.party
 }
 
 test "she says when it's a simpler ride that has outweighed her own theory" {
-  reading = supper_after(6, [
-    ("school drum green church barn church green home", :drum),
-    ("", none),
-    ("green stores greasepaint green church barn mill school home", none),
-  ])
+  days = [
+    entry("school drum green church barn church green home", told: :drum),
+    entry(""),
+    entry("green stores greasepaint green church barn mill school home"),
+  ]
+
+  reading = played(days, week: 6).evenings[2].reading
   expect reading.before.favorite() == Theory.circus
-  expect words_under("So: the cake", remarks(reading)).starts_with(
+  expect said("So: the cake", reading).starts_with(
     "The same tracks would do for the greasepaint or Pip, but the cake makes the simpler ride. I say"
   )
   expect reading.after.clues == [:errand(:drum), :errand(:cake)]
@@ -464,24 +459,19 @@ test "she says when it's a simpler ride that has outweighed her own theory" {
 const barrels_by_the_church = "green church station barrels church barn church green home"
 
 test "with no theory yet, she still has a suspicious mind" {
-  words =
-    words_under("So: the gramophone", remarks(supper_after(1, [(barrels_by_the_church, :dot)])))
-  expect words.starts_with(
-    "The same tracks would do for the barrels, but I have a suspicious mind."
-  )
+  expect said("So: the gramophone", supper_on(:monday, barrels_by_the_church, told: :dot))
+    .starts_with("The same tracks would do for the barrels, but I have a suspicious mind.")
 }
 
 test "she counts her fibs together, where the first of them comes" {
-  days: List<(Text, Errand?)> = [(barrels_by_the_church, :dot), ("", :oats)]
-  expect words_under("My theory", remarks(supper_after(1, days[..1])))
-    .starts_with("Consider a fib and the gramophone.")
-  tuesday = supper_after(1, days)
-  expect words_under("My theory", remarks(tuesday))
-    .starts_with("Consider two fibs and the gramophone.")
+  week = played([entry(barrels_by_the_church, told: :dot), entry("", told: :oats)])
+  (monday, tuesday) = (week.evenings[0].reading, week.evenings[1].reading)
+  expect said("My theory", monday).starts_with("Consider a fib and the gramophone.")
+  expect said("My theory", tuesday).starts_with("Consider two fibs and the gramophone.")
   expect tuesday.after.support(:party) == 3
 }
 
 test "she can count a fib for every day of the week" {
-  reading = supper_after(1, List.filled(5, ("", some(Errand.tent))))
-  expect words_under("My theory", remarks(reading)).starts_with("Consider five fibs.")
+  week = played(List.filled(5, entry("", told: :tent)))
+  expect said("My theory", week.evenings[4].reading).starts_with("Consider five fibs.")
 }

@@ -2,8 +2,8 @@ import json
 import test_tabs { BrowserTab, css }
 import ../playing { listed_weeks, play_day, play_days, resume, start, start_on, whereabouts }
 import ../rules/diary { Diary, Entry }
-import ../rules/rides { diary_of, perfect_week }
 import ../rules/ways { way_to_win }
+import ../testing/games { lanterns_ride }
 
 with test_tabs
 
@@ -15,7 +15,7 @@ fn shows_tablecloth(tab: BrowserTab) -> Bool {
 test "a well covered week ends in a surprise, and both versions of it are shown" {
   set_time_limit(120s)
   tab = start()
-  for (plan, told) in perfect_week { play_day(tab, plan, told: told) }
+  play_days(tab, way_to_win(1))
   expect tab.texts(css("#outcome")) == ["The perfect crime"] and shows_tablecloth(tab)
   expect tab.texts(css("#score"))
     == ["You fetched 5 of the 5 things, and she found 0 clues to the party."]
@@ -53,7 +53,7 @@ test "if she believes in the party, she knew all along, and the week isn't won" 
 test "if she has no theory, she looks in the barn, and the week isn't won" {
   set_time_limit(120s)
   tab = start_on(:monday)
-  play_day(tab, "green stores lanterns green mill barn mill green home", told: :pip)
+  play_day(tab, lanterns_ride, told: :pip)
   play_days(tab, way_to_win(1)[1..])
   expect tab.texts(css("#outcome")) == ["She looked in the barn"]
   expect tab.texts(css("#score"))
@@ -81,7 +81,7 @@ test "Saturday offers the next week that hasn't been won, as other tabs win them
   expect tab.texts(css(".summing-up a")) == ["Go on to week 1"]
 
   // Week 1 was won before there were records, and hasn't been opened since.
-  tab.store(:local, "diary", json.encode(diary_of(perfect_week)))
+  tab.store(:local, "diary", json.encode(Diary { days: way_to_win(1) }))
   tab.click("Go on to week 2")
   expect tab.address() == "/?week=2" and whereabouts(tab) == "Monday, 10:00 at the cottage"
   tab.back()

@@ -2,6 +2,7 @@ import test_tabs { css }
 import ../playing { follow, sit_down, start_on }
 import ../rules/almanac { hours }
 import ../rules/timetables { week_numbers }
+import ../testing/games { early_buns }
 
 with test_tabs
 
@@ -9,7 +10,7 @@ test "the tip about the goat is given in week 1, and wherever it's given, it wor
   set_time_limit(120s)
   tab = start_on(:monday, week: each(week_numbers.filter(buns_start_the_goat)))
   expect buns_start_the_goat(1) and tab.has_text(css(".guide"), "To start her on the goat")
-  follow(tab, "bakery buns green mill barn mill green home")
+  follow(tab, early_buns)
   sit_down(tab)
   tab.click("Skip to her theory")
   expect tab.texts(css(".tally .favorite")) == ["A hidden goat her theory, 1 clue"]

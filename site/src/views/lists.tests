@@ -2,6 +2,7 @@ import test_tabs { BrowserTab, css }
 import ../playing { choose_week, follow, play_day, start, start_on }
 import ../rules/almanac { days_of }
 import ../rules/timetables { week_numbers }
+import ../testing/games { buns_and_rope }
 
 with test_tabs
 
@@ -63,7 +64,7 @@ test "no note on the map covers another, or a sign, on any day or screen" {
   day = each(Weekday.all)
 
   // Monday's ride gives her clues to the goat and the raft, and the drum puts the circus at stake.
-  tab = start_on(day, monday: "bakery buns green stores rope green home")
+  tab = start_on(day, monday: buns_and_rope)
   follow(tab, "school")
   tab.click("Take the big drum")
   expect tab.count(css(".shunned")) == if day == :monday { 1 } else { 3 }

@@ -5,8 +5,8 @@ import ../playing { follow, play_day, sit_down, start, start_on }
 import ../rules/almanac { Day, Weekday, days_of }
 import ../rules/clay { Track, Vehicle }
 import ../rules/evidence { left_by }
-import ../rules/rides { ridden }
 import ../rules/village { Lane }
+import ../testing/games { ridden }
 
 with test_tabs
 

@@ -6,13 +6,12 @@ import ../playing {
 }
 import ../rules/village { Lane }
 import ../rules/ways { way_to_win }
+import ../testing/games { oats_ride }
 import ./map { is_blue }
 import ./names { screens }
 import ./supper { listen_until }
 
 with test_tabs
-
-const oats_ride = "green mill oats barn mill green home"
 
 // The colors on a line across a lane, one to each unit of the map. At this point of it, none of the
 // lane's first three tracks crosses another of the bicycle's.

@@ -9,6 +9,7 @@ import ../rules/ride { Ride }
 import ../rules/timetables { WeekNumber, week_numbers }
 import ../rules/ways { moves }
 import ../rules/week { Week }
+import ../testing/games { buns_and_rope, oats_ride }
 import ./lists { check_notes }
 import ./my_tracks { blue_tracks, blue_widths }
 
@@ -96,7 +97,7 @@ test "on a phone, the names can be read beside the blue tracks" {
   tab.resize(390, 800)
   tab.click("My tracks")
   tab.click("Lane names")
-  follow(tab, "green mill oats barn mill green home")
+  follow(tab, oats_ride)
   expect tab.is_checked("My tracks") and not tab.overflows_horizontally(css("html"))
   expect plates(tab).all(name => name.height >= 10.0) and spoiled(tab) == []
   expect blue_tracks(tab) == [(:cottage_lane, 2), (:mill_lane, 2), (:withy_lane, 2)]
@@ -133,7 +134,7 @@ test "every name can be read beside its own lane, on any day or screen" {
   set_time_limit(120s)
 
   // Monday's ride gives her clues to the goat and the raft, and the drum puts the circus at stake.
-  tab = start_on(each(Weekday.all), monday: "bakery buns green stores rope green home")
+  tab = start_on(each(Weekday.all), monday: buns_and_rope)
   check_every_screen(tab)
   follow(tab, "school")
   tab.click("Take the big drum")
@@ -183,7 +184,7 @@ fn with_more_theories(week: Week) -> Week {
   var best = copy week
   if not best.have_supper(Ride(week.number), none) { panic("there's a day left") }
   for plan in [
-    "bakery buns green stores rope green home",
+    buns_and_rope,
     "green mill oats green church tent green home",
     "school drum green mill planks green home",
     "green stores greasepaint rope green home",

@@ -2,8 +2,9 @@
 import test_tabs { BoundingBox, BrowserTab, css, wait }
 import ../playing { follow, resume, sit_down, start_on, whereabouts }
 import ../rules/diary { Diary }
-import ../rules/rides { wandering_week }
 import ../rules/timetables { WeekNumber }
+import ../testing/games { early_buns }
+import ../testing/wandering { wandering_week }
 import ./names { screens }
 
 with test_tabs
@@ -28,7 +29,7 @@ fn is_at_mondays_theory(tab: BrowserTab) -> Bool {
 test "on a phone, a second press where Skip was doesn't clear the ride" {
   tab = start_on(:monday)
   tab.resize(390, 844)
-  follow(tab, "bakery buns green mill barn mill green home")
+  follow(tab, early_buns)
   sit_down(tab)
   saved = tab.stored(:local, "diary")
   spot = spot_of(tab, "Skip to her theory")

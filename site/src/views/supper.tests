@@ -2,21 +2,17 @@ import test_tabs { BrowserTab, TestColor, css, wait }
 import ../drawing/exhibits { exhibit_height, exhibit_width }
 import ../drawing/layout { lane_point, map_width }
 import ../playing { follow, play_day, resume, sit_down, start, start_on }
-import ../rules/almanac { Day, Weekday }
+import ../rules/almanac { Weekday }
 import ../rules/clay { Track, Vehicle }
 import ../rules/diary { Diary }
-import ../rules/evidence { left_by }
-import ../rules/notebook { Notebook, read_lanes }
-import ../rules/rides { ridden, wandering_week }
 import ../rules/timetables { WeekNumber }
 import ../rules/village { Lane }
 import ../supper/remark { Exhibit, layer_named }
 import ../supper/talk { remarks }
+import ../testing/games { early_buns, hollow_way_ride, late_cake, planks_ride, supper_on }
+import ../testing/wandering { wandering_week }
 
 with test_tabs
-
-const early_buns = "bakery buns green mill barn mill green home"
-const late_cake = "wait wait wait wait wait bakery cake green mill barn mill green home"
 
 pub fn listen_until(tab: BrowserTab, heading: Str) {
   while tab.texts(css("#heading")) != [heading] { tab.click("Go on, Aunt") }
@@ -155,7 +151,7 @@ fn layers_seen(tab: BrowserTab) -> List<(Bool, Bool)> {
 
 test "her arrows are solid along tracks, and dotted where the rain has left her guessing" {
   tab = start_on(:wednesday)
-  follow(tab, "green church barn mill green home")
+  follow(tab, hollow_way_ride)
   sit_down(tab)
   tab.click("Skip to her theory")
   wait(1s)
@@ -173,7 +169,7 @@ test "her arrows are solid along tracks, and dotted where the rain has left her 
 
 test "the two ruts that she draws are as deep as she says" {
   tab = start()
-  follow(tab, "green mill planks barn mill green home")
+  follow(tab, planks_ride)
   sit_down(tab)
   listen_until(tab, "The depth")
   expect tab.has_text(
@@ -283,7 +279,7 @@ test "however a lane is churned, her sketch shows the order that she gives" {
   tab = start_on(day)
   follow(tab, plan)
   sit_down(tab)
-  reading = read_lanes(Notebook {}, left_by(Day(1, day), ridden(plan).legs), none)
+  reading = supper_on(day, plan)
   for i, remark in remarks(reading) {
     if i > 0 { tab.click("Go on, Aunt") }
     check_lettering(tab, remark.exhibit, reading.evidence.tracks)
@@ -346,7 +342,7 @@ test "a story that's chosen and then walked away from isn't told" {
 
 test "when the goat and the raft tie, she believes in the goat, though the raft came first" {
   tab = start()
-  play_day(tab, "green mill planks barn mill green home")
+  play_day(tab, planks_ride)
   expect tab.texts(css(".theory-status"))[2] == "her theory, 1 clue"
   follow(tab, early_buns)
   sit_down(tab)
@@ -360,7 +356,7 @@ test "she gives up the goat when she finds a track in its lane" {
   tab = start()
   play_day(tab, early_buns)
   play_day(tab, "")
-  follow(tab, "green church barn mill green home")
+  follow(tab, hollow_way_ride)
   sit_down(tab)
   listen_until(tab, "I was wrong")
   expect tab.has_text(css("#words"), "here is your track, in Hollow Way")
@@ -373,7 +369,7 @@ test "her notebook shows no theory that tonight's tracks contradict, at any poin
   tab = start()
   play_day(tab, early_buns)
   play_day(tab, "")
-  follow(tab, "green church barn mill green home")
+  follow(tab, hollow_way_ride)
   sit_down(tab)
   for heading in ["The treads", "The rain", "I was wrong", "My theory"] {
     listen_until(tab, heading)

@@ -1,14 +1,13 @@
 import json
 import test_tabs { BrowserTab, css, open_blank_tab }
 import ../playing {
-  choose_week, follow, key_of, listed_weeks, play_day, resume, sit_down, start, start_on,
+  choose_week, follow, key_of, listed_weeks, play_day, play_days, resume, sit_down, start, start_on,
   whereabouts,
 }
 import ../rules/diary { Diary }
-import ../rules/rides { diary_of, goat_week, perfect_week }
 import ../rules/timetables { week_numbers }
 import ../rules/ways { way_to_win }
-import ../shelf { old_game }
+import ../testing/games { at_fridays_supper, goat_week, old_game }
 
 with test_tabs
 
@@ -21,7 +20,7 @@ test "an old game is listed as week 1's, and the rest as not begun" {
 
 test "an old game that was won is on the record, whichever week is opened first" {
   tab = open_blank_tab()
-  tab.store(:local, "diary", json.encode(diary_of(goat_week)))
+  tab.store(:local, "diary", json.encode(Diary { days: goat_week }))
   tab.visit("/?week=17")
   expect listed_weeks(tab)[0] == "Week 1 Surprise! Won with the goat"
   choose_week(tab, 1)
@@ -65,11 +64,11 @@ test "nor does changing them at supper, even if the browser has saved nothing" {
 test "a week that's won twice shows both theories, and the perfect crime" {
   set_time_limit(180s)
   tab = start_on(:monday)
-  for (plan, told) in perfect_week { play_day(tab, plan, told: told) }
+  play_days(tab, way_to_win(1))
   expect tab.texts(css("#outcome")) == ["The perfect crime"]
   expect listed_weeks(tab)[0] == "Week 1 The perfect crime Won with the raft Perfect crime"
   tab.click("Play the week again")
-  for (plan, told) in goat_week { play_day(tab, plan, told: told) }
+  play_days(tab, goat_week)
   expect tab.texts(css("#outcome")) == ["Surprise!"]
   tab.reload()
   expect listed_weeks(tab)[..2]
@@ -77,8 +76,7 @@ test "a week that's won twice shows both theories, and the perfect crime" {
 }
 
 test "a win isn't on the record until Friday's supper is over" {
-  way = way_to_win(5)
-  tab = resume(Diary { days: way, today: way[4].moves, is_supper: true }, week: 5)
+  tab = resume(at_fridays_supper(way_to_win(5)), week: 5)
   tab.click("Skip to her theory")
   tab.click("Try Friday again")
   expect listed_weeks(tab)[4] == "Week 5 Friday"

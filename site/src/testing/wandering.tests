@@ -1,14 +1,10 @@
-// A short way to write rides in tests.
+// Rides and weeks that are made up from numbers, for tests with generated inputs.
 import random
-import ./almanac { Weekday }
-import ./diary { Diary, Entry }
-import ./errands { Errand, Theory, errands_for }
-import ./ride { Ride }
-import ./timetables { WeekNumber }
-import ./ways { moves }
-import ./week { Week }
-
-pub fn ridden(plan: Str, week: WeekNumber = 1) -> Ride { Ride.of(week, moves(plan)) }
+import ../rules/almanac { Weekday }
+import ../rules/errands { Errand, Theory, errands_for }
+import ../rules/ride { Ride }
+import ../rules/timetables { WeekNumber }
+import ../rules/week { Week }
 
 // Turns any numbers into a ride that keeps the rules and ends at home. It takes nothing that's
 // `gone`.
@@ -58,26 +54,4 @@ pub fn wandering_week(number: WeekNumber, seed: u32) -> Week {
   }
 
   week
-}
-
-// Each day's plan and story, for a week in which she never gets a clue to the party.
-pub const perfect_week: List<(Text, Errand?)> = [
-  ("green stores lanterns pip green mill barn mill planks barn mill green home", none),
-  ("green church trestle barn church station wait gramophone church barn church green home", none),
-  ("school mill wait wait wait wait wait wait fiddler barn mill school home", some(:drum)),
-  ("bakery wait wait wait wait wait cake stores green church barn church green home", some(:pip)),
-  ("", none),
-]
-
-// A week that leaves her on the goat, though she has clues to the party.
-pub const goat_week: List<(Text, Errand?)> = [
-  ("bakery buns green mill barn farm hay barn mill green home", none),
-  perfect_week[1],
-  ("school mill wait wait wait wait wait wait fiddler barn mill school home", some(:oats)),
-  ("bakery wait wait wait wait wait cake green mill barn mill green home", none),
-  ("green stores lanterns green mill barn mill green home", none),
-]
-
-pub fn diary_of(days: [(Text, Errand?)]) -> Diary {
-  Diary { days: days.map(((plan, told)) => Entry { moves: moves(plan), told }) }
 }
