@@ -11,7 +11,7 @@ test "whatever she rings or points at in a close-up is the track that she names"
   check_pointing(left_by(day, wander(day.week, choices).legs))
 }
 
-test "so it is among every week's traffic, wherever two of your deepest tracks lie in it" {
+test "she rings and points at the right track, wherever two deep ones lie in any week's traffic" {
   set_time_limit(120s)
   lane = each(Lane.all.filter(it => it.surface != :cobbled))
   var seen = Set<List<Track>>()
@@ -63,7 +63,7 @@ test "a sketch does without the layers only if its ring has just the one track o
   check_plain_sketches(left_by(day, wander(day.week, choices).legs))
 }
 
-test "nor if a track is so run over that there's a spot to ring, and none to point at" {
+test "a sketch has the layers if a track is so run over that it can be ringed, but not pointed at" {
   check_plain_sketches(
     left_by(Day(1, :monday), wander(1, [0, 0, 0, 0, 0, 0, 0, 0, 0, 28, 0, 0, 0, 0]).legs)
   )

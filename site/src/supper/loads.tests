@@ -5,8 +5,8 @@ import ../rules/reconstruction { cost_of, leaning_at }
 import ../rules/timetables { WeekNumber, week_numbers }
 import ../rules/village { Lane }
 import ../rules/week { Evening, Week }
+import ../testing/her_words { check_crossing, layer_named }
 import ../testing/wandering { wandering_week }
-import ./remark { check_crossing, layer_named }
 import ./talk { remarks }
 
 test "through any week, all that she says of depths, times and loads is so" (
@@ -17,16 +17,16 @@ test "through any week, all that she says of depths, times and loads is so" (
   check_loads(wandering_week(number, seed))
 }
 
-test "so it is in each of the thirty weeks" {
+test "in each of the thirty weeks, all that she says of depths, times and loads is so" {
   number = each(week_numbers)
   check_loads(wandering_week(number, u32(number)))
 }
 
-test "so it is in a week when she mistakes the big drum for something else" {
+test "what she says of loads is so in a week when she mistakes the big drum for something else" {
   check_loads(wandering_week(1, 1151414853))
 }
 
-test "so it is whatever tells against a load of her own theory" {
+test "whatever tells against a load of her own theory, she says so, and truly" {
   (seed, reason) = each(
     (0, "the planks, but the rope makes the simpler ride."),
     (22, "Pip, but I have my theory to go on. And the lanterns make a simpler ride than the cake."),

@@ -8,13 +8,12 @@ import ../rules/week { Week }
 import ../testing/games {
   early_buns, entry, hollow_way_ride, late_cake, oats_ride, played, supper_on,
 }
+import ../testing/her_words { check_crossing }
 import ../testing/wandering { wander, wandering_week }
-import ./remark { check_crossing }
-
-fn said(heading: Str, reading: Reading) -> Text { words_under(heading, remarks(reading)) }
 
 const two_from_the_stores = "wait green stores rope pip green church barn church green home"
 const to_and_fro = "bakery stores rope bakery home bakery stores bakery cake home bakery home"
+const barrels_by_the_church = "green church station barrels church barn church green home"
 
 test "she dates a load by a crossing, and counts the lanes in between" {
   words = said("The crossing", supper_on(:monday, late_cake))
@@ -215,6 +214,49 @@ test "a shallow track doesn't settle a story by itself, if the load could have l
   expect not said("Your story", supper_on(:monday, hollow_way_ride, told: :tent)).contains("gap")
 }
 
+test "she doesn't deny that a track bears a true story, when her account just doesn't use it" {
+  wednesday = "green stores pip green school wait wait mill planks school home"
+  week = played([entry(""), entry(""), entry(wednesday, told: :planks)], week: 8)
+  reading = week.evenings[2].reading
+  expect said("Your story", reading)
+    == "You say you took the planks, and no track says otherwise. But my own account of the day has the planks going where no track survives, and hearsay doesn't go in my notebook."
+  expect reading.after.clues == [:errand(:fiddler)] and reading.after.favorite() == Theory.party
+}
+
+test "she says when it's a simpler ride that has outweighed her own theory" {
+  days = [
+    entry("school drum green church barn church green home", told: :drum),
+    entry(""),
+    entry("green stores greasepaint green church barn mill school home"),
+  ]
+
+  reading = played(days, week: 6).evenings[2].reading
+  expect reading.before.favorite() == Theory.circus
+  expect said("So: the cake", reading).starts_with(
+    "The same tracks would do for the greasepaint or Pip, but the cake makes the simpler ride. I say"
+  )
+  expect reading.after.clues == [:errand(:drum), :errand(:cake)]
+  expect reading.after.favorite() == Theory.party
+}
+
+test "with no theory yet, she still has a suspicious mind" {
+  expect said("So: the gramophone", supper_on(:monday, barrels_by_the_church, told: :dot))
+    .starts_with("The same tracks would do for the barrels, but I have a suspicious mind.")
+}
+
+test "she counts her fibs together, where the first of them comes" {
+  week = played([entry(barrels_by_the_church, told: :dot), entry("", told: :oats)])
+  (monday, tuesday) = (week.evenings[0].reading, week.evenings[1].reading)
+  expect said("My theory", monday).starts_with("Consider a fib and the gramophone.")
+  expect said("My theory", tuesday).starts_with("Consider two fibs and the gramophone.")
+  expect tuesday.after.support(:party) == 3
+}
+
+test "she can count a fib for every day of the week" {
+  week = played(List.filled(5, entry("", told: :tent)))
+  expect said("My theory", week.evenings[4].reading).starts_with("Consider five fibs.")
+}
+
 test "whatever the story, a crossing that she cites against it is one that a player can find" (
   day: Day,
   choices: [u8; 14],
@@ -256,9 +298,15 @@ test "through any week, what she says of the day, the story and her theories is 
   check_talk(wandering_week(number, seed))
 }
 
-test "so it is in each of the thirty weeks" {
+test "in each of the thirty weeks, what she says of the day, the story and her theories is so" {
   number = each(week_numbers)
   check_talk(wandering_week(number, u32(number)))
+}
+
+fn said(heading: Str, reading: Reading) -> Text { words_under(heading, remarks(reading)) }
+
+fn words_under(heading: Str, talk: [Remark]) -> Text {
+  talk.filter(it => it.heading == heading).map(it => it.words).join("\n")
 }
 
 fn check_talk(week: Week) {
@@ -270,10 +318,6 @@ fn check_talk(week: Week) {
     expect talk.filter(it => it.heading.starts_with("So: "))
       == about_loads(evening.reading).filter(it => it.heading.starts_with("So: "))
   }
-}
-
-fn words_under(heading: Str, talk: [Remark]) -> Text {
-  talk.filter(it => it.heading == heading).map(it => it.words).join("\n")
 }
 
 fn check_the_day(talk: [Remark], evidence: Evidence) {
@@ -429,49 +473,4 @@ fn clues_named(words: Str) -> List<Clue> {
   if Errand.all.first_where(it => it.phrase == words) is some(errand) { return [:errand(errand)] }
   counts = ["a fib", "two fibs", "three fibs", "four fibs", "five fibs"]
   List.filled(1 + (counts.find_where(it => it == words) else panic("it's a clue")), Clue.fib)
-}
-
-test "she doesn't deny that a track bears a true story, when her account just doesn't use it" {
-  wednesday = "green stores pip green school wait wait mill planks school home"
-  week = played([entry(""), entry(""), entry(wednesday, told: :planks)], week: 8)
-  reading = week.evenings[2].reading
-  expect said("Your story", reading)
-    == "You say you took the planks, and no track says otherwise. But my own account of the day has the planks going where no track survives, and hearsay doesn't go in my notebook."
-  expect reading.after.clues == [:errand(:fiddler)] and reading.after.favorite() == Theory.party
-}
-
-test "she says when it's a simpler ride that has outweighed her own theory" {
-  days = [
-    entry("school drum green church barn church green home", told: :drum),
-    entry(""),
-    entry("green stores greasepaint green church barn mill school home"),
-  ]
-
-  reading = played(days, week: 6).evenings[2].reading
-  expect reading.before.favorite() == Theory.circus
-  expect said("So: the cake", reading).starts_with(
-    "The same tracks would do for the greasepaint or Pip, but the cake makes the simpler ride. I say"
-  )
-  expect reading.after.clues == [:errand(:drum), :errand(:cake)]
-  expect reading.after.favorite() == Theory.party
-}
-
-const barrels_by_the_church = "green church station barrels church barn church green home"
-
-test "with no theory yet, she still has a suspicious mind" {
-  expect said("So: the gramophone", supper_on(:monday, barrels_by_the_church, told: :dot))
-    .starts_with("The same tracks would do for the barrels, but I have a suspicious mind.")
-}
-
-test "she counts her fibs together, where the first of them comes" {
-  week = played([entry(barrels_by_the_church, told: :dot), entry("", told: :oats)])
-  (monday, tuesday) = (week.evenings[0].reading, week.evenings[1].reading)
-  expect said("My theory", monday).starts_with("Consider a fib and the gramophone.")
-  expect said("My theory", tuesday).starts_with("Consider two fibs and the gramophone.")
-  expect tuesday.after.support(:party) == 3
-}
-
-test "she can count a fib for every day of the week" {
-  week = played(List.filled(5, entry("", told: :tent)))
-  expect said("My theory", week.evenings[4].reading).starts_with("Consider five fibs.")
 }

@@ -152,7 +152,7 @@ test "every name can be read beside its own lane, on any day or screen" {
   check_every_screen(tab)
 }
 
-test "so it can on every day of the other weeks, where no note covers another either" {
+test "on every day of the other weeks, every name can be read and no note covers another" {
   set_time_limit(120s)
   var week = Week(each(week_numbers[1..]))
   tab = start_on(:monday, week: week.number)

@@ -7,9 +7,10 @@ import ../rules/clay { Track, Vehicle }
 import ../rules/diary { Diary }
 import ../rules/timetables { WeekNumber }
 import ../rules/village { Lane }
-import ../supper/remark { Exhibit, layer_named }
+import ../supper/remark { Exhibit }
 import ../supper/talk { remarks }
 import ../testing/games { early_buns, hollow_way_ride, late_cake, planks_ride, supper_on }
+import ../testing/her_words { layer_named }
 import ../testing/wandering { wandering_week }
 
 with test_tabs
@@ -118,7 +119,7 @@ test "where later tracks cover a crossing, her sketch lists the lane's tracks fr
   expect layers_seen(tab) == [(false, true), (true, true), (true, false), (true, false)]
 }
 
-test "so it does where the ring shows the van on another of your tracks, which lies between" {
+test "her sketch lists the lane's tracks where another of yours lies between the two she rings" {
   tab = start_on(:wednesday)
   follow(
     tab,

@@ -48,7 +48,7 @@ test "changing weeks in mid-ride loses no move" {
   expect whereabouts(tab) == "Monday, 11:00 at the cottage"
 }
 
-test "nor does changing them at supper, even if the browser has saved nothing" {
+test "changing weeks at supper loses no move, even if the browser has saved nothing" {
   tab = start_on(:tuesday, week: 9)
   tab.set_storage_full(each(false, true))
   follow(tab, "green home")

@@ -1,11 +1,12 @@
 // Reads her words back, as a player would who has only those and the lanes to go by.
+import ../rules/clay { Track }
 import ../rules/evidence { Evidence }
+import ../supper/remark { Exhibit, Remark }
 
-const places_in_order: List<Text> = "first second third fourth fifth sixth seventh eighth ninth tenth eleventh twelfth thirteenth fourteenth".split(
-  ' '
-)
-  .list()
-  .map(word => "{word}")
+const places_in_order: List<Text> = [
+  "first", "second", "third", "fourth", "fifth", "sixth", "seventh", "eighth", "ninth", "tenth",
+  "eleventh", "twelfth", "thirteenth", "fourteenth",
+]
 
 // The layer of the track that some words call yours. It's none if they don't pick out just one, or
 // if they count where there's only one.
