@@ -1,6 +1,6 @@
 import test_tabs { BrowserTab, css, open_tab, role }
-import ./playing { follow, sit_down, start, whereabouts }
 import ./testing/games { early_buns }
+import ./testing/playing { follow, listen_until, sit_down, start, whereabouts }
 
 with test_tabs
 
@@ -14,7 +14,7 @@ test "a first visit opens week 1, which is read as it always was" {
   expect tab.count(role(:alert)) == 0
   follow(tab, early_buns)
   sit_down(tab)
-  while tab.texts(css("#heading")) != ["The crossing"] { tab.click("Go on, Aunt") }
+  listen_until(tab, "The crossing")
   expect tab.has_text(
     css("#words"),
     "In Bun Alley your track lies under the post van's, and the post van went by at 12:00.",

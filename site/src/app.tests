@@ -1,6 +1,7 @@
 import test_tabs { css, open_blank_tab }
-import ./playing { follow, play_day, sit_down, start, start_on }
 import ./testing/games { planks_ride }
+import ./testing/playing { follow, play_day, sit_down, start, start_on }
+import ./testing/screens { resize_to }
 
 with test_tabs
 
@@ -97,7 +98,7 @@ test "wherever the page puts the focus, pressing Enter there changes nothing tha
 
 test "the page fits a phone, by day and at supper" {
   tab = start()
-  tab.resize(360, 740)
+  resize_to(tab, :small_phone)
   follow(tab, "green stores")
   expect not tab.overflows_horizontally(css("html"))
   follow(tab, "green home")

@@ -1,12 +1,12 @@
 import random
 import test_tabs { BrowserTab, css, open_blank_tab, role }
-import ./playing {
-  choose_week, follow, key_of, listed_weeks, play_day, resume, sit_down, start, start_on,
-  whereabouts,
-}
 import ./rules/errands { Theory }
 import ./rules/ways { way_to_win }
 import ./testing/games { at_fridays_supper, goat_week, old_game }
+import ./testing/playing {
+  choose_week, follow, key_of, listed_weeks, play_day, resume, sit_down, start, start_on,
+  whereabouts,
+}
 
 with test_tabs
 

@@ -1,9 +1,11 @@
 import json
 import test_tabs { BrowserTab, css }
-import ../playing { listed_weeks, play_day, play_days, resume, start, start_on, whereabouts }
 import ../rules/diary { Diary, Entry }
 import ../rules/ways { way_to_win }
 import ../testing/games { lanterns_ride }
+import ../testing/playing {
+  listed_weeks, play_day, play_days, resume, start, start_on, whereabouts,
+}
 
 with test_tabs
 

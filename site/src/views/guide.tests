@@ -1,8 +1,8 @@
 import test_tabs { css }
-import ../playing { follow, sit_down, start_on }
 import ../rules/almanac { hours }
 import ../rules/timetables { week_numbers }
 import ../testing/games { early_buns }
+import ../testing/playing { follow, sit_down, start_on }
 
 with test_tabs
 

@@ -1,5 +1,5 @@
 import test_tabs { css, role }
-import ../playing { follow, play_day, start }
+import ../testing/playing { follow, play_day, start }
 
 with test_tabs
 

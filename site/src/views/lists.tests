@@ -1,8 +1,9 @@
-import test_tabs { BrowserTab, css }
-import ../playing { choose_week, follow, play_day, start, start_on }
+import test_tabs { css }
 import ../rules/almanac { days_of }
 import ../rules/timetables { week_numbers }
 import ../testing/games { buns_and_rope }
+import ../testing/playing { choose_week, follow, play_day, start, start_on }
+import ../testing/screens { check_notes, resize_to, usual_screens }
 
 with test_tabs
 
@@ -68,19 +69,9 @@ test "no note on the map covers another, or a sign, on any day or screen" {
   follow(tab, "school")
   tab.click("Take the big drum")
   expect tab.count(css(".shunned")) == if day == :monday { 1 } else { 3 }
-  for (width, height) in [(1920, 1080), (1280, 800), (1000, 600), (600, 900), (360, 740)] {
-    tab.resize(width, height)
+  for screen in usual_screens {
+    resize_to(tab, screen)
     check_notes(tab)
-  }
-}
-
-pub fn check_notes(tab: BrowserTab) {
-  notes = tab.bounding_boxes(css(".note"))
-  signs = tab.bounding_boxes(css(".sign"))
-  map = tab.bounding_box(css(".map"))
-  for i, note in notes {
-    expect (notes[..i] + signs).filter(other => other.overlaps(note)) == []
-    expect map.x <= note.x and note.x + note.width <= map.x + map.width
   }
 }
 

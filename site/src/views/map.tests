@@ -1,12 +1,12 @@
 import test_tabs { BrowserTab, TestColor, css, wait }
 import ../drawing/courses { Course, courses, wheels }
 import ../drawing/tracks { rut_width }
-import ../playing { follow, play_day, sit_down, start, start_on }
 import ../rules/almanac { Day, Weekday, days_of }
 import ../rules/clay { Track, Vehicle }
 import ../rules/evidence { left_by }
 import ../rules/village { Lane }
 import ../testing/games { ridden }
+import ../testing/playing { follow, play_day, sit_down, start, start_on }
 
 with test_tabs
 

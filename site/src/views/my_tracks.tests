@@ -1,15 +1,15 @@
 // The "My tracks" switch. map.tests checks how blue tracks are layered, laid and washed away.
 import test_tabs { BrowserTab, TestColor, css, open_blank_tab, open_tab, role, wait }
 import ../drawing/layout { lane_point, map_width }
-import ../playing {
-  choose_week, follow, listed_weeks, make, play_day, sit_down, start, start_on, whereabouts,
-}
 import ../rules/village { Lane }
 import ../rules/ways { way_to_win }
 import ../testing/games { oats_ride }
+import ../testing/playing {
+  choose_week, follow, listed_weeks, listen_until, make, play_day, sit_down, start, start_on,
+  whereabouts,
+}
+import ../testing/screens { resize_to, usual_screens }
 import ./map { is_blue }
-import ./names { screens }
-import ./supper { listen_until }
 
 with test_tabs
 
@@ -166,8 +166,8 @@ test "it works from the keyboard, and keeps the focus" {
 test "on any screen it's just under the map, clear of the other controls" {
   tab = start_on(:monday)
   if each(false, true) { sit_down(tab) }
-  for (width, height) in screens {
-    tab.resize(width, height)
+  for screen in usual_screens {
+    resize_to(tab, screen)
     (map, switch) =
       (tab.bounding_box(css(".map")), tab.bounding_box(css("label", text: "My tracks")))
     expect tab.is_visible("My tracks") and 0.0 < switch.y - (map.y + map.height) < 12.0
@@ -177,7 +177,9 @@ test "on any screen it's just under the map, clear of the other controls" {
     expect not tab.overflows_horizontally(css("html"))
 
     // A window that's tall enough for the map still has room for the controls.
-    if width > 980 and height >= 800 { expect below.all(box => box.y + box.height <= F64(height)) }
+    if screen.width > 980 and screen.height >= 800 {
+      expect below.all(box => box.y + box.height <= F64(screen.height))
+    }
   }
 }
 

@@ -1,7 +1,6 @@
 import json
 import test_tabs { BoundingBox, BrowserTab, css }
 import ../drawing/layout { Point, lane_line, lane_width, map_width }
-import ../playing { follow, key_of, sit_down, start_on }
 import ../rules/almanac { Weekday, hours }
 import ../rules/diary { Diary }
 import ../rules/errands { Theory }
@@ -10,7 +9,8 @@ import ../rules/timetables { WeekNumber, week_numbers }
 import ../rules/ways { moves }
 import ../rules/week { Week }
 import ../testing/games { buns_and_rope, oats_ride }
-import ./lists { check_notes }
+import ../testing/playing { follow, key_of, sit_down, start_on }
+import ../testing/screens { check_notes, shortlisted_screens, resize_to, usual_screens }
 import ./my_tracks { blue_tracks, blue_widths }
 
 with test_tabs
@@ -69,7 +69,7 @@ fn spoiled(tab: BrowserTab) -> List<Lane> {
 
 test "on a wide screen, the lanes' names and their times are all whole" {
   tab = start_on(:tuesday)
-  tab.resize(1366, 800)
+  resize_to(tab, :laptop)
   expect spoiled(tab) == []
   for (time, title) in [
     ("12:30", "The post van in Pudding Lane"),
@@ -83,7 +83,7 @@ test "on a wide screen, the lanes' names and their times are all whole" {
 
 test "on a phone, all sixteen names can be read, while riding and at supper" {
   tab = start_on(:tuesday)
-  tab.resize(390, 800)
+  resize_to(tab, :phone)
   tab.click("Lane names")
   expect plates(tab).all(name => name.height >= 10.0) and spoiled(tab) == []
   follow(tab, "green home")
@@ -94,7 +94,7 @@ test "on a phone, all sixteen names can be read, while riding and at supper" {
 
 test "on a phone, the names can be read beside the blue tracks" {
   tab = start_on(:monday, week: 30)
-  tab.resize(390, 800)
+  resize_to(tab, :phone)
   tab.click("My tracks")
   tab.click("Lane names")
   follow(tab, oats_ride)
@@ -109,13 +109,13 @@ test "on a phone, the names can be read beside the blue tracks" {
 
 test "the switch trades the times and signs for the names, and only a small map needs it" {
   tab = start_on(:tuesday)
-  tab.resize(390, 800)
+  resize_to(tab, :phone)
   expect shown(tab) == (0, 11, 10)
   tab.click("Lane names")
   expect shown(tab) == (16, 0, 0)
-  tab.resize(1366, 800)
+  resize_to(tab, :laptop)
   expect shown(tab) == (16, 11, 10) and not tab.is_visible("Lane names")
-  tab.resize(390, 800)
+  resize_to(tab, :phone)
   tab.click("Lane names")
   expect shown(tab) == (0, 11, 10)
 }
@@ -123,12 +123,6 @@ test "the switch trades the times and signs for the names, and only a small map 
 fn shown(tab: BrowserTab) -> (Int, Int, Int) {
   (tab.texts(css(".lane-name")).size, tab.texts(css(".due")).size, tab.texts(css(".sign")).size)
 }
-
-// The first four are wide enough for the names and the times together, and the fourth only just.
-pub const screens = [
-  (1920, 1080), (1366, 800), (1280, 600), (1000, 600), (980, 600), (600, 900), (390, 800),
-  (360, 740),
-]
 
 test "every name can be read beside its own lane, on any day or screen" {
   set_time_limit(120s)
@@ -141,7 +135,7 @@ test "every name can be read beside its own lane, on any day or screen" {
   check_every_screen(tab)
 
   // A column of notes shifts as its times go by.
-  tab.resize(1000, 600)
+  resize_to(tab, :small_window)
   for _ in 0..12 {
     tab.click("Wait")
     expect spoiled(tab) == []
@@ -159,19 +153,17 @@ test "on every day of the other weeks, every name can be read and no note covers
   for _ in Weekday.all {
     tab.store(:local, key_of(week.number), json.encode(Diary.of(week, Ride(week.number), false)))
     expect tab.count(css(".shunned")) == theories_kept(week)
-
-    // Notes shrink with the map only so far, so the smallest maps are the most crowded.
-    for (width, height) in [(1366, 800), (1000, 600), (390, 800), (360, 740)] {
-      tab.resize(width, height)
+    for screen in shortlisted_screens {
+      resize_to(tab, screen)
       check_notes(tab)
-      if width >= 1000 { expect spoiled(tab) == [] }
+      if screen.width >= 1000 { expect spoiled(tab) == [] }
     }
 
     week = with_more_theories(week)
   }
 
   expect theories_kept(week) == 3
-  tab.resize(390, 800)
+  resize_to(tab, :phone)
   tab.click("Lane names")
   expect plates(tab).all(name => name.height >= 10.0) and spoiled(tab) == []
 }
@@ -214,10 +206,10 @@ fn ridden_patiently(number: WeekNumber, plan: Str) -> Ride {
 }
 
 fn check_every_screen(tab: BrowserTab) {
-  for (width, height) in screens {
-    tab.resize(width, height)
+  for screen in usual_screens {
+    resize_to(tab, screen)
     if tab.is_visible("Lane names") and not tab.is_checked("Lane names") { tab.click("Lane names") }
-    expect (width, spoiled(tab)) == (width, [])
+    expect (screen, spoiled(tab)) == (screen, [])
     map = tab.bounding_box(css(".map"))
     for name in plates(tab) {
       expect name.height >= 10.0

@@ -1,11 +1,11 @@
 // Presses that come to a spot on the screen, whatever is there by then.
 import test_tabs { BoundingBox, BrowserTab, css, wait }
-import ../playing { follow, resume, sit_down, start_on, whereabouts }
 import ../rules/diary { Diary }
 import ../rules/timetables { WeekNumber }
 import ../testing/games { early_buns }
+import ../testing/playing { follow, resume, sit_down, start_on, whereabouts }
+import ../testing/screens { Screen, resize_to }
 import ../testing/wandering { wandering_week }
-import ./names { screens }
 
 with test_tabs
 
@@ -46,7 +46,7 @@ test "on a phone, a second press where Skip was doesn't clear the ride" {
 
 test "on a tablet, pressing on through her speech doesn't end the day" {
   tab = start_on(:monday)
-  tab.resize(768, 1024)
+  resize_to(tab, :tablet)
   sit_down(tab)
   spot = spot_of(tab, "Go on, Aunt")
   for _ in 0..5 {
@@ -59,9 +59,6 @@ test "on a tablet, pressing on through her speech doesn't end the day" {
   expect whereabouts(tab) == "Tuesday, 10:00 at the cottage"
 }
 
-// As well as the usual screens, there are tablets, phones held sideways and the narrowest windows.
-const more_screens = [(1024, 768), (768, 1024), (844, 390), (568, 320), (320, 568), (240, 320)]
-
 // One of these may come or go as her remarks change in length, and move the buttons sideways.
 const scrollbar_width = 17.0
 
@@ -72,8 +69,8 @@ test "on any screen, however it's scrolled, what ends supper is never where she 
   while week.evenings.size > days { week.take_back_supper() }
   evening = copy week.evenings[days - 1]
   tab = resume(Diary.of(week, evening.ride, true), week: week.number)
-  for (width, height) in screens[..] + more_screens[..] {
-    tab.resize(width, height)
+  for screen in Screen.all {
+    resize_to(tab, screen)
     var spots = List<BoundingBox>()
     while tab.is_enabled("Go on, Aunt") {
       spots += ["Skip to her theory", "Go on, Aunt"].map(button => tab.bounding_box(button))

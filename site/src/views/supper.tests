@@ -1,7 +1,6 @@
 import test_tabs { BrowserTab, TestColor, css, wait }
 import ../drawing/exhibits { exhibit_height, exhibit_width }
 import ../drawing/layout { lane_point, map_width }
-import ../playing { follow, play_day, resume, sit_down, start, start_on }
 import ../rules/almanac { Weekday }
 import ../rules/clay { Track, Vehicle }
 import ../rules/diary { Diary }
@@ -11,13 +10,10 @@ import ../supper/remark { Exhibit }
 import ../supper/talk { remarks }
 import ../testing/games { early_buns, hollow_way_ride, late_cake, planks_ride, supper_on }
 import ../testing/her_words { layer_named }
+import ../testing/playing { follow, listen_until, play_day, resume, sit_down, start, start_on }
 import ../testing/wandering { wandering_week }
 
 with test_tabs
-
-pub fn listen_until(tab: BrowserTab, heading: Str) {
-  while tab.texts(css("#heading")) != [heading] { tab.click("Go on, Aunt") }
-}
 
 test "she goes from tread to depth to crossing to theory, and notes the clue" {
   tab = start()

@@ -1,11 +1,12 @@
 import test_tabs { BrowserTab, css }
-import ../playing {
-  choose_week, listed_weeks, make, play_day, resume, sit_down, start, start_on, whereabouts,
-}
 import ../rules/diary { Diary }
 import ../rules/errands { Errand }
 import ../rules/timetables { week_numbers }
 import ../rules/village { Place }
+import ../testing/playing {
+  choose_week, listed_weeks, make, play_day, resume, sit_down, start, start_on, whereabouts,
+}
+import ../testing/screens { resize_to }
 
 with test_tabs
 
@@ -76,7 +77,7 @@ test "a week that's lost offers a way, which wins it, and is on offer from then 
 
   expect tab.texts(css("#outcome")) == ["Not quite a party"] and tab.is_visible("Go on to week 1")
   expect tab.count(css(".way li")) == 0
-  tab.resize(1366, 800)
+  resize_to(tab, :laptop)
   tab.click("Show me a way")
   box = tab.bounding_box(css(".way-days"))
   expect box.y + box.height <= 801.0
@@ -104,7 +105,7 @@ test "the way is on offer after a reload, in another tab and at supper, and fits
   tab.click("Play the week again")
   expect other.is_visible("Show me a way")
   tab.reload()
-  tab.resize(360, 740)
+  resize_to(tab, :small_phone)
   tab.click("Show me a way")
   expect tab.texts(css(".way ol:nth-of-type(3) li")) == [
     "10:00 Ride to the school and the mill.",

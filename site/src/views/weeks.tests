@@ -1,13 +1,14 @@
 import json
 import test_tabs { BrowserTab, css, open_blank_tab }
-import ../playing {
-  choose_week, follow, key_of, listed_weeks, play_day, play_days, resume, sit_down, start, start_on,
-  whereabouts,
-}
 import ../rules/diary { Diary }
 import ../rules/timetables { week_numbers }
 import ../rules/ways { way_to_win }
 import ../testing/games { at_fridays_supper, goat_week, old_game }
+import ../testing/playing {
+  choose_week, follow, key_of, listed_weeks, play_day, play_days, resume, sit_down, start, start_on,
+  whereabouts,
+}
+import ../testing/screens { resize_to }
 
 with test_tabs
 
@@ -108,7 +109,7 @@ test "an open list follows another tab's game, and a chosen week is the last ope
 test "on a phone, a week is chosen without scrolling sideways, and its shower has one time" {
   set_time_limit(120s)
   tab = start_on(:monday)
-  tab.resize(390, 800)
+  resize_to(tab, :phone)
   tab.click("Week 1")
   box = tab.bounding_box(css(".weeks"))
   expect box.x >= 0.0 and box.x + box.width <= 390.0

@@ -1,13 +1,13 @@
-// Steps that the page tests share.
+// Plays the game on the page, by its controls.
 import json
 import test_tabs { BrowserTab, css, open_blank_tab, open_tab }
-import ./rules/almanac { Weekday }
-import ./rules/diary { Diary, Entry }
-import ./rules/errands { Errand }
-import ./rules/ride { Move }
-import ./rules/timetables { WeekNumber }
-import ./rules/ways { moves }
-import ./testing/games { entry }
+import ../rules/almanac { Weekday }
+import ../rules/diary { Diary, Entry }
+import ../rules/errands { Errand }
+import ../rules/ride { Move }
+import ../rules/timetables { WeekNumber }
+import ../rules/ways { moves }
+import ./games { entry }
 
 pub fn start(address: Str = "/") -> BrowserTab {
   tab = open_tab(address)
@@ -72,6 +72,10 @@ pub fn sit_down(tab: BrowserTab, told: Errand? = none) {
   tab.click("Stay in for supper")
   if told is some(errand) { tab.click("I took {errand.phrase}") }
   tab.click("Sit down")
+}
+
+pub fn listen_until(tab: BrowserTab, heading: Str) {
+  while tab.texts(css("#heading")) != [heading] { tab.click("Go on, Aunt") }
 }
 
 pub fn play_day(tab: BrowserTab, plan: Str, told: Errand? = none) {
