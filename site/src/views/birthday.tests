@@ -1,7 +1,9 @@
 import json
 import test_tabs { BrowserTab, css }
+import ../drawing/layout { Point, map_height, map_width }
 import ../rules/diary { Diary, Entry }
 import ../rules/ways { way_to_win }
+import ../testing/canvases { color_on }
 import ../testing/games { lanterns_ride }
 import ../testing/playing {
   listed_weeks, play_day, play_days, resume, start, start_on, whereabouts,
@@ -10,8 +12,7 @@ import ../testing/playing {
 with test_tabs
 
 fn shows_tablecloth(tab: BrowserTab) -> Bool {
-  box = tab.bounding_box(css("#barn"))
-  tab.color_at(css("#barn"), box.width * 0.57, box.height * 0.72).b > 230
+  color_on(tab, :barn, Point(0.57 * map_width, 0.72 * map_height)).b > 230
 }
 
 test "a well covered week ends in a surprise, and both versions of it are shown" {

@@ -1,10 +1,11 @@
-import test_tabs { BrowserTab, TestColor, css, wait }
+import test_tabs { BrowserTab, css, wait }
 import ../drawing/courses { Course, courses, wheels }
 import ../drawing/tracks { rut_width }
 import ../rules/almanac { Day, Weekday, days_of }
 import ../rules/clay { Track, Vehicle }
 import ../rules/evidence { left_by }
 import ../rules/village { Lane }
+import ../testing/canvases { color_on, is_bicycle_rut, is_blue }
 import ../testing/games { ridden }
 import ../testing/playing { follow, play_day, sit_down, start, start_on }
 
@@ -14,21 +15,8 @@ fn course(lane: Lane, vehicle: Vehicle, layer: Int) -> Course {
   Course { track: Track { lane, from: lane.start, vehicle, depth: 1 }, layer }
 }
 
-fn color_at(tab: BrowserTab, at: Point) -> TestColor {
-  wait(15s)
-  color_now(tab, at)
-}
-
-fn color_now(tab: BrowserTab, at: Point) -> TestColor {
-  scale = tab.bounding_box(css("#tracks")).width / map_width
-  tab.color_at(css("#tracks"), at.x * scale, at.y * scale)
-}
-
-// The bicycle's ruts are red-brown, and the traffic's are gray-brown.
-fn is_bicycle(color: TestColor) -> Bool { color.a == 255 and color.r - color.g > 45 }
-
-// The bicycle's ruts with "My tracks" on. Nothing else on the map is nearly so bright a blue.
-pub fn is_blue(color: TestColor) -> Bool { color.b > 200 and color.b - color.r > 120 }
+// Long enough for the map to play out all that has happened, up to a whole afternoon.
+const playback_time = 15s
 
 test "where the bicycle and the van cross, the later one is drawn on top" {
   is_after_van = each(false, true)
@@ -39,16 +27,19 @@ test "where the bicycle and the van cross, the later one is drawn on top" {
   )
   (mine, vans) = if is_after_van { (1, 0) } else { (0, 1) }
   crossings = course(:bun_alley, :bicycle, mine).crossings(course(:bun_alley, :post_van, vans))
-  color = color_at(tab, crossings[0])
-  expect color.a == 255 and is_bicycle(color) == is_after_van
+  wait(playback_time)
+  color = color_on(tab, :tracks, crossings[0])
+  expect color.a == 255 and is_bicycle_rut(color) == is_after_van
 }
 
 test "Undo takes a track off the map" {
   tab = start()
   follow(tab, "green")
-  expect is_bicycle(color_at(tab, course(:cottage_lane, :bicycle, 0).point(0.5)))
+  wait(playback_time)
+  expect is_bicycle_rut(color_on(tab, :tracks, course(:cottage_lane, :bicycle, 0).point(0.5)))
   tab.click("Undo")
-  expect color_at(tab, course(:cottage_lane, :bicycle, 0).point(0.5)).a == 0
+  wait(playback_time)
+  expect color_on(tab, :tracks, course(:cottage_lane, :bicycle, 0).point(0.5)).a == 0
 }
 
 test "rain takes the same tracks from the map as from the aunt" {
@@ -57,10 +48,13 @@ test "rain takes the same tracks from the map as from the aunt" {
   in_the_open = course(:pudding_lane, :bicycle, 0).point(0.5)
   under_trees = course(:hollow_way, :bicycle, 0).point(0.5)
   follow(tab, "bakery green church barn")
-  expect tab.is_visible("Rain at 12:30") and is_bicycle(color_at(tab, in_the_open))
+  wait(playback_time)
+  expect tab.is_visible("Rain at 12:30") and is_bicycle_rut(color_on(tab, :tracks, in_the_open))
   follow(tab, "mill")
-  expect color_at(tab, in_the_open).a == 0 and is_bicycle(color_at(tab, under_trees))
-  expect color_at(tab, course(:withy_lane, :bicycle, 0).point(0.5)).a == 0
+  wait(playback_time)
+  expect color_on(tab, :tracks, in_the_open).a == 0
+    and is_bicycle_rut(color_on(tab, :tracks, under_trees))
+  expect color_on(tab, :tracks, course(:withy_lane, :bicycle, 0).point(0.5)).a == 0
 
   // She finds the two lanes under the trees, and the two that are ridden after the shower.
   follow(tab, "green home")
@@ -78,9 +72,9 @@ test "while the rain falls, a track in the open fades, and one under the trees d
   var is_fading = false
   for _ in 0..16 {
     wait(250ms)
-    in_the_open = color_now(tab, course(:cottage_lane, :bicycle, 0).point(0.5))
+    in_the_open = color_on(tab, :tracks, course(:cottage_lane, :bicycle, 0).point(0.5))
     if 110 < in_the_open.a < 255 { is_fading = true }
-    expect color_now(tab, course(:hollow_way, :bicycle, 0).point(0.5)).a == 255
+    expect color_on(tab, :tracks, course(:hollow_way, :bicycle, 0).point(0.5)).a == 255
   }
 
   expect is_fading
@@ -91,9 +85,11 @@ test "an early supper doesn't save a track from the afternoon's rain" {
   for _ in 0..2 { play_day(tab, "") }
   follow(tab, "green school home")
   spot = course(:conker_lane, :bicycle, 0).point(0.5)
-  expect is_bicycle(color_at(tab, spot))
+  wait(playback_time)
+  expect is_bicycle_rut(color_on(tab, :tracks, spot))
   sit_down(tab)
-  expect color_at(tab, spot).a == 0 and tab.has_text(css("#words"), "no trace at all")
+  wait(playback_time)
+  expect color_on(tab, :tracks, spot).a == 0 and tab.has_text(css("#words"), "no trace at all")
 }
 
 test "cobbles take no track, even while they're being ridden" {
@@ -109,11 +105,11 @@ test "cobbles take no track, even while they're being ridden" {
   // When the cyclist is seen three quarters of the way along, look behind.
   path = course(lane, :bicycle, 0)
   for _ in 0..40 {
-    if color_now(tab, path.point(0.75)).a > 0 { break }
+    if color_on(tab, :tracks, path.point(0.75)).a > 0 { break }
     wait(50ms)
   }
 
-  expect color_now(tab, path.point(0.75)).a > 0
+  expect color_on(tab, :tracks, path.point(0.75)).a > 0
   expect seen_at(tab, path.point(0.25)) == if lane == :high_street { Seen.bare } else { mine }
 }
 
@@ -173,10 +169,10 @@ test "each evening the map shows just the tracks that she finds, with the later 
 type Seen = bare | bicycle | blue | traffic
 
 fn seen_at(tab: BrowserTab, at: Point) -> Seen {
-  color = color_now(tab, at)
+  color = color_on(tab, :tracks, at)
   if color.a == 0 { return :bare }
   expect color.a == 255
-  if is_blue(color) { :blue } else if is_bicycle(color) { :bicycle } else { :traffic }
+  if is_blue(color) { :blue } else if is_bicycle_rut(color) { :bicycle } else { :traffic }
 }
 
 fn is_mine(course: Course) -> Bool { course.track.vehicle == :bicycle }

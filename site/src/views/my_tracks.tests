@@ -1,53 +1,27 @@
 // The "My tracks" switch. map.tests checks how blue tracks are layered, laid and washed away.
 import test_tabs { BrowserTab, TestColor, css, open_blank_tab, open_tab, role, wait }
-import ../drawing/layout { lane_point, map_width }
+import ../drawing/layout { Point }
 import ../rules/village { Lane }
 import ../rules/ways { way_to_win }
+import ../testing/canvases {
+  Canvas, across, blue_tracks, blue_widths, colors_on, height_of, is_blue,
+}
 import ../testing/games { oats_ride }
 import ../testing/playing {
   choose_week, follow, listed_weeks, listen_until, make, play_day, sit_down, start, start_on,
   whereabouts,
 }
 import ../testing/screens { resize_to, usual_screens }
-import ./map { is_blue }
 
 with test_tabs
 
-// The colors on a line across a lane, one to each unit of the map. At this point of it, none of the
-// lane's first three tracks crosses another of the bicycle's.
-fn across(tab: BrowserTab, lane: Lane, layer: Str = "#tracks") -> List<TestColor> {
-  scale = tab.bounding_box(css(layer)).width / map_width
-  List.filled_by(49, i => {
-    at = lane_point(lane, 0.6, aside: F64(i - 24))
-    tab.color_at(css(layer), at.x * scale, at.y * scale)
-  })
-}
-
-// How wide each blue track is on that line, from the lane's left to its right.
-pub fn blue_widths(tab: BrowserTab, lane: Lane) -> List<Int> {
-  var widths: List<Int> = [0]
-  for color in across(tab, lane) {
-    if is_blue(color) { widths[widths.size - 1] += 1 } else { widths.push(0) }
-  }
-
-  widths.filter(width => width > 0)
-}
-
-// The lanes that have any blue tracks, and how many.
-pub fn blue_tracks(tab: BrowserTab) -> List<(Lane, Int)> {
-  wait(1s)
-  Lane.all.map(lane => (lane, blue_widths(tab, lane).size)).filter(((_, count)) => count > 0)
-}
-
-fn every_lane(tab: BrowserTab) -> List<TestColor> {
-  wait(1s)
-  Lane.all.flat_map(lane => across(tab, lane))
-}
+fn every_lane(tab: BrowserTab) -> List<TestColor> { Lane.all.flat_map(lane => across(tab, lane)) }
 
 test "it's off on a first visit, and turning it on doesn't begin the week" {
   tab = start()
   expect not tab.is_checked("My tracks")
   tab.click("My tracks")
+  wait(1s)
   expect tab.is_checked("My tracks") and blue_tracks(tab) == []
   expect whereabouts(tab) == "Monday, 10:00 at the cottage"
   expect tab.is_disabled("Undo") and tab.is_disabled("Start over")
@@ -58,6 +32,7 @@ test "each lane of a ride has its blue tracks, and the deeper is the wider" {
   tab = start_on(:monday, week: 30)
   tab.click("My tracks")
   follow(tab, oats_ride)
+  wait(1s)
   expect blue_tracks(tab) == [(:cottage_lane, 2), (:mill_lane, 2), (:withy_lane, 2)]
 
   // The first track, which carried the oats, is on the left here.
@@ -71,12 +46,14 @@ test "turned off again, the map is as if it had never been touched" {
   untouched.set_reduced_motion(true)
   tab.click("My tracks")
   for it in [tab, untouched] { follow(it, oats_ride) }
+  wait(1s)
   (plain, picked_out) = (every_lane(untouched), every_lane(tab))
   expect picked_out.any(is_blue) and not plain.any(is_blue)
 
   // The blue covers no more of the clay than the plain tracks do.
   expect picked_out.map(color => color.a) == plain.map(color => color.a)
   tab.click("My tracks")
+  wait(1s)
   expect every_lane(tab) == plain and tab.screen() == untouched.screen()
 }
 
@@ -85,6 +62,7 @@ test "Undo takes back a blue track, and leaves the switch on" {
   tab.click("My tracks")
   follow(tab, "green mill")
   tab.click("Undo")
+  wait(1s)
   expect blue_tracks(tab) == [(:cottage_lane, 1)] and tab.is_checked("My tracks")
 }
 
@@ -100,6 +78,7 @@ test "at supper it turns just the bicycle's tracks blue, and she carries on as s
   expect plain.any(color => color.a == 255)
   tab.click("My tracks")
   expect tab.texts(css(".deductions")) == said and her_drawings(tab) == drawn
+  wait(1s)
   expect blue_tracks(tab) == [(:cottage_lane, 2), (:mill_lane, 2), (:withy_lane, 2)]
   expect traffic_only(tab) == plain
   tab.click("Skip to her theory")
@@ -121,12 +100,10 @@ fn traffic_only(tab: BrowserTab) -> List<TestColor> {
 
 // A line down the middle of her sketch, and her marks on the lanes that were ridden.
 fn her_drawings(tab: BrowserTab) -> List<TestColor> {
-  box = tab.bounding_box(css("#exhibit"))
-  sketch = List.filled_by(100, i => {
-    tab.color_at(css("#exhibit"), box.width / 2.0, box.height * F64(i) / 100.0)
-  })
-
-  marks = [Lane.cottage_lane, :mill_lane, :withy_lane].flat_map(it => across(tab, it, "#tracing"))
+  (x, height) = (Canvas.exhibit.width / 2.0, height_of(tab, :exhibit))
+  sketch = colors_on(tab, :exhibit, List.filled_by(100, i => Point(x, height * F64(i) / 100.0)))
+  marks =
+    [Lane.cottage_lane, :mill_lane, :withy_lane].flat_map(it => across(tab, it, canvas: :tracing))
   expect marks.any(color => color.a > 0)
   sketch + marks
 }
@@ -137,7 +114,9 @@ test "it takes effect at once, with no time spent and no chosen load put back" {
   wait(5s)
   tab.click("Take the big drum")
   tab.click("My tracks")
-  expect blue_widths(tab, :school_lane).size == 1 and blue_tracks(tab) == [(:school_lane, 1)]
+  expect blue_widths(tab, :school_lane).size == 1
+  wait(1s)
+  expect blue_tracks(tab) == [(:school_lane, 1)]
   expect whereabouts(tab) == "Monday, 10:30 at the school"
   expect tab.has_text(css("#load"), "Carrying the big drum.")
 }
@@ -211,6 +190,7 @@ test "it stays on through a day that's tried again and a new day, and a reload p
   follow(tab, "green")
   expect tab.is_checked("My tracks")
   tab.reload()
+  wait(1s)
   expect blue_tracks(tab) == [(:cottage_lane, 1)]
 }
 

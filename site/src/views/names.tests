@@ -1,5 +1,5 @@
 import json
-import test_tabs { BoundingBox, BrowserTab, css }
+import test_tabs { BoundingBox, BrowserTab, css, wait }
 import ../drawing/layout { Point, lane_line, lane_width, map_width }
 import ../rules/almanac { Weekday, hours }
 import ../rules/diary { Diary }
@@ -8,10 +8,10 @@ import ../rules/ride { Ride }
 import ../rules/timetables { WeekNumber, week_numbers }
 import ../rules/ways { moves }
 import ../rules/week { Week }
+import ../testing/canvases { blue_tracks, blue_widths }
 import ../testing/games { buns_and_rope, oats_ride }
 import ../testing/playing { follow, key_of, sit_down, start_on }
-import ../testing/screens { check_notes, shortlisted_screens, resize_to, usual_screens }
-import ./my_tracks { blue_tracks, blue_widths }
+import ../testing/screens { check_notes, resize_to, shortlisted_screens, usual_screens }
 
 with test_tabs
 
@@ -100,6 +100,7 @@ test "on a phone, the names can be read beside the blue tracks" {
   follow(tab, oats_ride)
   expect tab.is_checked("My tracks") and not tab.overflows_horizontally(css("html"))
   expect plates(tab).all(name => name.height >= 10.0) and spoiled(tab) == []
+  wait(1s)
   expect blue_tracks(tab) == [(:cottage_lane, 2), (:mill_lane, 2), (:withy_lane, 2)]
 
   // Even the shallowest is nearly two pixels wide, where its plain rut is about one.

@@ -1,6 +1,6 @@
 import test_tabs { BrowserTab, TestColor, css, wait }
 import ../drawing/exhibits { exhibit_height, exhibit_width }
-import ../drawing/layout { lane_point, map_width }
+import ../drawing/layout { Point, lane_point }
 import ../rules/almanac { Weekday }
 import ../rules/clay { Track, Vehicle }
 import ../rules/diary { Diary }
@@ -8,6 +8,9 @@ import ../rules/timetables { WeekNumber }
 import ../rules/village { Lane }
 import ../supper/remark { Exhibit }
 import ../supper/talk { remarks }
+import ../testing/canvases {
+  color_on, colors_on, has_bicycle_hue, height_of, is_bicycle_rut, is_red_pencil,
+}
 import ../testing/games { early_buns, hollow_way_ride, late_cake, planks_ride, supper_on }
 import ../testing/her_words { layer_named }
 import ../testing/playing { follow, listen_until, play_day, resume, sit_down, start, start_on }
@@ -39,6 +42,20 @@ test "she goes from tread to depth to crossing to theory, and notes the clue" {
   expect tab.count(css(".offers button")) == 1
 }
 
+// The crossing that she means is in the middle of her close-up.
+const middle = Point(exhibit_width / 2.0, exhibit_height / 2.0)
+
+// A rut is darker than bare clay, but its tread is pale, so this takes the darkest of some points.
+fn rut_among(tab: BrowserTab, points: [Point]) -> TestColor {
+  colors_on(tab, :exhibit, points).min_by(color => color.g) else panic("there are some")
+}
+
+fn top_rut(tab: BrowserTab) -> TestColor {
+  rut = rut_among(tab, [-2.0, 0.0, 2.0].map(x => Point(middle.x + x, middle.y)))
+  expect rut.g < 120
+  rut
+}
+
 test "her close-up shows the same track on top as her words do" {
   is_late = each(false, true)
   tab = start()
@@ -46,11 +63,7 @@ test "her close-up shows the same track on top as her words do" {
   sit_down(tab)
   listen_until(tab, "The crossing")
   expect tab.has_text(css("#words"), if is_late { "lies on top of the" } else { "lies under the" })
-
-  // The crossing is in the middle. The bicycle's ruts are red-brown, and the van's are gray-brown.
-  box = tab.bounding_box(css("#exhibit"))
-  color = tab.color_at(css("#exhibit"), box.width / 2.0, box.height / 2.0)
-  expect (color.r - color.g > 45) == is_late
+  expect is_bicycle_rut(color_on(tab, :exhibit, middle)) == is_late
 }
 
 test "her close-up agrees with her words for the milk cart and the tractor too" {
@@ -73,12 +86,7 @@ test "her close-up agrees with her words for the milk cart and the tractor too" 
   sit_down(tab)
   listen_until(tab, "The crossing")
   expect tab.has_text(css("#words"), lies)
-
-  // The top rut is in the middle, and is darker than bare clay. Look on either side of its tread.
-  colors =
-    [-2.0, 0.0, 2.0].map(x => exhibit_color(tab, exhibit_width / 2.0 + x, exhibit_height / 2.0))
-  darkest = colors.min_by(color => color.g) else panic("there are three")
-  expect darkest.g < 120 and (darkest.r - darkest.g > 45) == lies.contains("on top")
+  expect is_bicycle_rut(top_rut(tab)) == lies.contains("on top")
 }
 
 test "she rings a crossing that can be seen, and not one that a third track has run over" {
@@ -88,10 +96,7 @@ test "she rings a crossing that can be seen, and not one that a third track has 
   sit_down(tab)
   listen_until(tab, "The crossing")
   expect tab.has_text(css("#words"), "In Yew Walk your second track lies on top of the milk cart's")
-  colors =
-    [-2.0, 0.0, 2.0].map(x => exhibit_color(tab, exhibit_width / 2.0 + x, exhibit_height / 2.0))
-  darkest = colors.min_by(color => color.g) else panic("there are three")
-  expect darkest.g < 120 and darkest.r - darkest.g > 45
+  expect is_bicycle_rut(top_rut(tab))
 }
 
 test "where later tracks cover a crossing, her sketch lists the lane's tracks from the bottom up" {
@@ -132,14 +137,12 @@ test "her sketch lists the lane's tracks where another of yours lies between the
 // Reads the rows under her close-up, from the foot of the sketch up. Each is 22 high, and gives
 // whether its rut is the bicycle's and whether it's boxed in red pencil.
 fn layers_seen(tab: BrowserTab) -> List<(Bool, Bool)> {
-  box = tab.bounding_box(css("#exhibit"))
-  var rows = List<(Bool, Bool)>(), y = box.height * exhibit_width / box.width - 17.0
+  var rows = List<(Bool, Bool)>(), y = height_of(tab, :exhibit) - 17.0
   while y > exhibit_height + 30.0 {
-    // A rut is darker than bare clay. Look beside the van's pale tread, and between the others'.
-    rut = [80.0, 81.5, 83.0, 84.5].map(x => exhibit_color(tab, x, y + 1.0)).min_by(color => color.g)
-      else panic("there are four")
+    // Look beside the van's tread, and between the others'.
+    rut = rut_among(tab, [80.0, 81.5, 83.0, 84.5].map(x => Point(x, y + 1.0)))
     expect rut.a == 255 and rut.g < 145
-    rows.push((rut.r - rut.g > rut.g - rut.b + 12, is_red_pencil(exhibit_color(tab, 8.0, y))))
+    rows.push((has_bicycle_hue(rut), is_red_pencil(color_on(tab, :exhibit, Point(8, y)))))
     y -= 22.0
   }
 
@@ -152,14 +155,11 @@ test "her arrows are solid along tracks, and dotted where the rain has left her 
   sit_down(tab)
   tab.click("Skip to her theory")
   wait(1s)
-  scale = tab.bounding_box(css("#tracing")).width / map_width
 
   // An arrow keeps to the left verge. Hollow Way is ridden from its start, and Withy Lane to it.
   for (lane, aside, is_solid) in [(Lane.hollow_way, -22.0, true), (Lane.withy_lane, 22.0, false)] {
-    inked = List
-      .filled_by(16, i => lane_point(lane, 0.4 + 0.01 * F64(i), aside: aside))
-      .map(at => tab.color_at(css("#tracing"), at.x * scale, at.y * scale))
-      .count(color => color.a == 255 and color.g < 100)
+    points = List.filled_by(16, i => lane_point(lane, 0.4 + 0.01 * F64(i), aside: aside))
+    inked = colors_on(tab, :tracing, points).count(color => color.a == 255 and color.g < 100)
     expect if is_solid { inked == 16 } else { 3 <= inked <= 10 }
   }
 }
@@ -177,8 +177,8 @@ test "the two ruts that she draws are as deep as she says" {
   // The clay's surface is at 76, and a notch is 12. Look beside each needle, between the notches.
   for (share, depth) in [(0.25, 1), (0.75, 3)] {
     for notch in 0..5 {
-      color = exhibit_color(tab, exhibit_width * share + 3.0, 76.0 + 12.0 * F64(notch) + 6.0)
-      expect (color.r < 100) == (notch < depth)
+      at = Point(exhibit_width * share + 3.0, 76.0 + 12.0 * F64(notch) + 6.0)
+      expect (color_on(tab, :exhibit, at).r < 100) == (notch < depth)
     }
   }
 }
@@ -289,16 +289,7 @@ fn lettering(tab: BrowserTab) -> List<Text> {
 
 // Her ring is 32 from the middle of the close-up.
 fn has_ring(tab: BrowserTab) -> Bool {
-  [-32.0, 32.0].all(
-    x => is_red_pencil(exhibit_color(tab, exhibit_width / 2.0 + x, exhibit_height / 2.0))
-  )
-}
-
-fn is_red_pencil(color: TestColor) -> Bool { (color.r, color.g, color.b) == (0xb3, 0x26, 0x1e) }
-
-fn exhibit_color(tab: BrowserTab, x: F64, y: F64) -> TestColor {
-  scale = tab.bounding_box(css("#exhibit")).width / exhibit_width
-  tab.color_at(css("#exhibit"), x * scale, y * scale)
+  colors_on(tab, :exhibit, [-32.0, 32.0].map(x => Point(middle.x + x, middle.y))).all(is_red_pencil)
 }
 
 test "a fib that's caught counts toward the party, and trying again forgets it" {
