@@ -1,7 +1,9 @@
-// The page's address, which names the week and nothing else.
+// Which week to open. The page's address names it and nothing else, and failing that it's the week
+// that was last opened.
 import router
 import ./rules/timetables { WeekNumber, week_numbered }
-import ./shelf
+
+const last_opened_key = "week"
 
 pub live asked = router.query("week")
 
@@ -10,7 +12,14 @@ pub var is_wrong = false
 
 pub fn dismiss() { @is_wrong = false }
 
-pub fn week_to_open() -> WeekNumber { week_numbered(@asked else "") else shelf.last_opened() }
+pub fn week_to_open() -> WeekNumber { week_numbered(@asked else "") else last_opened() }
+
+fn last_opened() -> WeekNumber {
+  week_numbered(Storage.get(:local, last_opened_key) else "") else 1
+}
+
+// No move is lost if this fails, so the player isn't told.
+pub fn note_opened(number: WeekNumber) { _ = Storage.set(:local, last_opened_key, "{number}") }
 
 // Makes the address name the week that's open.
 pub fn mend(number: WeekNumber) {

@@ -57,7 +57,7 @@ task follow_address {
     restore(number)
   }
 
-  shelf.note_opened(number)
+  address.note_opened(number)
   address.mend(number)
 }
 

@@ -1,10 +1,10 @@
-// What's kept in the browser. Each week has keys of its own, so that two tabs on different weeks
-// never write to the same one.
+// Each week's game and record, as they're kept in the browser. A week has keys of its own, so that
+// two tabs on different weeks never write to the same one.
 import json { Json }
 import storage
 import ./rules/diary { Diary }
 import ./rules/record { Record, Standing, merged }
-import ./rules/timetables { WeekNumber, week_numbered, week_numbers }
+import ./rules/timetables { WeekNumber, week_numbers }
 
 // What the browser refused to keep. It lasts while the page is open, through any change of week.
 var unsaved = Map<Text, Text>()
@@ -63,7 +63,7 @@ fn share_wins(number: WeekNumber) {
   _ = write(key, merged(mine, stored<Record>(key) else Record {}))
 }
 
-spec fn belongs_to(key: Str, number: WeekNumber) -> Bool {
+pub spec fn belongs_to(key: Str, number: WeekNumber) -> Bool {
   (game, wins) = (diary_key(number), record_key(number))
   key == game or key == wins or key == "{game}.unread" or key == "{wins}.unread"
 }
@@ -82,31 +82,6 @@ pub helper standings() {
 
 fn read_standings() -> List<Standing> {
   week_numbers.map(number => Standing.of(number, diary(number), record(number)))
-}
-
-pub fn last_opened() -> WeekNumber { week_numbered(Storage.get(:local, "week") else "") else 1 }
-
-// No move is lost if this fails, so the player isn't told.
-pub fn note_opened(number: WeekNumber) { _ = Storage.set(:local, "week", "{number}") }
-
-// The "My tracks" switch, which belongs to no week.
-const my_tracks_key = "my-tracks"
-
-pub var picks_out_mine = saved_switch()
-
-live switched_elsewhere =
-  storage.watch(my_tracks_key, on.outside_change: @picks_out_mine = saved_switch())
-
-fn saved_switch() -> Bool { Storage.get(:local, my_tracks_key) == "true" }
-
-// No move is lost if it can't be saved, so the player isn't told.
-pub fn pick_out_mine(is_on: Bool) {
-  claim before Storage.set(_, key, _) {
-    every number: WeekNumber { not belongs_to(key, number) }
-  }
-
-  @picks_out_mine = is_on
-  _ = Storage.set(:local, my_tracks_key, "{is_on}")
 }
 
 fn stored<T: Json + Owned>(key: Str) -> T? { json.try_decode<T>(try Storage.get(:local, key)) }

@@ -1,11 +1,11 @@
 // The map is a pile of canvases, with the places' buttons and signs laid over them.
 import ../drawing/layout { Point, map_height, map_width, yard }
 import ../game
+import ../my_tracks
 import ../playback
 import ../rules/almanac { hours }
 import ../rules/errands { Errand }
 import ../rules/village { Lane, Place }
-import ../shelf
 import ./badges { Token, hours_in_words }
 import ./names { LaneName }
 import ./picture { Picture }
@@ -34,8 +34,8 @@ pub view VillageMap() {
         <input
           type="checkbox"
           role="switch"
-          checked={shelf.picks_out_mine}
-          on.change={shelf.pick_out_mine(checked)}
+          checked={my_tracks.is_on}
+          on.change={my_tracks.set(checked)}
         />
         "My tracks"
       </label>
@@ -57,7 +57,7 @@ view Layers() {
   <Picture
     id="tracks"
     class="layer"
-    subject={:day(game.day, game.ride.legs, playback.playhead, shelf.picks_out_mine)}
+    subject={:day(game.day, game.ride.legs, playback.playhead, my_tracks.is_on)}
     aria-hidden="true"
   />
   if game.reading is some(reading) and game.remark is some(remark) and not playback.is_playing {

@@ -1,17 +1,17 @@
-// The "My tracks" switch. map.tests checks how blue tracks are layered, laid and washed away.
+// The "My tracks" switch. views/map.tests checks how blue tracks are layered, laid and washed away.
 import test_tabs { BrowserTab, TestColor, css, open_blank_tab, open_tab, role, wait }
-import ../drawing/layout { Point }
-import ../rules/village { Lane }
-import ../rules/ways { way_to_win }
-import ../testing/canvases {
+import ./drawing/layout { Point }
+import ./rules/village { Lane }
+import ./rules/ways { way_to_win }
+import ./testing/canvases {
   Canvas, across, blue_tracks, blue_widths, colors_on, height_of, is_blue,
 }
-import ../testing/games { oats_ride }
-import ../testing/playing {
+import ./testing/games { oats_ride }
+import ./testing/playing {
   choose_week, follow, listed_weeks, listen_until, make, play_day, sit_down, start, start_on,
   whereabouts,
 }
-import ../testing/screens { resize_to, usual_screens }
+import ./testing/screens { resize_to, usual_screens }
 
 with test_tabs
 
