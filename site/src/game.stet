@@ -1,5 +1,4 @@
 // The game's state, and all the ways in which the player can change it.
-import storage
 import ./address
 import ./rules/almanac { Day }
 import ./rules/diary { Diary }
@@ -42,7 +41,7 @@ pub live stored = @week.stored() + @ride.delivered()
 pub live load = @ride.rider.aboard + @taking
 
 live diary = Diary.of(@week, @ride, @is_supper)
-live other_tabs = storage.watch("diary", on.outside_change: catch_up())
+live other_tabs = shelf.other_tabs(on.move: catch_up())
 
 pub live is_fresh = @diary == Diary {}
 
@@ -159,20 +158,23 @@ pub fn turn_to(remark_number: Int) {
   if 0 <= remark_number < @talk.size { @step = remark_number }
 }
 
-pub fn go_to_bed() {
+pub fn go_to_bed() { begin_day() }
+
+pub fn try_again() {
+  if @is_supper { @week.take_back_supper() }
+  begin_day()
+}
+
+pub fn start_over() {
+  @week = Week(@week.number)
+  begin_day()
+}
+
+// Goes to the morning of the first day that has had no supper, which is Saturday if all have.
+fn begin_day() {
   @is_supper = false
   @ride = Ride(@week.number)
   @taking = []
   @notice = ""
   save()
-}
-
-pub fn try_again() {
-  if @is_supper { @week.take_back_supper() }
-  go_to_bed()
-}
-
-pub fn start_over() {
-  @week = Week(@week.number)
-  go_to_bed()
 }

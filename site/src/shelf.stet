@@ -11,9 +11,21 @@ var unsaved = Map<Text, Text>()
 
 pub live has_failed = not @unsaved.is_empty()
 
+// Every week's game has a key that begins with this, so to watch it is to hear them all.
+const games_prefix = "diary"
+
 // Week 1 has the key from when there was only one week.
 fn diary_key(number: WeekNumber) -> Text {
-  if number == 1 { "diary" } else { "diary/{number}" }
+  claim result.starts_with(games_prefix)
+
+  if number == 1 { games_prefix } else { "{games_prefix}/{number}" }
+}
+
+fn record_key(number: WeekNumber) -> Text { "record/{number}" }
+
+// Hears another tab's move, in any week.
+pub helper other_tabs(on.move) {
+  live games = storage.watch(games_prefix, on.outside_change: on.move())
 }
 
 pub fn diary(number: WeekNumber) -> Diary {
@@ -25,14 +37,12 @@ pub fn save_diary(number: WeekNumber, diary: Diary) {
   claim before Storage.set(_, key, _) { belongs_to(key, number) }
 
   // A refused record goes first, since wins matter most. A shorter diary may then make room for it.
-  retry_record(number)
+  retry_record(number, :this_tab)
   save(diary_key(number), diary)
-  retry_record(number)
+  retry_record(number, :this_tab)
 }
 
-fn record_key(number: WeekNumber) -> Text { "record/{number}" }
-
-// Another tab may have saved a win since this one's was refused.
+// It has the wins that the browser refused this tab, and any that another tab has saved since.
 pub fn record(number: WeekNumber) -> Record {
   key = record_key(number)
   merged(stored<Record>(key) else Record {}, refused<Record>(key) else Record {})
@@ -44,24 +54,28 @@ pub fn save_record(number: WeekNumber, record: Record) {
   save(record_key(number), record)
 }
 
-fn retry_record(number: WeekNumber) {
-  if @unsaved.has(record_key(number)) { save(record_key(number), record(number)) }
-}
+type Mover = this_tab | another_tab
 
-// Another tab may play on in a week without knowing of a win that only this one has.
-live played_elsewhere =
-  storage.watch("diary", on.outside_change: for number in week_numbers { share_wins(number) })
-
-fn share_wins(number: WeekNumber) {
+// A record that the browser refused waits in `unsaved`, and is offered again after each move: this
+// tab's in that week, or another tab's in any, since that tab may play on without knowing of a win.
+fn retry_record(number: WeekNumber, mover: Mover) {
   claim before Storage.set(_, key, _) { belongs_to(key, number) }
 
-  if not @unsaved.has(diary_key(number)) { return retry_record(number) }
-
-  // The game that's in the browser isn't this tab's, so it keeps its own ending.
   key = record_key(number)
-  mine = refused<Record>(key) else return
-  _ = write(key, merged(mine, stored<Record>(key) else Record {}))
+  if not @unsaved.has(key) { return }
+  all_wins = record(number)
+  if mover == :another_tab and @unsaved.has(diary_key(number)) {
+    // The game that's in the browser isn't this tab's, so it keeps its own ending. This tab's goes
+    // on waiting with its game.
+    last_ending = stored<Record>(key)?.last_ending else all_wins.last_ending
+    _ = write(key, Record { ..all_wins, last_ending })
+  } else {
+    save(key, all_wins)
+  }
 }
+
+live played_elsewhere =
+  other_tabs(on.move: for number in week_numbers { retry_record(number, :another_tab) })
 
 pub spec fn belongs_to(key: Str, number: WeekNumber) -> Bool {
   (game, wins) = (diary_key(number), record_key(number))
@@ -77,7 +91,7 @@ pub proof fn weeks_share_no_key(key: Str, one: WeekNumber, another: WeekNumber) 
 pub helper standings() {
   pub var all = read_standings()
 
-  live other_tabs = storage.watch("", on.outside_change: @all = read_standings())
+  live saved_elsewhere = storage.watch("", on.outside_change: @all = read_standings())
 }
 
 fn read_standings() -> List<Standing> {
