@@ -1,7 +1,11 @@
 import ../rules/almanac { Day, days_of }
 import ../rules/evidence { Evidence, left_by }
 import ../rules/timetables { week_numbers }
+import ../rules/village { Lane }
 import ../testing/wandering { wander }
+import ./courses { wheels }
+import ./sketchpad { exhibit_width }
+import ./tracks { rut_width }
 
 test "whatever she rings or points at in a close-up is the track that she names" (
   day: Day,
@@ -37,7 +41,7 @@ fn check_pointing(evidence: Evidence) {
     lane = sighting.track.lane
     here = courses(stack(evidence.tracks, lane))
     mine = here[sighting.layer]
-    check_label(Lens(lane, lane_point(lane, 0.5)), mine, evidence.tracks, Point(270, 16))
+    check_label(Lens(lane, lane_point(lane, 0.5)), mine, evidence.tracks, lone_track_label)
     for passing in [sighting.below, sighting.above].filter_map(it => it) {
       other = here.first_where(it => it.track == passing.track) else panic("it has survived")
       if ringed(mine, other, evidence.tracks) is some(at) {
@@ -49,8 +53,8 @@ fn check_pointing(evidence: Evidence) {
 
       middle_of_it = spot(:crossing(sighting, other.track.vehicle), evidence.tracks)
       lens = Lens(lane, middle_of_it else panic("they cross"))
-      check_label(lens, mine, evidence.tracks, Point(280, 16))
-      check_label(lens, other, evidence.tracks, Point(100, 205))
+      check_label(lens, mine, evidence.tracks, my_track_label)
+      check_label(lens, other, evidence.tracks, other_track_label)
     }
   }
 }

@@ -3,10 +3,10 @@ import browser
 import ../rules/clay { Track, in_lane, stack }
 import ../rules/village { Lane }
 import ../supper/remark { your_track }
-import ./exhibits { exhibit_width }
 import ./layout { Point }
 import ./paint { Pen, caption, fill, paper, placed, red_pencil, stroke }
 import ./scenery { clay_color }
+import ./sketchpad { exhibit_width }
 import ./tracks { draw_ruts }
 
 const title_height = 28.0

@@ -1,8 +1,8 @@
 // How tracks look. A rut is opaque, with a lip of pale clay, so it cuts through those under it.
 import browser
 import random
-import ../rules/clay { Track, Vehicle }
-import ./courses { Course, wheels }
+import ../rules/clay { Track, Vehicle, stack }
+import ./courses { Course, courses, wheels }
 import ./layout { Point, angle }
 import ./paint { Pen, line }
 
@@ -51,6 +51,12 @@ pub fn hides(course: Course, at: Point) -> Bool {
   reach = rut_width(course.track.vehicle, course.track.depth) / 2.0 + 2.0
   wheels(course.track.vehicle)
     .any(wheel => course.pressed(wheel, 1.0).any(point => point.distance(at) < reach))
+}
+
+// Whether no later track in its lane hides this one at a point.
+pub fn is_uncovered(course: Course, at: Point, tracks: [Track]) -> Bool {
+  later = courses(stack(tracks, course.track.lane)).filter(it => it.layer > course.layer)
+  not later.any(it => hides(it, at))
 }
 
 pub fn rut_color(vehicle: Vehicle, depth: Int) -> Text {

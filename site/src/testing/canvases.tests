@@ -1,8 +1,8 @@
 // Reads colors back from the page's canvases. Nothing here waits, so a test that needs an animation
 // to be over has to wait for it first.
 import test_tabs { BrowserTab, TestColor, css }
-import ../drawing/exhibits { exhibit_width }
 import ../drawing/layout { Point, lane_point, map_width }
+import ../drawing/sketchpad { exhibit_width }
 import ../rules/village { Lane }
 
 // A canvas's width is in the units that it's drawn in, as is every point that's read from it.

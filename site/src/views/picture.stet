@@ -2,12 +2,13 @@
 // the browser has wiped it.
 import browser
 import ../drawing/birthday { draw_birthday }
-import ../drawing/exhibits { draw_exhibit, exhibit_width, full_height }
+import ../drawing/exhibits { draw_exhibit, full_height }
 import ../drawing/layout { Point, map_height, map_width }
 import ../drawing/paint { Pen, fresh_pen, placed, sharpness }
 import ../drawing/scene { draw_day }
 import ../drawing/scenery { draw_scenery }
 import ../drawing/sketches { draw_aunt }
+import ../drawing/sketchpad { exhibit_width }
 import ../drawing/tracing { draw_tracing }
 import ../drawing/tracks { blue_rut }
 import ../rules/almanac { Day }

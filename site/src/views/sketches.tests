@@ -1,8 +1,8 @@
 // Reads her sketches and her arrows back from the screen, and holds them to her words and the
 // tracks.
 import test_tabs { BrowserTab, TestColor, css, wait }
-import ../drawing/exhibits { exhibit_height, exhibit_width }
 import ../drawing/layout { Point, lane_point }
+import ../drawing/sketchpad { exhibit_height, exhibit_width, middle }
 import ../rules/almanac { Weekday }
 import ../rules/clay { Track, Vehicle }
 import ../rules/diary { Diary }
@@ -19,9 +19,6 @@ import ../testing/playing { follow, listen_until, resume, sit_down, start, start
 import ../testing/wandering { wandering_week }
 
 with test_tabs
-
-// The crossing that she means is in the middle of her close-up.
-const middle = Point(exhibit_width / 2.0, exhibit_height / 2.0)
 
 test "her close-up shows the same track on top as her words do" {
   is_late = each(false, true)
@@ -240,6 +237,7 @@ fn rut_among(tab: BrowserTab, points: [Point]) -> TestColor {
   colors_on(tab, :exhibit, points).min_by(color => color.g) else panic("there are some")
 }
 
+// The crossing that she means is in the middle of her close-up.
 fn top_rut(tab: BrowserTab) -> TestColor {
   rut = rut_among(tab, [-2.0, 0.0, 2.0].map(x => Point(middle.x + x, middle.y)))
   expect rut.g < 120
