@@ -81,8 +81,8 @@ view Today() {
     <VillageMap/>
     if game.reading is some(reading) { <Tally reading={reading}/> } else { <Handlebars/> }
   </div>
-  if game.reading is some(reading) and game.remark is some(remark) {
-    <Deductions reading={reading} remark={remark}/>
+  if game.remark is some(remark) and game.sketch is some(sketch) {
+    <Deductions remark={remark} sketch={sketch}/>
   } else {
     <Lists/>
   }

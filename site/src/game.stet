@@ -1,5 +1,6 @@
 // The game's state, and all the ways in which the player can change it.
 import ./address
+import ./drawing/exhibits { Sketch }
 import ./rules/almanac { Day }
 import ./rules/diary { Diary }
 import ./rules/errands { Errand, room }
@@ -34,6 +35,12 @@ pub live reading = if @is_supper { @week.evenings.last()?.reading } else { none 
 pub live talk = if @reading is some(reading) { remarks(reading) } else { List<Remark>() }
 pub live remark = @talk.get(@step)
 pub live is_verdict = @step == @talk.size - 1
+
+pub live sketch = if @reading is some(reading) and @remark is some(remark) {
+  some(Sketch(remark.exhibit, reading.evidence))
+} else {
+  none
+}
 
 pub live is_over = @week.today() is none and not @is_supper
 pub live day = @reading?.evidence.day else (@week.today() else Day(@week.number, :friday))

@@ -1,10 +1,10 @@
 // The inside of the barn on Saturday, with whatever was really brought there.
 import browser
 import ../rules/errands { Errand }
+import ./aunt { draw_aunt, draw_cake }
 import ./figures { draw_vehicle, skin }
 import ./layout { Point, map_height, map_width }
 import ./paint { Pen, caption, circle, disc, fill, ink, oval, paper, placed, shape, stroke }
-import ./sketches { draw_aunt, draw_cake }
 
 pub fn draw_birthday(pen: Pen, stored: [Errand], is_surprised: Bool) {
   barn(pen)

@@ -1,9 +1,11 @@
 import ../rules/almanac { Day, days_of }
-import ../rules/evidence { Evidence, left_by }
+import ../rules/clay { stack }
+import ../rules/evidence { left_by }
 import ../rules/timetables { week_numbers }
 import ../rules/village { Lane }
 import ../testing/wandering { wander }
-import ./courses { wheels }
+import ./close_ups { lone_track_label, my_track_label, other_track_label }
+import ./courses { Course, courses, wheels }
 import ./sketchpad { exhibit_width }
 import ./tracks { rut_width }
 
@@ -41,18 +43,19 @@ fn check_pointing(evidence: Evidence) {
     lane = sighting.track.lane
     here = courses(stack(evidence.tracks, lane))
     mine = here[sighting.layer]
-    check_label(Lens(lane, lane_point(lane, 0.5)), mine, evidence.tracks, lone_track_label)
+    check_label(Lens(lane, halfway_along(lane)), mine, evidence.tracks, lone_track_label)
     for passing in [sighting.below, sighting.above].filter_map(it => it) {
       other = here.first_where(it => it.track == passing.track) else panic("it has survived")
-      if ringed(mine, other, evidence.tracks) is some(at) {
+      sketch = Sketch(:crossing(sighting, other.track.vehicle), evidence)
+      at = sketch.spot() else panic("they cross")
+      if sketch.crossing?.is_ringed == true {
         expect top_layer(here, at) == max(mine.layer, other.layer)
         expect covers(mine, at) and covers(other, at)
       } else {
         expect is_churned(here)
       }
 
-      middle_of_it = spot(:crossing(sighting, other.track.vehicle), evidence.tracks)
-      lens = Lens(lane, middle_of_it else panic("they cross"))
+      lens = Lens(lane, at)
       check_label(lens, mine, evidence.tracks, my_track_label)
       check_label(lens, other, evidence.tracks, other_track_label)
     }
@@ -78,15 +81,16 @@ fn check_plain_sketches(evidence: Evidence) {
   for sighting in evidence.sightings() {
     here = courses(stack(tracks, sighting.track.lane))
     for passing in [sighting.below, sighting.above].filter_map(it => it) {
-      exhibit = Exhibit.crossing(sighting, passing.track.vehicle)
-      if full_height(exhibit, tracks) > exhibit_height {
+      sketch = Sketch(:crossing(sighting, passing.track.vehicle), evidence)
+      if sketch.height() > exhibit_height {
         expect here.size > 2
         continue
       }
 
       mine = here[sighting.layer]
       other = here.first_where(it => it.track == passing.track) else panic("it has survived")
-      at = ringed(mine, other, tracks) else panic("it has a ring")
+      at = sketch.spot() else panic("they cross")
+      expect sketch.crossing?.is_ringed == true
       expect here.filter(it => covers(it, at)).reversed()[..2]
         == [mine, other].sorted_by(it => -it.layer)
       lens = Lens(sighting.track.lane, at)

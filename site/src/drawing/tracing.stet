@@ -1,24 +1,22 @@
 // The aunt's pencil marks on the map. Her line is broken where she has no track to go on.
 import browser
+import ../rules/almanac { Day }
 import ../rules/clock { day_length }
-import ../rules/evidence { Evidence, five_o_clock, lasts, track_survives }
+import ../rules/evidence { five_o_clock, lasts, track_survives }
 import ../rules/ride { Leg }
-import ../supper/remark { Remark }
-import ./exhibits { spot }
 import ./layout { Point, along_from, angle, lane_point }
 import ./paint { Pen, circle, disc, ink, line, paper, placed, plum, stroke }
 
-pub fn draw_tracing(pen: Pen, remark: Remark, evidence: Evidence) {
+// Her magnifying glass is over the spot that her sketch is of, if there is one.
+pub fn draw_tracing(pen: Pen, route: [Leg], day: Day, spot: Point?) {
   claim before arrow(_, leg, is_seen) {
     if 0 <= leg.time < day_length {
-      is_seen == lasts(evidence.day, leg.lane, 3 * leg.time + 1, five_o_clock)
+      is_seen == lasts(day, leg.lane, 3 * leg.time + 1, five_o_clock)
     }
   }
 
-  for leg in remark.route { arrow(pen, leg, track_survives(evidence.day, leg)) }
-  if spot(remark.exhibit, evidence.tracks) is some(at) {
-    placed(pen, at, 1.0, () => magnifier(pen))
-  }
+  for leg in route { arrow(pen, leg, track_survives(day, leg)) }
+  if spot is some(at) { placed(pen, at, 1.0, () => magnifier(pen)) }
 }
 
 // An arrow keeps to the left verge, so that it hides no track, nor an arrow going the other way.

@@ -60,11 +60,11 @@ view Layers() {
     subject={:day(game.day, game.ride.legs, playback.playhead, my_tracks.is_on)}
     aria-hidden="true"
   />
-  if game.reading is some(reading) and game.remark is some(remark) and not playback.is_playing {
+  if game.remark is some(remark) and game.sketch is some(sketch) and not playback.is_playing {
     <Picture
       id="tracing"
       class="layer"
-      subject={:tracing(remark, reading.evidence)}
+      subject={:tracing(remark.route, game.day, sketch.spot())}
       aria-hidden="true"
     />
   }

@@ -1,33 +1,31 @@
 // A canvas for any of the game's pictures, which is painted again whenever its subject changes or
 // the browser has wiped it.
 import browser
+import ../drawing/aunt { draw_aunt }
 import ../drawing/birthday { draw_birthday }
-import ../drawing/exhibits { draw_exhibit, full_height }
+import ../drawing/exhibits { Sketch, draw_exhibit }
 import ../drawing/layout { Point, map_height, map_width }
 import ../drawing/paint { Pen, fresh_pen, placed, sharpness }
 import ../drawing/scene { draw_day }
 import ../drawing/scenery { draw_scenery }
-import ../drawing/sketches { draw_aunt }
 import ../drawing/sketchpad { exhibit_width }
 import ../drawing/tracing { draw_tracing }
 import ../drawing/tracks { blue_rut }
 import ../rules/almanac { Day }
 import ../rules/errands { Errand }
-import ../rules/evidence { Evidence }
 import ../rules/ride { Leg }
-import ../supper/remark { Exhibit, Remark }
 
 pub type Subject =
   | scenery
   | day(Day, List<Leg>, playhead: F64, picks_out_mine: Bool)
-  | tracing(Remark, Evidence)
-  | exhibit(Exhibit, Evidence)
+  | tracing(route: List<Leg>, Day, spot: Point?)
+  | exhibit(Sketch)
   | aunt
   | birthday(stored: List<Errand>, is_surprised: Bool)
 
 fn Subject.size(self) -> (F64, F64) {
   match self {
-    :exhibit(exhibit, evidence) => (exhibit_width, full_height(exhibit, evidence.tracks))
+    :exhibit(sketch) => (exhibit_width, sketch.height())
     :aunt => (80.0, 80.0)
     else => (map_width, map_height)
   }
@@ -39,9 +37,7 @@ fn Subject.draw(self, pen: Pen) {
     self is :day(given_day, given_legs, _, _) and day == given_day and legs == given_legs
   }
 
-  claim before draw_exhibit(_, _, tracks) {
-    self is :exhibit(_, evidence) and tracks == evidence.tracks
-  }
+  claim before draw_exhibit(_, sketch) { self is :exhibit(given) and sketch.tracks == given.tracks }
 
   // Only the map's tracks are ever picked out, and only when the switch is on.
   claim before draw_day(_, _, _, _, picks_out) {
@@ -53,8 +49,8 @@ fn Subject.draw(self, pen: Pen) {
   match self {
     :scenery => draw_scenery(pen)
     :day(day, legs, playhead, picks_out_mine) => draw_day(pen, day, legs, playhead, picks_out_mine)
-    :tracing(remark, evidence) => draw_tracing(pen, remark, evidence)
-    :exhibit(exhibit, evidence) => draw_exhibit(pen, exhibit, evidence.tracks)
+    :tracing(route, day, spot) => draw_tracing(pen, route, day, spot)
+    :exhibit(sketch) => draw_exhibit(pen, sketch)
     :aunt => placed(pen, Point(40, 80), 1.0, () => draw_aunt(pen))
     :birthday(stored, is_surprised) => draw_birthday(pen, stored, is_surprised)
   }

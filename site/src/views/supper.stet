@@ -1,6 +1,7 @@
 // Supper: the child's chance to tell a story, and then the aunt's deductions, one at a time.
 import icons { Icon }
 import widgets/dialog
+import ../drawing/exhibits { Sketch }
 import ../game
 import ../rules/errands { Errand, Theory }
 import ../rules/notebook { Notebook, Reading }
@@ -60,7 +61,7 @@ pub view StoryDialog(on.close) {
   </dialog.Dialog>
 }
 
-pub view Deductions(reading: Reading, remark: Remark) {
+pub view Deductions(remark: Remark, sketch: Sketch) {
   <aside class="sheet deductions" aria-label="Supper">
     <header class="speaker">
       <Picture class="portrait" subject={:aunt} aria-hidden="true"/>
@@ -81,7 +82,7 @@ pub view Deductions(reading: Reading, remark: Remark) {
     <Picture
       id="exhibit"
       class="exhibit"
-      subject={:exhibit(remark.exhibit, reading.evidence)}
+      subject={:exhibit(sketch)}
       role="img"
       aria-label="Her sketch: {remark.heading}"
     />
