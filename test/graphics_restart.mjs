@@ -18,10 +18,14 @@ const server = createServer((request, response) => {
 }).listen(0, "127.0.0.1");
 await once(server, "listening");
 
+// Chromium keeps its sandbox unless Stet's own page tests do without it, as root's have to. Stet
+// sets this for its scripts when it's given the same variable, or --no-browser-sandbox.
+const sandbox_flags = process.env.STET_NO_BROWSER_SANDBOX == "1" ? ["--no-sandbox"] : [];
+
 // Only canvases on a GPU can be lost, so Chromium is given one that's drawn in software.
 const profile = mkdtempSync(join(tmpdir(), "graphics-restart-"));
 const chromium = spawn(process.env.CHROME_PATH ?? "chromium", [
-  "--headless", "--no-sandbox", "--remote-debugging-pipe", `--user-data-dir=${profile}`,
+  "--headless", ...sandbox_flags, "--remote-debugging-pipe", `--user-data-dir=${profile}`,
   "--window-size=1280,900", "--force-prefers-reduced-motion",
   "--enable-gpu", "--use-gl=angle", "--use-angle=swiftshader", "--enable-unsafe-swiftshader",
   "--enable-gpu-rasterization", "--ignore-gpu-blocklist", "--disable-gpu-process-crash-limit",
