@@ -1,9 +1,36 @@
 import test_tabs { css, open_blank_tab }
 import ./testing/games { planks_ride }
-import ./testing/playing { follow, play_day, sit_down, start, start_on }
+import ./testing/playing { follow, play_day, sit_down, start, start_on, whereabouts }
 import ./testing/screens { resize_to }
 
 with test_tabs
+
+// If this has to change, so does README.md.
+test "the README's day goes just as it's shown" {
+  tab = start()
+  expect whereabouts(tab) == "Monday, 10:00 at the cottage"
+  follow(tab, "bakery buns green mill barn")
+  expect tab.is_visible("You set down the stale buns.")
+  follow(tab, "mill green home")
+  expect whereabouts(tab) == "Monday, 1:30 at the cottage"
+  tab.click("Stay in for supper")
+  expect tab.is_checked("Say nothing")
+  tab.click("Sit down")
+  for i, words in [
+    "The herringbone is yours, and I found 7 lengths of it.",
+    "In Bun Alley, leaving the bakery, your track is 2 notches deep.",
+    "In Bun Alley your track lies under the post van's, and the post van went by at 12:00. At half an hour a lane, I have you leaving the bakery no later than 11:30. That is too early for the cake.",
+    "No child wants yesterday's buns. Something else does.",
+    "Consider the stale buns. The vicar's goat has been missing since Sunday.",
+  ] {
+    if i > 0 { tab.click("Go on, Aunt") }
+    expect tab.has_text(css("#words"), words)
+  }
+
+  expect tab.texts(css(".tally .favorite")) == ["A hidden goat her theory, 1 clue"]
+  tab.click("Go to bed")
+  expect whereabouts(tab) == "Tuesday, 10:00 at the cottage"
+}
 
 test "a reload keeps the week, whether it comes on the road or at supper" {
   set_time_limit(120s)
