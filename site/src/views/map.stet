@@ -1,5 +1,5 @@
 // The map is a pile of canvases, with the places' buttons and signs laid over them.
-import ../drawing/layout { Point, map_height, map_width, yard }
+import ../drawing/layout { Point, yard }
 import ../game
 import ../my_tracks
 import ../playback

@@ -4,7 +4,7 @@ import widgets/dialog
 import ../drawing/exhibits { Sketch }
 import ../game
 import ../rules/errands { Errand, Theory }
-import ../rules/notebook { Notebook, Reading }
+import ../rules/notebook { Reading }
 import ../supper/remark { Remark, named }
 import ./badges { Token, hours_in_words, tint }
 import ./lists { theory_status }
